@@ -1,0 +1,47 @@
+// The shape of a horn's surface, which is also the shape of the wall of its hole.
+//
+// A spot on it is `along` the axis from the base, and `around` the axis in radians. Seen from
+// behind the base, `around` grows clockwise.
+import math { pi, tau }
+import ./horn { Horn }
+import ./pose { Frame, Point }
+
+pub const length = 120.0
+pub const base_radius = 19.0
+const deepest_groove = 3.6
+
+// How far out the tops of the ridges are.
+pub fn outer_radius(horn: Horn, along: F64) -> F64 {
+  base_radius * max(0.0, 1.0 - along / length).pow(horn.taper.power)
+}
+
+// Counts ridges from the base. Each whole number is a groove, with the top of a ridge between.
+pub fn phase(horn: Horn, along: F64, around: F64) -> F64 {
+  along / horn.spacing.gap - winding(horn) * around / tau
+}
+
+// How far along the horn a line of one phase has come, once it has wound round by `around`.
+pub fn along_at(horn: Horn, ridge_phase: F64, around: F64) -> F64 {
+  (ridge_phase + winding(horn) * around / tau) * horn.spacing.gap
+}
+
+// How many gaps a ridge climbs in one clockwise turn.
+pub fn winding(horn: Horn) -> F64 { horn.hand.sign * F64(horn.ridges) }
+
+// The ridge that lies between phases `index` and `index + 1` is the gilded one.
+pub fn is_gilded(horn: Horn, index: Int) -> Bool { index.floor_mod(horn.ridges) == 0 }
+
+// How high up its ridge a phase is, from 0 in a groove to 1 on top.
+pub fn height(ridge_phase: F64) -> F64 { (pi * ridge_phase.floor_mod(1.0)).sin() }
+
+pub fn radius(horn: Horn, along: F64, around: F64) -> F64 {
+  outer = outer_radius(horn, along)
+  groove = min(deepest_groove * (outer / base_radius).sqrt(), outer * 0.4)
+  outer - groove * (1.0 - height(phase(horn, along, around)))
+}
+
+// Where a spot is in space, from the middle of the horn's axis.
+pub fn point(horn: Horn, frame: Frame, along: F64, around: F64) -> Point {
+  out = radius(horn, along, around)
+  frame.place(out * around.cos(), out * around.sin(), along - length / 2.0)
+}

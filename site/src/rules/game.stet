@@ -1,0 +1,64 @@
+// A game is one oak: five empty holes, and then the one that a unicorn is still stuck in.
+import random
+import ./horn { Turn }
+import ./marking { Answer }
+import ./puzzle { Level, Puzzle }
+
+pub const hole_count = 6
+pub type Round = Int where 0 <= it < hole_count
+
+// The same number and level always give the same oak, so one can be shared.
+pub type OakNumber = Int where 1 <= it <= 999_999
+
+pub type Game {
+  pub readonly level: Level,
+  pub readonly number: OakNumber,
+  pub readonly puzzles: List<Puzzle>,
+  pub readonly round: Round = 0,
+  pub readonly answers: List<Answer> = [],
+}
+  claim @puzzles.size == hole_count
+  // No hole is skipped, and none is answered twice.
+  claim @round <= @answers.size <= @round + 1
+  // Each answer is marked against its own hole, with the horn that was picked.
+  claim every i, answer in @answers {
+    answer.hole == @puzzles[i].hole
+      and 0 <= answer.position < @puzzles[i].candidates.size
+      and answer.horn == @puzzles[i].candidates[answer.position].horn
+  }
+
+pub fn Game.new(level: Level, number: OakNumber) -> Game {
+  var rng = random.stream(number, Int(level))
+  var puzzles = List<Puzzle>()
+  for _ in 0..hole_count { puzzles.push(Puzzle(level, edit rng)) }
+  Game { level, number, puzzles }
+}
+
+pub fn Game.puzzle(self) -> read Puzzle { @puzzles[@round] }
+pub fn Game.is_answered(self) -> Bool { @answers.size > @round }
+pub fn Game.is_last_round(self) -> Bool { @round == hole_count - 1 }
+pub fn Game.is_complete(self) -> Bool { @answers.size == hole_count }
+
+// Returns false if this hole has been answered already, or there's no such horn.
+pub fn Game.answer(edit self, position: Int, turn: Turn) -> Bool {
+  claim result == (not old @is_answered() and 0 <= position < @puzzles[@round].candidates.size)
+  claim if not result { identical(self, old self) }
+  claim if result {
+    @answers[@round].position == position and @answers[@round].turn == turn
+  }
+
+  claim every i, earlier in old @answers { @answers[i] == earlier }
+
+  if @is_answered() { return false }
+  candidate = @puzzle().candidates.get(position) else return false
+  @answers.push(Answer { hole: @puzzle().hole, position, horn: candidate.horn, turn })
+  true
+}
+
+// Moves to the next hole, if this one has been answered and there is another.
+pub fn Game.advance(edit self) {
+  claim @answers == old @answers
+  claim @round == min(@answers.size, hole_count - 1)
+
+  if @is_answered() and not @is_last_round() { @round += 1 }
+}

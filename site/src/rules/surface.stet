@@ -40,8 +40,9 @@ pub fn radius(horn: Horn, along: F64, around: F64) -> F64 {
   outer - groove * (1.0 - height(phase(horn, along, around)))
 }
 
-// Where a spot is in space, from the middle of the horn's axis.
-pub fn point(horn: Horn, frame: Frame, along: F64, around: F64) -> Point {
+// Where a spot is in space, from the middle of the horn's axis, once the horn has been turned
+// clockwise by `spin`.
+pub fn point(horn: Horn, frame: Frame, along: F64, around: F64, spin: F64 = 0.0) -> Point {
   out = radius(horn, along, around)
-  frame.place(out * around.cos(), out * around.sin(), along - length / 2.0)
+  frame.place(out * (around + spin).cos(), out * (around + spin).sin(), along - length / 2.0)
 }

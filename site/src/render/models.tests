@@ -1,0 +1,62 @@
+// These read the pixels, since a picture can be mirrored though every number behind it is right.
+import ../rules/horn { Hand }
+import ../rules/pose { Frame }
+
+const pearl = Color.of(0xd9c8ff)
+
+// This goes by hue, so that a highlight or a shadow makes no difference. Wood is redder than gold.
+fn is_gold(color: Color) -> Bool {
+  color.red > color.blue + 20.0 and (color.green - color.blue) / (color.red - color.blue) > 0.6
+}
+
+// Whether each point is gold, along a line that runs beside the axis in the picture.
+fn gold_along(picture: Sprite, frame: Frame, offset: F64) -> List<Bool> {
+  List.filled_by(160, i => {
+    color = picture.color_at(frame.place(offset, 0.0, F64(i) * 0.5 - 45.0))
+    if color is some(found) { is_gold(found) } else { false }
+  })
+}
+
+// With the axis upright, stripes that lean like a Z are :right, and like an S are :left.
+fn lean_of_stripes(picture: Sprite, frame: Frame) -> Hand {
+  (on_left, on_right) = (gold_along(picture, frame, 2.5), gold_along(picture, frame, -2.5))
+  var rising = 0
+  for i in 6..on_left.size {
+    for shift in 1..=6 {
+      if on_left[i - shift] and on_right[i] { rising += 1 }
+      if on_right[i - shift] and on_left[i] { rising -= 1 }
+    }
+  }
+
+  expect rising.abs() >= 6
+  if rising > 0 { :right } else { :left }
+}
+
+test "a horn's stripes show its hand at the steepest tilts, and end for end" (
+  horn: Horn,
+  heading: u8,
+) {
+  pose = Pose { heading: F64(heading), tilt: 40.0 }
+  for view in [pose, pose.end_for_end()] {
+    expect lean_of_stripes(horn_sprite(horn, view, F64(heading), pearl, 2.0), view.frame())
+      == horn.hand
+  }
+}
+
+test "the far wall of a hole leans the other way from the near side of its horn" (hole: Horn) {
+  expect lean_of_stripes(hole_sprite(hole, 2.0), Pose {}.frame()) == hole.mirrored().hand
+}
+
+test "one ridge in each set is gold, on the horn and in the hole" (horn: Horn) {
+  (outside, inside) = (horn_sprite(horn, Pose {}, 0.0, pearl, 2.0), hole_sprite(horn, 2.0))
+
+  // The near side is a quarter of a turn round from the top, and the far wall is three quarters.
+  for (picture, turns) in [(outside, 0.25), (inside, 0.75)] {
+    for ridge in -4..12 {
+      x = (F64(ridge) + 0.5 + horn.hand.sign * F64(horn.ridges) * turns) * horn.spacing.gap - 60.0
+      if x.abs() > 45.0 { continue }
+      color = picture.color_at(vec3(x, 0.0, 0.0)) else panic("nothing is drawn there")
+      expect is_gold(color) == (ridge % horn.ridges == 0)
+    }
+  }
+}

@@ -23,7 +23,7 @@ pub fn horn_sprite(horn: Horn, pose: Pose, spin: F64, pearl: Color, scale: F64) 
   solid = Solid { horn, frame: pose.frame(), spin }
   var easel = Easel(reach(solid.frame.axis.x), reach(solid.frame.axis.y), scale)
   solid.cover(edit easel, 0.0, tau, spot => polish(horn, spot, pearl))
-  solid.cap(edit easel, pearl.mix(shadow, 0.45), pearl.mix(white, 0.4))
+  solid.cap(edit easel, pearl.mix(white, 0.5), pearl.mix(shadow, 0.12))
   easel.finish()
 }
 

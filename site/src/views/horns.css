@@ -1,0 +1,25 @@
+.horns { display: grid; grid-template-columns: repeat(2, minmax(0, 1fr)); gap: 10px }
+.horns.six { grid-template-columns: repeat(3, minmax(0, 1fr)) }
+
+.horn {
+  position: relative;
+  display: block;
+  padding: 0;
+  border: 2px solid var(--edge);
+  border-radius: 16px;
+  background: radial-gradient(circle at 50% 42%, #3a3f75, var(--panel) 75%);
+  transition: border-color 0.15s, box-shadow 0.15s;
+}
+
+.horn:hover { border-color: #8189cf }
+.horn[aria-pressed="true"] { border-color: var(--gold); box-shadow: 0 0 18px -4px var(--gold) }
+.horn canvas { max-width: 27dvh; margin: auto; filter: drop-shadow(0 6px 5px #0b0c1c) }
+
+.letter {
+  position: absolute;
+  inset: 6px auto auto 10px;
+  font: italic 700 1.15rem var(--font-heading);
+  color: #b9bff2;
+}
+
+[aria-pressed="true"] .letter { color: var(--gold) }

@@ -44,7 +44,7 @@ pub fn cut_edge(hole: Horn) -> Text {
 // the right horn lies just under it.
 pub fn trace_groove(pen: Pen, hole: Horn) {
   frame = Pose {}.frame()
-  for turn in -1..10 {
+  for turn in -2..9 {
     for step in 0..=16 {
       around = (1.0 - F64(step) / 8.0).acos()
       along = surface.along_at(hole, F64(turn * hole.ridges) + 0.5, around)

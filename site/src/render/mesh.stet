@@ -72,7 +72,8 @@ fn Solid.spot(self, ridge: Int, across: F64, around: F64, facing: F64) -> Spot {
   // A groove is a sharp crease, so the slope is measured on this ridge's side of it.
   nudge = if across < 0.5 { 0.001 } else { -0.001 }
   over_ridge = (@point(along + nudge, around) - at) / nudge
-  down_ridge = @point(along + surface.along_at(@horn, 0.0, 0.001), around + 0.001) - at
+  climb = surface.along_at(@horn, 0.0, 0.001) - surface.along_at(@horn, 0.0, 0.0)
+  down_ridge = @point(along + climb, around + 0.001) - at
   normal = down_ridge.cross(over_ridge).normalize_or_zero() * facing
   Spot { along, around, at, normal, is_gilded: surface.is_gilded(@horn, ridge) }
 }

@@ -51,9 +51,10 @@ test "one ridge in each set is gold, on the horn and in the hole" (horn: Horn) {
   (outside, inside) = (horn_sprite(horn, Pose {}, 0.0, pearl, 2.0), hole_sprite(horn, 2.0))
 
   // The near side is a quarter of a turn round from the top, and the far wall is three quarters.
+  // Ridges are counted from 12 along, which is 48 to the left of the middle.
   for (picture, turns) in [(outside, 0.25), (inside, 0.75)] {
-    for ridge in -4..12 {
-      x = (F64(ridge) + 0.5 + horn.hand.sign * F64(horn.ridges) * turns) * horn.spacing.gap - 60.0
+    for ridge in -6..14 {
+      x = (F64(ridge) + 0.5 + horn.hand.sign * F64(horn.ridges) * turns) * horn.spacing.gap - 48.0
       if x.abs() > 45.0 { continue }
       color = picture.color_at(vec3(x, 0.0, 0.0)) else panic("nothing is drawn there")
       expect is_gold(color) == (ridge % horn.ridges == 0)

@@ -17,9 +17,9 @@ pub table Spacing | gap: F64 {
 
 // Every horn has the same length and the same base. The higher its `power`, the sooner it thins.
 pub table Taper | power: F64 {
-  slender       | 1.05
-  even          | 0.75
-  stout         | 0.5
+  slender       | 0.95
+  even          | 0.7
+  stout         | 0.48
 }
 
 pub data Horn { hand: Hand, ridges: Ridges, spacing: Spacing, taper: Taper }

@@ -10,19 +10,23 @@ pub const length = 120.0
 pub const base_radius = 19.0
 const deepest_groove = 3.6
 
+// Ridges are counted from this far along. If it were the base, horns of any spacing would be in
+// step at a hole's mouth, and a slender one could get almost home in the wrong hole.
+const datum = 12.0
+
 // How far out the tops of the ridges are.
 pub fn outer_radius(horn: Horn, along: F64) -> F64 {
   base_radius * max(0.0, 1.0 - along / length).pow(horn.taper.power)
 }
 
-// Counts ridges from the base. Each whole number is a groove, with the top of a ridge between.
+// Counts ridges. Each whole number is a groove, with the top of a ridge between.
 pub fn phase(horn: Horn, along: F64, around: F64) -> F64 {
-  along / horn.spacing.gap - winding(horn) * around / tau
+  (along - datum) / horn.spacing.gap - winding(horn) * around / tau
 }
 
 // How far along the horn a line of one phase has come, once it has wound round by `around`.
 pub fn along_at(horn: Horn, ridge_phase: F64, around: F64) -> F64 {
-  (ridge_phase + winding(horn) * around / tau) * horn.spacing.gap
+  datum + (ridge_phase + winding(horn) * around / tau) * horn.spacing.gap
 }
 
 // How many gaps a ridge climbs in one clockwise turn.

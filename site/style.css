@@ -28,6 +28,19 @@ html, body, .game { background: var(--night) }
 
 .game > header { grid-column: 1 / -1; display: flex; align-items: center; gap: 8px 12px }
 h1 { margin-inline-end: auto; font-size: 1.7rem; font-style: italic; color: var(--gold) }
+h2 { font-size: 1.3rem; line-height: 1.2 }
+h3 { font: 600 1rem var(--font-sans); letter-spacing: 0 }
+
+.panel {
+  display: flex;
+  flex: 1;
+  flex-direction: column;
+  justify-content: center;
+  gap: 8px;
+  padding: 12px 16px;
+  border-radius: 16px;
+  background: var(--panel);
+}
 
 .scenes, .bench { display: flex; flex-direction: column; gap: 12px }
 canvas { display: block; width: 100%; height: auto }

@@ -1,7 +1,10 @@
 // What was right and wrong about an answer, and the totals for the results.
 import ./horn { Horn, Turn, way_out }
 
-pub type Family = twist | shape
+pub table Family | label: Str {
+  twist          | "Twist"
+  shape          | "Shape"
+}
 
 pub table Mistake | family: Family | label: Str {
   mirror          | :twist         | "Mirror-image horn"

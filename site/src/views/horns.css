@@ -13,7 +13,7 @@
 
 .horn:hover { border-color: #8189cf }
 .horn[aria-pressed="true"] { border-color: var(--gold); box-shadow: 0 0 18px -4px var(--gold) }
-.horn canvas { max-width: 27dvh; margin: auto; filter: drop-shadow(0 6px 5px #0b0c1c) }
+.horn canvas { max-width: 26dvh; margin: auto; filter: drop-shadow(0 6px 5px #0b0c1c) }
 
 .letter {
   position: absolute;
@@ -23,3 +23,18 @@
 }
 
 [aria-pressed="true"] .letter { color: var(--gold) }
+
+.judged[aria-pressed="true"] { border-color: var(--bad); box-shadow: none }
+.judged.fitting { border-color: var(--good); box-shadow: 0 0 18px -4px var(--good) }
+
+small {
+  position: absolute;
+  inset: auto 0 0;
+  padding: 3px 4px;
+  border-radius: 0 0 14px 14px;
+  background: #14172bcc;
+  font-size: 0.75rem;
+  line-height: 1.2;
+  text-align: center;
+  color: #dfe2ff;
+}

@@ -14,12 +14,15 @@ pub view Group() {
     for i, candidate in @candidates key i {
       <button
         class="plain horn"
+        class.fitting={play.verdict is not none and play.game.puzzle().answer() == i}
+        class.judged={play.verdict is not none}
         aria-label="Horn {words.letters[i]}"
         aria-pressed={play.picked == i}
         on.click={play.pick(i)}
       >
         <Tile horn={candidate.horn} pose={candidate.pose} pearl={horn_tile.pearls[i]}/>
         <span class="letter">{words.letters[i]}</span>
+        if play.verdict is not none { <small>{words.describe(candidate.horn)}</small> }
       </button>
     }
   </div>

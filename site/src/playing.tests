@@ -1,0 +1,22 @@
+// Helpers for the page tests.
+import test_tabs { BrowserTab, open_tab }
+
+// The sapling with this number has these horns. A star marks the one that made the hole.
+//
+//      A                      B                       C                     D
+//   1  left 4 medium slender  right 4 medium slender* left 3 wide even      right 3 wide even
+//   2  left 4 close stout     left 3 wide slender     right 4 close stout*  right 3 wide slender
+//   3  right 3 close stout    left 2 medium stout     left 3 close stout    right 2 medium stout*
+//   4  right 4 medium even    left 2 close even       left 4 medium even*   right 2 close even
+//   5  right 4 medium stout*  left 4 medium stout     left 3 close even     right 3 close even
+//   6  right 4 wide stout*    right 3 medium slender  left 4 wide stout     left 3 medium slender
+pub fn open_oak(level: Str = "sapling") -> BrowserTab {
+  tab = open_tab("/?oak=3&level={level}")
+  tab.set_frame_rate(4)
+  tab
+}
+
+pub fn answer(tab: BrowserTab, letter: Str, turn: Str) {
+  tab.click("Horn {letter}")
+  tab.click(turn)
+}

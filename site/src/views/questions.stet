@@ -1,0 +1,62 @@
+// The two questions about a hole, and the verdict on their answers.
+import icons { Icon }
+import ../play
+import ../rules/horn { Turn }
+import ../rules/marking { Answer, Family }
+import ../words
+import ./horns
+
+pub view Questions() {
+  live unicorn = words.unicorns[play.game.round]
+
+  <h2 aria-live="polite">
+    if play.verdict is some(answer) {
+      {words.headline(answer, play.game.puzzle().answer())}
+    } else {
+      "Which horn made {@unicorn}'s hole?"
+    }
+  </h2>
+  <horns.Group/>
+  if play.verdict is some(answer) { <Verdict answer={answer}/> } else { <Turns/> }
+}
+
+view Turns() {
+  <section class="panel">
+    <h3>
+      if play.picked is some(position) {
+        "Which way must horn {words.letters[position]} turn to come out?"
+      } else {
+        "Pick a horn, then say which way it turns to come out."
+      }
+    </h3>
+    <div class="turns">
+      for turn in Turn.all {
+        <button
+          disabled={play.picked is none or play.stage != :choosing}
+          on.click={play.answer(turn)}
+        >
+          <Icon name={if turn == :clockwise { icons.rotate_cw } else { icons.rotate_ccw }}/>
+          {turn.label}
+        </button>
+      }
+    </div>
+    <p class="muted">"As seen from behind the horn's base, facing the tree."</p>
+  </section>
+}
+
+view Verdict(answer: Answer) {
+  <section class="panel">
+    for family in Family.all {
+      is_right = answer.is_right_about(family)
+      <p class="finding" class.right={is_right}>
+        <strong>
+          <Icon name={if is_right { icons.check } else { icons.x }}/>{family.label}
+        </strong>
+        <span>{words.explain(answer, family)}</span>
+      </p>
+    }
+    <footer>
+      <button class="primary" autofocus on.click={play.go_on()}>"Next hole"</button>
+    </footer>
+  </section>
+}

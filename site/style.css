@@ -28,7 +28,8 @@ html, body, .game { background: var(--night) }
 
 .game > header { grid-column: 1 / -1; display: flex; align-items: center; gap: 8px 12px }
 h1 { margin-inline-end: auto; font-size: 1.7rem; font-style: italic; color: var(--gold) }
-h2 { font-size: 1.3rem; line-height: 1.2 }
+h2 { font: 600 1.4rem/1.2 var(--font-heading); letter-spacing: 0 }
+.game p, .game h3 { margin: 0 }
 h3 { font: 600 1rem var(--font-sans); letter-spacing: 0 }
 
 .panel {
@@ -44,7 +45,6 @@ h3 { font: 600 1rem var(--font-sans); letter-spacing: 0 }
 
 .scenes, .bench { display: flex; flex-direction: column; gap: 12px }
 canvas { display: block; width: 100%; height: auto }
-.scenes canvas { border-radius: 16px }
 
 @media (max-width: 52rem) {
   .game { grid-template-columns: minmax(0, 1fr); gap: 8px; max-width: 36rem; padding: 8px 10px }

@@ -3,14 +3,19 @@ import router
 import ./rules/game { Game, OakNumber }
 import ./rules/horn { Turn }
 import ./rules/puzzle { Level }
+import ./rules/trial { Trial }
+import ./trying
 
-pub type Stage = choosing | judged
+pub type Stage = choosing | trying | judged
 
 pub var game = first_game()
 pub var stage = Stage.choosing
 
 // The position of the horn that's picked. It can be changed until a turn is chosen.
 pub var picked: Int? = none
+
+// The turn that the pointer or the focus is on, which the cutaway shows as an arrow.
+pub var considered: Turn? = none
 
 pub live verdict = if @stage == :judged { @game.answers.last() } else { none }
 
@@ -23,18 +28,48 @@ fn first_game() -> Game {
 
 fn any_oak() -> OakNumber { 1 + Random.below(999_999) }
 
+// Once the verdict is in, any horn can be tried in the hole, and that isn't marked.
 pub fn pick(position: Int) {
-  if @stage == :choosing and position < @game.puzzle().candidates.size { @picked = position }
+  puzzle = @game.puzzle()
+  candidate = puzzle.candidates.get(position) else return
+  match @stage {
+    :choosing => @picked = position
+    :judged => trying.start(Trial(puzzle.hole, candidate, none), position)
+    else => return
+  }
 }
+
+pub fn consider(turn: Turn?) { @considered = turn }
 
 pub fn answer(turn: Turn) {
   position = @picked else return
-  if @game.answer(position, turn) { @stage = :judged }
+  if not @game.answer(position, turn) { return }
+  @stage = :trying
+  replay(@game.round)
+}
+
+// Shows the trial of the answer that was given for a hole.
+pub fn replay(round: Int) {
+  given = @game.answers[round]
+  candidate = @game.puzzles[round].candidates[given.position]
+  trying.start(Trial(given.hole, candidate, given.turn), given.position)
+}
+
+task await_verdict {
+  run while @stage == :trying and trying.is_over
+
+  @stage = :judged
 }
 
 pub fn go_on() {
   if @stage != :judged or @game.is_complete() { return }
   @game.advance()
+  start_choosing()
+}
+
+fn start_choosing() {
+  trying.clear()
   @picked = none
+  @considered = none
   @stage = :choosing
 }

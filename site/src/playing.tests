@@ -19,4 +19,5 @@ pub fn open_oak(level: Str = "sapling") -> BrowserTab {
 pub fn answer(tab: BrowserTab, letter: Str, turn: Str) {
   tab.click("Horn {letter}")
   tab.click(turn)
+  tab.click("Skip")
 }

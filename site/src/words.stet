@@ -1,6 +1,7 @@
 // The names and sentences that the page shows.
 import ./rules/horn { Horn, way_out }
 import ./rules/marking { Answer, Family, Mistake }
+import ./rules/trial { Trial }
 
 pub const letters = ["A", "B", "C", "D", "E", "F"]
 
@@ -43,5 +44,15 @@ fn fault(answer: Answer, mistake: Mistake) -> Text {
     :taper if horn.taper.power < hole.taper.power => "It's too stout."
     :taper => "It's too slender."
     :ridges => "It has {horn.ridges} ridges, and the hole has {hole.ridges}."
+  }
+}
+
+// The caption for a trial that has ended.
+pub fn outcome(trial: Trial, position: Int) -> Text {
+  match trial.outcome() {
+    :binds => "Horn {letters[position]} binds where it's red. Its gold should follow the dots."
+    :fits => "Horn {letters[position]} goes all the way home."
+    :comes_out => "Horn {letters[position]} fits, and unscrews {way_out(trial.hole.hand).name}."
+    :tightens => "Horn {letters[position]} fits, but that turn only drives it deeper."
   }
 }

@@ -29,7 +29,19 @@ pub fn draw_oak(pen: Pen, hole: Horn) {
   Stamp(models.hole_sprite(hole, scale)).press(pen, length / 2.0, 0.0)
   shade_under_lip(pen, cut_edge(hole))
   line(pen, "#4a2a14", 0.55, cut_edge(hole))
-  label(pen, "#6b4423", 4.4, "the far wall of the hole", 96.0, half_height - 6.0)
+}
+
+// An eye that looks into the hole, since clockwise from one end is anticlockwise from the other.
+pub fn draw_viewpoint(pen: Pen) {
+  shape(pen, "#f6f3ff", "M-72 0Q-65 -1.5 -60 -6Q-56.5 0 -60 6Q-65 1.5 -72 0")
+  oval(pen, "#6a5acd", -60.2, 0.0, 1.9, 3.4)
+  oval(pen, "#14172b", -59.6, 0.0, 1.0, 1.9)
+  line(pen, "#b9bff2", 0.8, "M-58 -8Q-64 -1.8 -73 0Q-64 1.8 -58 8")
+  pen.set_line_dash([0.1, 2.6])
+  line(pen, "#b9bff2", 0.8, "M-52 0H-3")
+  pen.set_line_dash(List<F64>())
+  label(pen, "#dfe2ff", 5.0, "Judge the turn", -62.0, 16.0)
+  label(pen, "#dfe2ff", 5.0, "from this end", -62.0, 22.0)
 }
 
 // The line along which the saw met the hole, in along the top and back along the bottom.

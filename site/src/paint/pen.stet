@@ -37,6 +37,13 @@ pub fn oval(pen: Pen, color: Str, x: F64, y: F64, across: F64, down: F64) {
   pen.fill()
 }
 
+// A twinkle with four points.
+pub fn star(pen: Pen, color: Str, x: F64, y: F64, size: F64) {
+  points = [(size, 0.0), (0.0, size), (-size, 0.0), (0.0, -size)]
+  sides = points.map(((across, down)) => "Q{x} {y} {x + across} {y + down}")
+  shape(pen, color, "M{x} {y - size}" + sides.join(""))
+}
+
 // `outline` is written as the `d` of an SVG path is.
 pub fn shape(pen: Pen, color: Str, outline: Str) {
   pen.fill_style = color

@@ -1,9 +1,11 @@
 // Pictures of a horn, and of the far wall of a hole.
 import math { pi, tau }
 import vectors { vec3 }
+import ../rules/fit
 import ../rules/horn { Horn }
 import ../rules/pose { Pose }
 import ../rules/surface { base_radius, length }
+import ../rules/trial { Stance }
 import ./color { Color, white }
 import ./mesh { Solid, Spot }
 import ./sprite { Easel, Sprite }
@@ -11,6 +13,7 @@ import ./sprite { Easel, Sprite }
 const gold = Color.of(0xffc21f)
 const deep_gold = Color.of(0x8a4a08)
 const shadow = Color.of(0x3b2c66)
+const sore = Color.of(0xff1038)
 const heartwood = Color.of(0xa9703f)
 const deep_wood = Color.of(0x1f0f08)
 
@@ -20,9 +23,25 @@ const glint = vec3(0.0, 0.33, 0.944)
 
 // The origin is the middle of the horn's axis.
 pub fn horn_sprite(horn: Horn, pose: Pose, spin: F64, pearl: Color, scale: F64) -> Sprite {
-  solid = Solid { horn, frame: pose.frame(), spin }
+  sculpt(Solid { horn, frame: pose.frame(), spin }, pearl, scale, spot => polish(horn, spot, pearl))
+}
+
+// A horn that's trying a hole, which is red wherever it digs into the wood.
+pub fn trial_sprite(horn: Horn, hole: Horn, stance: Stance, pearl: Color, scale: F64) -> Sprite {
+  solid = Solid { horn, frame: stance.pose.frame(), spin: fit.spin_at(horn, stance.protrusion) }
+
+  // A wrong horn may touch at only a few points, so the red spreads a little way round each.
+  spread = if horn == hole { 0.0 } else { 0.7 }
+  sculpt(solid, pearl, scale, spot => {
+    bite = fit.bite(horn, hole, stance.protrusion, spot.along, spot.around)
+    red = sore * (0.6 + 0.4 * spot.normal.dot(light) + 0.3 * stance.strain)
+    polish(horn, spot, pearl).mix(red, min(0.9, 2.5 * (bite + spread)))
+  })
+}
+
+fn sculpt(solid: Solid, pearl: Color, scale: F64, paint: fn(Spot) -> Color) -> Sprite {
   var easel = Easel(reach(solid.frame.axis.x), reach(solid.frame.axis.y), scale)
-  solid.cover(edit easel, 0.0, tau, spot => polish(horn, spot, pearl))
+  solid.cover(edit easel, 0.0, tau, paint)
   solid.cap(edit easel, pearl.mix(white, 0.5), pearl.mix(shadow, 0.12))
   easel.finish()
 }

@@ -61,3 +61,19 @@ test "one ridge in each set is gold, on the horn and in the hole" (horn: Horn) {
     }
   }
 }
+
+fn red_pixels(horn: Horn, hole: Horn) -> Int {
+  picture =
+    trial_sprite(horn, hole, Stance { protrusion: fit.stopping_point(horn, hole) }, pearl, 2.0)
+  picture.pixels.chunks(4).list().count(pixel => Int(pixel[0]) > 3 * Int(pixel[1]))
+}
+
+test "a horn shows red where it binds, and its own hole leaves no mark" (horn: Horn, hole: Horn) {
+  expect red_pixels(horn, horn) == 0
+  if not horn.matches(hole) { expect red_pixels(horn, hole) > 40 }
+}
+
+expect red_pixels(
+  Horn { hand: :right, ridges: 4, spacing: :medium, taper: :even },
+  Horn { hand: :left, ridges: 2, spacing: :close, taper: :even },
+) > 40

@@ -14,7 +14,7 @@ pub fn spin_at(horn: Horn, protrusion: F64) -> F64 {
 
 // How deep a spot on the horn digs into the wood. It's zero or less where the spot is clear.
 pub fn bite(horn: Horn, hole: Horn, protrusion: F64, along: F64, around: F64) -> F64 {
-  if along < protrusion { return 0.0 }
+  if along < protrusion { return -surface.base_radius }
   wall = surface.radius(hole, along - protrusion, around + spin_at(horn, protrusion))
   surface.radius(horn, along, around) - wall
 }

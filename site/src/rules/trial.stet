@@ -71,7 +71,7 @@ pub fn Trial.stance_at(self, seconds: F64) -> Stance {
 
   share = eased(seconds, rested, turned)
   match @outcome() {
-    :binds => Stance { protrusion: @stop, strain: pulse(seconds, arrived, rested), turning: way_in }
+    :binds => Stance { protrusion: @stop, strain: pulse(seconds, arrived, rested) }
     _ if seconds < rested => Stance {}
     :fits => Stance {}
     :comes_out => Stance { protrusion: unscrewed * share, turning: @turn }

@@ -1,28 +1,67 @@
-// The cutaway of the hole that's being studied.
+// The cutaway of the hole that's being studied, with any horn that's trying it.
 import browser
+import ../paint/attempt
 import ../paint/cutaway
+import ../paint/horn_tile
 import ../play
+import ../rules/trial
+import ../trying
 import ../words
 
 pub view Cutaway() {
-  var canvas: HTMLCanvasElement? = none
-  live hole = play.game.puzzle().hole
-  live is_traced = play.game.level.traces_groove
+  var oak: HTMLCanvasElement? = none
+  var overlay: HTMLCanvasElement? = none
+  live hole = trying.shown?.trial.hole else play.game.puzzle().hole
 
-  task paint {
-    restart on @canvas, @hole, @is_traced
+  // The oak has a canvas of its own, so that it needn't be drawn again as a horn moves.
+  task paint_oak {
+    restart on @oak, @hole
 
-    pen = cutaway.pen_for(@canvas else return) else return
+    pen = cutaway.pen_for(@oak else return) else return
     cutaway.draw_oak(pen, @hole)
-    if @is_traced { cutaway.trace_groove(pen, @hole) }
   }
 
-  <canvas
-    class="cutaway"
-    width={cutaway.width}
-    height={cutaway.height}
-    role="img"
-    aria-label="A cutaway of {words.unicorns[play.game.round]}'s hole"
-    on.mount={@canvas = element}
-  ></canvas>
+  task paint_overlay {
+    restart on @overlay, @hole, trying.shown, trying.seconds, play.game.level, play.considered
+
+    pen = cutaway.pen_for(@overlay else return) else return
+    if trying.shown is some(shown) {
+      attempt.draw(pen, shown.trial, trying.seconds, horn_tile.pearls[shown.position])
+      return
+    }
+
+    cutaway.draw_viewpoint(pen)
+    if play.game.level.traces_groove { cutaway.trace_groove(pen, @hole) }
+    if play.considered is some(turn) { attempt.draw_arrow(pen, turn, -22.0) }
+  }
+
+  <figure>
+    <canvas
+      class="oak"
+      width={cutaway.width}
+      height={cutaway.height}
+      role="img"
+      aria-label="A cutaway of the hole"
+      on.mount={@oak = element}
+    ></canvas>
+    <canvas
+      class="overlay"
+      width={cutaway.width}
+      height={cutaway.height}
+      on.mount={@overlay = element}
+    ></canvas>
+    <figcaption>
+      match trying.shown {
+        none
+          if play.game.level.traces_groove => "You see the far wall. Dots trace the gold groove across the near side."
+        none => "You see the far wall. The near half has been cut away."
+        some(shown) if trying.is_over => "{words.outcome(shown.trial, shown.position)}"
+        some(shown) if trying.seconds > trial.rested => "Now it's turned your way…"
+        some(shown) => "Horn {words.letters[shown.position]} tries to screw in…"
+      }
+    </figcaption>
+    if trying.shown is not none and not trying.is_over {
+      <button class="small" on.click={trying.skip()}>"Skip"</button>
+    }
+  </figure>
 }

@@ -4,16 +4,17 @@
 .horn {
   position: relative;
   display: block;
-  padding: 0;
+  padding: 0 0 16px;
   border: 2px solid var(--edge);
   border-radius: 16px;
   background: radial-gradient(circle at 50% 42%, #3a3f75, var(--panel) 75%);
   transition: border-color 0.15s, box-shadow 0.15s;
 }
 
+.six .horn { padding: 22px 0 30px }
 .horn:hover { border-color: #8189cf }
 .horn[aria-pressed="true"] { border-color: var(--gold); box-shadow: 0 0 18px -4px var(--gold) }
-.horn canvas { max-width: 26dvh; margin: auto; filter: drop-shadow(0 6px 5px #0b0c1c) }
+.horn canvas { max-width: 25dvh; margin: auto; filter: drop-shadow(0 6px 5px #0b0c1c) }
 
 .letter {
   position: absolute;

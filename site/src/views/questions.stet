@@ -34,6 +34,10 @@ view Turns() {
         <button
           disabled={play.picked is none or play.stage != :choosing}
           on.click={play.answer(turn)}
+          on.pointerenter={play.consider(turn)}
+          on.pointerleave={play.consider(none)}
+          on.focus={play.consider(turn)}
+          on.blur={play.consider(none)}
         >
           <Icon name={if turn == :clockwise { icons.rotate_cw } else { icons.rotate_ccw }}/>
           {turn.label}
@@ -56,6 +60,7 @@ view Verdict(answer: Answer) {
       </p>
     }
     <footer>
+      <p class="muted">"Pick any horn to try it in the hole."</p>
       <button class="primary" autofocus on.click={play.go_on()}>"Next hole"</button>
     </footer>
   </section>

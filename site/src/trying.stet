@@ -1,0 +1,33 @@
+// The horn that's in the cutaway, and how far through its trial it is.
+import ./frames
+import ./rules/trial { Trial }
+
+// `position` is where the horn lies in its group.
+pub data Shown { trial: Trial, position: Int }
+
+pub var shown: Shown? = none
+pub var seconds = 0.0
+
+pub live is_over = @shown is some(shown) and @seconds >= shown.trial.seconds()
+
+pub action start(trial: Trial, position: Int) {
+  restart if running
+
+  @shown = Shown { trial, position }
+  @seconds = 0.0
+  if frames.prefers_stillness() { skip() }
+  var clock = await frames.Ticker()
+  while @seconds < trial.seconds() {
+    step = await clock.tick()
+    @seconds += step
+  }
+}
+
+pub fn skip() {
+  if @shown is some(shown) { @seconds = shown.trial.seconds() }
+}
+
+pub fn clear() {
+  start.stop()
+  @shown = none
+}

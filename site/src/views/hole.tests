@@ -1,0 +1,85 @@
+import test_tabs { BrowserTab, TestColor, css, wait }
+import ../playing { answer, open_oak }
+
+with test_tabs
+
+// The color at a depth into the hole, and a distance below its axis.
+fn color(tab: BrowserTab, layer: Str, depth: F64, below: F64) -> TestColor {
+  box = tab.bounding_box(css(layer))
+  pixels = box.width / 225.0
+  tab.color_at(css(layer), (88.0 + depth) * pixels, box.height / 2.0 + below * pixels)
+}
+
+fn caption(tab: BrowserTab) -> Text { tab.texts(css("figcaption")).join("") }
+
+fn shows_red(tab: BrowserTab) -> Bool {
+  List
+    .filled_by(30, i => color(tab, ".overlay", 2.0 * F64(i), F64(i % 3) * 3.0))
+    .any(found => found.r > 150 and found.r > 2 * found.g)
+}
+
+test "the cutaway shows this round's hole, with its gold in the right grooves" {
+  tab = open_oak()
+
+  // Clover's four ridges are 11 apart, so on the far wall the gold comes round every 44.
+  is_gold = [6.5, 17.5, 28.5, 39.5, 50.5, 61.5].map(depth => {
+    found = color(tab, ".oak", depth - 1.0, 1.5)
+    found.g > 2 * found.b + 15
+  })
+
+  expect is_gold == [true, false, false, false, true, false]
+
+  // Bramble's hole is stout, and has no wood where Clover's slender one has.
+  expect color(tab, ".oak", 90.0, -6.0).r > 170
+  answer(tab, "B", "Clockwise")
+  tab.click("Next hole")
+  expect color(tab, ".oak", 90.0, -6.0).r < 120
+}
+
+test "the verdict waits for the horn to go in and come out" {
+  tab = open_oak()
+  tab.click("Horn B")
+  tab.click("Anticlockwise")
+  wait(3s)
+  expect caption(tab) == "Horn B tries to screw in…" and tab.is_disabled("Clockwise")
+  expect color(tab, ".overlay", 100.0, 0.0).a == 255 and not shows_red(tab)
+
+  // It's too late to change horns.
+  tab.click("Horn A")
+  wait(3s)
+  expect caption(tab) == "Horn B fits, and unscrews anticlockwise."
+  expect color(tab, ".overlay", 100.0, 0.0).a == 0
+  expect tab.is_visible("A perfect fit, and out it comes!")
+}
+
+test "a wrong horn binds in red, and trying the right one afterward doesn't change the verdict" {
+  tab = open_oak()
+  answer(tab, "A", "Anticlockwise")
+  expect caption(tab) == "Horn A binds where it's red. Its gold should follow the dots."
+  expect shows_red(tab)
+
+  tab.click("Horn B")
+  tab.click("Skip")
+  expect caption(tab) == "Horn B goes all the way home." and not shows_red(tab)
+  expect tab.is_visible("Horn A binds. It was horn B.")
+}
+
+test "moving on in the middle of a trial leaves the next hole empty" {
+  tab = open_oak()
+  answer(tab, "B", "Clockwise")
+  tab.click("Horn C")
+  wait(1s)
+  tab.click("Next hole")
+  wait(5s)
+  expect caption(tab) == "You see the far wall. Dots trace the gold groove across the near side."
+  expect color(tab, ".overlay", -20.0, 10.0).a == 0
+}
+
+test "someone who asks for less motion gets the verdict at once" {
+  tab = open_oak()
+  tab.set_reduced_motion(true)
+  tab.click("Horn B")
+  tab.click("Clockwise")
+  expect caption(tab) == "Horn B fits, but that turn only drives it deeper."
+  expect tab.is_visible("Next hole")
+}

@@ -1,6 +1,10 @@
 // Unscrew the Unicorn: match spiral horns to the holes that they left in an oak.
+import site
 import ./views/hole
 import ./views/questions
+
+// The horns are drawn a pixel at a time in every frame, which is quicker as Wasm.
+const config = site.Config { base: "./", wasm: ["site/src/render/models"] }
 
 view Page() {
   <main class="dark game">

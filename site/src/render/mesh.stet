@@ -6,7 +6,7 @@ import ./color { Color }
 import ./sprite { Easel, Vertex }
 
 const steps_across_ridge = 10
-const radians_per_step = 0.11
+const radians_per_step = 0.14
 
 // A horn in space. `spin` is how far it has been turned clockwise about its axis, in radians.
 pub data Solid { horn: Horn, frame: Frame, spin: F64 = 0.0 }

@@ -22,20 +22,20 @@ const light = vec3(0.0, 0.62, 0.78)
 const glint = vec3(0.0, 0.33, 0.944)
 
 // The origin is the middle of the horn's axis.
-pub fn horn_sprite(horn: Horn, pose: Pose, spin: F64, pearl: Color, scale: F64) -> Sprite {
+export fn horn_sprite(horn: Horn, pose: Pose, spin: F64, pearl: Color, scale: F64) -> Sprite {
   sculpt(Solid { horn, frame: pose.frame(), spin }, pearl, scale, spot => polish(horn, spot, pearl))
 }
 
 // A horn that's trying a hole, which is red wherever it digs into the wood.
-pub fn trial_sprite(horn: Horn, hole: Horn, stance: Stance, pearl: Color, scale: F64) -> Sprite {
+export fn trial_sprite(horn: Horn, hole: Horn, stance: Stance, pearl: Color, scale: F64) -> Sprite {
   solid = Solid { horn, frame: stance.pose.frame(), spin: fit.spin_at(horn, stance.protrusion) }
 
   // A wrong horn may touch at only a few points, so the red spreads a little way round each.
-  spread = if horn == hole { 0.0 } else { 0.7 }
+  spread = if horn == hole { 0.0 } else { 1.2 }
   sculpt(solid, pearl, scale, spot => {
     bite = fit.bite(horn, hole, stance.protrusion, spot.along, spot.around)
     red = sore * (0.6 + 0.4 * spot.normal.dot(light) + 0.3 * stance.strain)
-    polish(horn, spot, pearl).mix(red, min(0.9, 2.5 * (bite + spread)))
+    polish(horn, spot, pearl).mix(red, min(0.9, 2.0 * (bite + spread)))
   })
 }
 
@@ -47,7 +47,7 @@ fn sculpt(solid: Solid, pearl: Color, scale: F64, paint: fn(Spot) -> Color) -> S
 }
 
 // The near half of the hole is cut away. Its mouth is on the left, and the origin is halfway in.
-pub fn hole_sprite(hole: Horn, scale: F64) -> Sprite {
+export fn hole_sprite(hole: Horn, scale: F64) -> Sprite {
   var easel = Easel(length / 2.0, base_radius + 1.0, scale)
   Solid { horn: hole, frame: Pose {}.frame() }.cover(edit easel, tau, pi, spot => carve(hole, spot))
   easel.finish()

@@ -77,3 +77,9 @@ expect red_pixels(
   Horn { hand: :right, ridges: 4, spacing: :medium, taper: :even },
   Horn { hand: :left, ridges: 2, spacing: :close, taper: :even },
 ) > 40
+
+// Of all the pairs, this one shows the least red.
+expect red_pixels(
+  Horn { hand: :right, ridges: 4, spacing: :wide, taper: :slender },
+  Horn { hand: :left, ridges: 3, spacing: :close, taper: :stout },
+) > 40

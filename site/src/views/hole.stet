@@ -56,7 +56,7 @@ pub view Cutaway() {
           if play.game.level.traces_groove => "You see the far wall. Dots trace the gold groove across the near side."
         none => "You see the far wall. The near half has been cut away."
         some(shown) if trying.is_over => "{words.outcome(shown.trial, shown.position)}"
-        some(shown) if trying.seconds > trial.rested => "Now it's turned your way…"
+        some(_) if trying.seconds > trial.rested => "Now it's turned your way…"
         some(shown) => "Horn {words.letters[shown.position]} tries to screw in…"
       }
     </figcaption>

@@ -4,6 +4,7 @@ import ./rules/game { Game, OakNumber }
 import ./rules/horn { Turn }
 import ./rules/puzzle { Level }
 import ./rules/trial { Trial }
+import ./tray
 import ./trying
 
 pub type Stage = choosing | trying | judged
@@ -69,6 +70,7 @@ pub fn go_on() {
 
 fn start_choosing() {
   trying.clear()
+  tray.reset()
   @picked = none
   @considered = none
   @stage = :choosing

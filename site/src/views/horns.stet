@@ -1,10 +1,12 @@
 // The group of horns to choose from.
 import browser
+import ../frames
 import ../paint/horn_tile
 import ../play
 import ../render/color { Color }
 import ../rules/horn { Horn }
 import ../rules/pose { Pose }
+import ../tray
 import ../words
 
 pub view Group() {
@@ -20,7 +22,12 @@ pub view Group() {
         aria-pressed={play.picked == i}
         on.click={play.pick(i)}
       >
-        <Tile horn={candidate.horn} pose={candidate.pose} pearl={horn_tile.pearls[i]}/>
+        <Tile
+          horn={candidate.horn}
+          pose={tray.pose_of(candidate.pose)}
+          is_rolling={play.picked == i and play.stage == :choosing}
+          pearl={horn_tile.pearls[i]}
+        />
         <span class="letter">{words.letters[i]}</span>
         if play.verdict is not none { <small>{words.describe(candidate.horn)}</small> }
       </button>
@@ -28,13 +35,26 @@ pub view Group() {
   </div>
 }
 
-pub view Tile(horn: Horn, pose: Pose, pearl: Color) {
+// A horn that's rolling turns slowly about its axis, always the same way, to show all its sides.
+pub view Tile(horn: Horn, pose: Pose, pearl: Color, is_rolling: Bool = false) {
   var canvas: HTMLCanvasElement? = none
+  var spin = 0.0
+
+  task roll {
+    run while is_rolling
+
+    if frames.prefers_stillness() { return }
+    var clock = await frames.Ticker()
+    loop {
+      seconds = await clock.tick()
+      @spin += 1.4 * seconds
+    }
+  }
 
   task paint {
-    restart on @canvas, horn, pose
+    restart on @canvas, horn, pose, @spin
 
-    if @canvas is some(canvas) { horn_tile.draw(canvas, horn, pose, 0.0, pearl) }
+    if @canvas is some(canvas) { horn_tile.draw(canvas, horn, pose, @spin, pearl) }
   }
 
   <canvas width={horn_tile.size} height={horn_tile.size} on.mount={@canvas = element}></canvas>

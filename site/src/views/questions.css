@@ -1,3 +1,6 @@
+header { display: flex; align-items: center; justify-content: space-between; gap: 8px; min-height: 2rem }
+.flip { flex: none }
+
 .turns { display: grid; grid-template-columns: 1fr 1fr; gap: 10px }
 .turns button { height: 3.2rem; font-size: 1.05rem }
 .turns button:enabled { border-color: var(--gold); background: #ffcf5a1f; color: var(--gold) }

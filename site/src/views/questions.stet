@@ -3,19 +3,28 @@ import icons { Icon }
 import ../play
 import ../rules/horn { Turn }
 import ../rules/marking { Answer, Family }
+import ../tray
 import ../words
 import ./horns
 
 pub view Questions() {
   live unicorn = words.unicorns[play.game.round]
 
-  <h2 aria-live="polite">
-    if play.verdict is some(answer) {
-      {words.headline(answer, play.game.puzzle().answer())}
-    } else {
-      "Which horn made {@unicorn}'s hole?"
+  <header>
+    <h2 aria-live="polite">
+      if play.verdict is some(answer) {
+        {words.headline(answer, play.game.puzzle().answer())}
+      } else {
+        "Which horn made {@unicorn}'s hole?"
+      }
+    </h2>
+    if play.verdict is none {
+      <button class="flip small" aria-pressed={tray.is_flipped} on.click={tray.flip()}>
+        <Icon name={icons.arrow_left_right}/>
+        "End for end"
+      </button>
     }
-  </h2>
+  </header>
   <horns.Group/>
   if play.verdict is some(answer) { <Verdict answer={answer}/> } else { <Turns/> }
 }

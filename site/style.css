@@ -29,7 +29,7 @@ html, body, .game { background: var(--night) }
 .game > header { grid-column: 1 / -1; display: flex; align-items: center; gap: 8px 12px }
 h1 { margin-inline-end: auto; font-size: 1.7rem; font-style: italic; color: var(--gold) }
 h2 { font: 600 1.4rem/1.2 var(--font-heading); letter-spacing: 0 }
-.game p, .game h3 { margin: 0 }
+.game :is(p, h1, h2, h3) { margin: 0 }
 h3 { font: 600 1rem var(--font-sans); letter-spacing: 0 }
 
 .panel {

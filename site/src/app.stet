@@ -2,6 +2,7 @@
 import site
 import ./views/hole
 import ./views/questions
+import ./views/scene
 
 // The horns are drawn a pixel at a time in every frame, which is quicker as Wasm.
 const config = site.Config { base: "./", wasm: ["site/src/render/models"] }
@@ -9,7 +10,7 @@ const config = site.Config { base: "./", wasm: ["site/src/render/models"] }
 view Page() {
   <main class="dark game">
     <header><h1>"Unscrew the Unicorn"</h1></header>
-    <div class="scenes"><hole.Cutaway/></div>
+    <div class="scenes"><scene.Meadow/><hole.Cutaway/></div>
     <div class="bench"><questions.Questions/></div>
   </main>
 }

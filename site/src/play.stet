@@ -2,6 +2,7 @@
 import router
 import ./rules/game { Game, OakNumber }
 import ./rules/horn { Turn }
+import ./rules/marking { Answer }
 import ./rules/puzzle { Level }
 import ./rules/trial { Trial }
 import ./tray
@@ -17,6 +18,13 @@ pub var picked: Int? = none
 
 // The turn that the pointer or the focus is on, which the cutaway shows as an arrow.
 pub var considered: Turn? = none
+
+// An answer isn't counted while its horn is still trying the hole, which would spoil the suspense.
+pub live marked: List<Answer> = if @stage == :trying {
+  @game.answers[..@game.round]
+} else {
+  @game.answers[..]
+}
 
 pub live verdict = if @stage == :judged { @game.answers.last() } else { none }
 

@@ -1,4 +1,5 @@
 // The names and sentences that the page shows.
+import ./rules/game { Round, hole_count }
 import ./rules/horn { Horn, way_out }
 import ./rules/marking { Answer, Family, Mistake }
 import ./rules/trial { Trial }
@@ -7,6 +8,45 @@ pub const letters = ["A", "B", "C", "D", "E", "F"]
 
 // Whose hole each one is. The last of them is still stuck.
 pub const unicorns = ["Clover", "Bramble", "Juniper", "Thistle", "Marigold", "Humphrey"]
+
+pub fn question(round: Round) -> Text {
+  if round == hole_count - 1 { return "Which horn is just like Humphrey's?" }
+  "Which horn made {unicorns[round]}'s hole?"
+}
+
+// What Humphrey says, before a hole's verdict or after it.
+pub fn remark(round: Round, verdict: Answer?) -> Text {
+  answer = verdict else return pleas[round]
+  if answer.is_perfect() { return praise[round] }
+  if answer.has(:mirror) {
+    return "That one twists the other way. Even I can see it, and I'm facing a tree."
+  }
+
+  if not answer.is_right_about(:shape) {
+    return "The twist is right, but I heard that crunch from here."
+  }
+
+  if round == hole_count - 1 { return "Ow. Ow! Other way!" }
+  "Tighter? Please get that out of your system before my turn."
+}
+
+const pleas = [
+  "I'm Humphrey, and I'm stuck. The other five were pulled out, and their horns got muddled. Practise on their holes first, please.",
+  "In our defence, the tree came out of nowhere.",
+  "Count the ridges from one gold stripe to the next. I've had time to think about this.",
+  "Turn a horn end for end, and it still twists the same way. Try it.",
+  "No hurry. A squirrel has started keeping things in my ear.",
+  "My turn! A woodpecker has surveyed my hole. Find the horn like mine, and do think about the turn.",
+]
+
+const praise = [
+  "Clover has her horn back! There's hope for me yet.",
+  "That sounded like a fit. I can't really look round.",
+  "Beautifully done. Have you unscrewed many unicorns?",
+  "Thistle is thrilled. That's her thrilled face.",
+  "Lovely. Now, I don't like to make a fuss…",
+  "That's the one! That's the way! Quickly, before you forget!",
+]
 
 // The hand, the ridge count, the spacing and the taper.
 pub fn describe(horn: Horn) -> Text {

@@ -7,7 +7,7 @@ import ../rules/fit
 import ../rules/horn { Horn, Turn }
 import ../rules/pose { Pose }
 import ../rules/surface { length }
-import ../rules/trial { Stance, Trial, arrived }
+import ../rules/trial { Stance, Trial, arrived, rested }
 import ./cutaway
 import ./pen { Pen, Stamp, jitter, line, oval, shape, star, through }
 
@@ -29,7 +29,8 @@ pub fn draw(pen: Pen, trial: Trial, seconds: F64, pearl: Color) {
   draw_glitter(pen, trial.horn, stance)
   pen.restore()
 
-  if seconds >= arrived and stance.protrusion < 60.0 { compare(pen, trial, stance) }
+  is_leaving = trial.outcome() == :comes_out and seconds > rested
+  if seconds >= arrived and not is_leaving { compare(pen, trial, stance) }
   if stance.turning is some(turn) { draw_arrow(pen, turn, max(-76.0, -stance.protrusion - 13.0)) }
 }
 

@@ -15,7 +15,7 @@ pub const rested = 3.3
 const turned = 4.7
 
 // How much of a horn is outside once it has been unscrewed, and once it has been overtightened.
-const unscrewed = 72.0
+const unscrewed = 62.0
 const overtightened = -3.0
 
 // `turn` is none for a horn that's only being tried for size.

@@ -8,14 +8,12 @@ import ../words
 import ./horns
 
 pub view Questions() {
-  live unicorn = words.unicorns[play.game.round]
-
   <header>
     <h2 aria-live="polite">
       if play.verdict is some(answer) {
         {words.headline(answer, play.game.puzzle().answer())}
       } else {
-        "Which horn made {@unicorn}'s hole?"
+        {words.question(play.game.round)}
       }
     </h2>
     if play.verdict is none {

@@ -1,0 +1,23 @@
+.meadow { position: relative; container-type: inline-size; overflow: hidden; border-radius: 16px }
+.actors { position: absolute; inset: 0 }
+
+.speech {
+  position: absolute;
+  inset: auto 36% 56% auto;
+  max-width: 58%;
+  padding: 0.55em 0.9em;
+  border-radius: 1em;
+  background: #fffaf0;
+  font: italic max(0.72rem, 2.45cqw) / 1.25 var(--font-heading);
+  color: #2c2352;
+}
+
+.speech::after {
+  content: "";
+  position: absolute;
+  inset: calc(100% - 1px) 0.9em auto auto;
+  width: 1.2em;
+  height: 1em;
+  background: inherit;
+  clip-path: polygon(0 0, 80% 0, 100% 100%);
+}

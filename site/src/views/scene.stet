@@ -1,0 +1,51 @@
+// The meadow, and what the unicorn who's stuck has to say.
+import browser
+import ../frames
+import ../paint/landscape
+import ../paint/meadow
+import ../paint/pen { Stamp }
+import ../play
+import ../words
+
+pub view Meadow() {
+  var canvas: HTMLCanvasElement? = none
+  var seconds = 0.0
+  var horns = List<Stamp>()
+  live holes = play.game.puzzles.map(puzzle => puzzle.hole)
+  live marks = play.marked.map(answer => answer.is_perfect())
+
+  task keep_time {
+    if frames.prefers_stillness() { return }
+    var clock = await frames.Ticker()
+    loop {
+      step = await clock.tick()
+      @seconds += step
+    }
+  }
+
+  task cast_horns {
+    restart on @holes
+
+    @horns = @holes.map(hole => meadow.horn_stamp(hole))
+  }
+
+  task paint {
+    restart on @canvas, @seconds, @marks, play.game.round
+
+    pen = landscape.pen_for(@canvas else return) else return
+    meadow.draw(pen, @seconds, play.game.round, @marks, @horns)
+    meadow.draw_stuck(pen, @seconds)
+  }
+
+  <div class="meadow">
+    <canvas
+      width="1440"
+      height="680"
+      role="img"
+      aria-label="An oak at dusk, with five holes in its trunk, and a herd of unicorns"
+      on.mount={if landscape.pen_for(element) is some(pen) { landscape.draw(pen) }}
+    ></canvas>
+    <canvas class="actors" width="1440" height="680" on.mount={@canvas = element}></canvas>
+    <p class="speech">{words.remark(play.game.round, play.verdict)}</p>
+  </div>
+}

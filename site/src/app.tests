@@ -40,7 +40,7 @@ test "the right horn and the right turn are praised, and the next hole starts af
 test "the right horn with the wrong turn is a mistake of twist alone" {
   tab = open_oak()
   answer(tab, "B", "Clockwise")
-  expect tab.is_visible("The right horn, but that way tightens it.")
+  expect tab.is_visible("The correct horn, but that way tightens it.")
   expect tab.texts(css(".finding:not(.right) span")) == ["The way out is anticlockwise."]
 }
 

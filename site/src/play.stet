@@ -1,5 +1,7 @@
 // The state of the game that's being played.
 import router
+import ./frames
+import ./paint/escape
 import ./rules/game { Game, OakNumber }
 import ./rules/horn { Turn }
 import ./rules/marking { Answer }
@@ -8,7 +10,7 @@ import ./rules/trial { Trial }
 import ./tray
 import ./trying
 
-pub type Stage = choosing | trying | judged
+pub type Stage = choosing | trying | judged | freeing | finished
 
 pub var game = first_game()
 pub var stage = Stage.choosing
@@ -26,7 +28,7 @@ pub live marked: List<Answer> = if @stage == :trying {
   @game.answers[..]
 }
 
-pub live verdict = if @stage == :judged { @game.answers.last() } else { none }
+pub live verdict = if @stage is :judged | :freeing { @game.answers.last() } else { none }
 
 // An address such as /?oak=41&level=old gives everyone the same holes.
 fn first_game() -> Game {
@@ -71,9 +73,35 @@ task await_verdict {
 }
 
 pub fn go_on() {
-  if @stage != :judged or @game.is_complete() { return }
-  @game.advance()
-  start_choosing()
+  if @stage != :judged { return }
+  if @game.is_complete() {
+    @stage = :freeing
+  } else {
+    @game.advance()
+    start_choosing()
+  }
+}
+
+// The seconds since the last unicorn began to be unscrewed.
+pub var escape_seconds = 0.0
+pub live is_escaping = @stage is :freeing | :finished
+
+task free_unicorn {
+  run while @is_escaping
+
+  @escape_seconds = 0.0
+  if frames.prefers_stillness() {
+    @escape_seconds = escape.settles
+    @stage = :finished
+    return
+  }
+
+  var clock = await frames.Ticker()
+  loop {
+    step = await clock.tick()
+    @escape_seconds += step
+    if @escape_seconds >= escape.lands { @stage = :finished }
+  }
 }
 
 fn start_choosing() {

@@ -1,5 +1,5 @@
 // Helpers for the page tests.
-import test_tabs { BrowserTab, open_tab }
+import test_tabs { BrowserTab, css, open_tab, wait }
 
 // The sapling with this number has these horns. A star marks the one that made the hole.
 //
@@ -20,4 +20,28 @@ pub fn answer(tab: BrowserTab, letter: Str, turn: Str) {
   tab.click("Horn {letter}")
   tab.click(turn)
   tab.click("Skip")
+}
+
+pub const perfect_answers: List<(Text, Text)> = [
+  ("B", "Anticlockwise"),
+  ("C", "Anticlockwise"),
+  ("D", "Anticlockwise"),
+  ("C", "Clockwise"),
+  ("A", "Anticlockwise"),
+  ("A", "Anticlockwise"),
+]
+
+// Answers hole after hole, and stays at the last one's verdict.
+pub fn answer_all(tab: BrowserTab, answers: [(Text, Text)]) {
+  for i, (letter, turn) in answers {
+    if i > 0 { tab.click("Next hole") }
+    answer(tab, letter, turn)
+  }
+}
+
+// Plays a whole game, as far as its results.
+pub fn finish(tab: BrowserTab, answers: [(Text, Text)]) {
+  answer_all(tab, answers)
+  tab.click(css("button", showing: "Unscrew Humphrey"))
+  wait(5s)
 }

@@ -23,7 +23,7 @@ pub fn remark(round: Round, verdict: Answer?) -> Text {
   }
 
   if not answer.is_right_about(:shape) {
-    return "The twist is right, but I heard that crunch from here."
+    return "The twist is fine, but I heard that crunch from here."
   }
 
   if round == hole_count - 1 { return "Ow. Ow! Other way!" }
@@ -56,7 +56,7 @@ pub fn describe(horn: Horn) -> Text {
 // `fitting` is the position of the horn that made the hole.
 pub fn headline(answer: Answer, fitting: Int) -> Text {
   if answer.is_perfect() { return "A perfect fit, and out it comes!" }
-  if answer.position == fitting { return "The right horn, but that way tightens it." }
+  if answer.position == fitting { return "The correct horn, but that way tightens it." }
   "Horn {letters[answer.position]} binds. It was horn {letters[fitting]}."
 }
 
@@ -94,5 +94,18 @@ pub fn outcome(trial: Trial, position: Int) -> Text {
     :fits => "Horn {letters[position]} goes all the way home."
     :comes_out => "Horn {letters[position]} fits, and unscrews {way_out(trial.hole.hand).name}."
     :tightens => "Horn {letters[position]} fits, but that turn only drives it deeper."
+  }
+}
+
+// A tip about whatever went wrong most often.
+pub fn advice(answers: [Answer]) -> Text {
+  mistake =
+    marking.commonest_mistake(answers) else return "Not one slip. You have a true eye for a spiral."
+  match mistake {
+    :mirror => "Mirror images caught you out. The cutaway shows the far wall, so its grooves lean the opposite way from the stripes on the matching horn."
+    :turn => "The turn caught you out. A right-handed horn comes out anticlockwise, like a jam jar's lid, and a left-handed one clockwise."
+    :spacing => "Spacing caught you out. A horn that leans toward you looks shorter, so count its ridges from base to tip."
+    :taper => "Taper caught you out. Every horn has the same base, so compare how thick they are halfway along."
+    :ridges => "Ridge counts caught you out. Count from one gold stripe to the next."
   }
 }

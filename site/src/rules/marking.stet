@@ -55,3 +55,9 @@ pub fn times_right(answers: [Answer], family: Family) -> Int {
 }
 
 pub fn score(answers: [Answer]) -> Int { answers.count(answer => answer.is_perfect()) }
+
+// The first of the mistakes that were made most often.
+pub fn commonest_mistake(answers: [Answer]) -> Mistake? {
+  worst = try Mistake.all.min_by(mistake => -times_made(answers, mistake))
+  if times_made(answers, worst) > 0 { worst } else { none }
+}

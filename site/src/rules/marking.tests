@@ -26,4 +26,6 @@ test "the totals keep twist and shape apart" {
   expect times_right(answers, :twist) == 2
   expect times_right(answers, :shape) == 4
   expect score(answers) == 1
+  expect commonest_mistake(answers) == Mistake.turn
+  expect commonest_mistake(answers[..1]) is none
 }

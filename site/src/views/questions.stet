@@ -1,7 +1,7 @@
 // The two questions about a hole, and the verdict on their answers.
 import icons { Icon }
 import ../play
-import ../rules/horn { Turn }
+import ../rules/horn { Turn, way_out }
 import ../rules/marking { Answer, Family }
 import ../tray
 import ../words
@@ -68,7 +68,13 @@ view Verdict(answer: Answer) {
     }
     <footer>
       <p class="muted">"Pick any horn to try it in the hole."</p>
-      <button class="primary" autofocus on.click={play.go_on()}>"Next hole"</button>
+      <button class="primary" autofocus disabled={play.stage != :judged} on.click={play.go_on()}>
+        if play.game.is_complete() {
+          "Unscrew Humphrey {way_out(answer.hole.hand).name}"
+        } else {
+          "Next hole"
+        }
+      </button>
     </footer>
   </section>
 }

@@ -21,3 +21,5 @@
   background: inherit;
   clip-path: polygon(0 0, 80% 0, 100% 100%);
 }
+
+.free { inset: auto 46% 62% auto; max-width: 52% }

@@ -1,6 +1,7 @@
 // The meadow, and what the unicorn who's stuck has to say.
 import browser
 import ../frames
+import ../paint/escape
 import ../paint/landscape
 import ../paint/meadow
 import ../paint/pen { Stamp }
@@ -30,11 +31,16 @@ pub view Meadow() {
   }
 
   task paint {
-    restart on @canvas, @seconds, @marks, play.game.round
+    restart on @canvas, @seconds, @marks, play.game.round, play.is_escaping, play.escape_seconds
 
     pen = landscape.pen_for(@canvas else return) else return
+    if play.is_escaping { escape.draw_rainbow(pen, play.escape_seconds) }
     meadow.draw(pen, @seconds, play.game.round, @marks, @horns)
-    meadow.draw_stuck(pen, @seconds)
+    if play.is_escaping and @horns.last() is some(horn) {
+      escape.draw(pen, play.escape_seconds, play.game.puzzle().hole, horn)
+    } else {
+      meadow.draw_stuck(pen, @seconds)
+    }
   }
 
   <div class="meadow">
@@ -46,6 +52,10 @@ pub view Meadow() {
       on.mount={if landscape.pen_for(element) is some(pen) { landscape.draw(pen) }}
     ></canvas>
     <canvas class="actors" width="1440" height="680" on.mount={@canvas = element}></canvas>
-    <p class="speech">{words.remark(play.game.round, play.verdict)}</p>
+    match play.stage {
+      :freeing => {}
+      :finished => <p class="speech free">"Free! Now, who's for a run at that elm?"</p>
+      else => <p class="speech">{words.remark(play.game.round, play.verdict)}</p>
+    }
   </div>
 }

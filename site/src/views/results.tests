@@ -1,0 +1,41 @@
+import test_tabs { css, wait }
+import ../playing { answer_all, finish, open_oak, perfect_answers }
+
+with test_tabs
+
+test "the results count each kind of mistake, and keep twist apart from shape" {
+  tab = open_oak()
+  finish(tab, [
+    ("B", "Anticlockwise"),  // This is perfect.
+    ("A", "Clockwise"),      // The mirror image, turned the wrong way.
+    ("D", "Clockwise"),      // The right horn, turned the wrong way.
+    ("B", "Clockwise"),      // The wrong spacing and count.
+    ("C", "Clockwise"),      // Everything is wrong.
+    ("A", "Anticlockwise"),  // This is perfect.
+  ])
+  expect tab.texts(css("h2")) == ["Humphrey is free! 2 of 6 were perfect."]
+  expect tab.texts(css(".twist .total")) == ["3 of 6 correct"]
+  expect tab.texts(css(".twist dl div")) == ["Mirror-image horn 2", "Turned the wrong way 3"]
+  expect tab.texts(css(".shape .total")) == ["4 of 6 correct"]
+  expect tab.texts(css(".shape dl div"))
+    == ["Wrong spacing 2", "Wrong taper 1", "Wrong ridge count 2"]
+  expect tab.texts(css(".marks")) == [
+    "✓ Twist ✓ Shape", "✗ Twist ✓ Shape", "✗ Twist ✓ Shape", "✓ Twist ✗ Shape", "✗ Twist ✗ Shape",
+    "✓ Twist ✓ Shape",
+  ]
+  expect tab.has_text(css(".advice"), "like a jam jar")
+
+  tab.click("Replay Thistle's hole")
+  tab.click("Skip")
+  expect tab.has_text(css("figcaption"), "Horn B binds")
+}
+
+test "Humphrey is unscrewed the true way, whatever was answered, before the results are shown" {
+  tab = open_oak()
+  answer_all(tab, perfect_answers[..5] + [("C", "Clockwise")])
+  tab.click("Unscrew Humphrey anticlockwise")
+  wait(2s)
+  expect tab.count(css(".families")) == 0 and tab.is_disabled("Unscrew Humphrey anticlockwise")
+  wait(3s)
+  expect tab.count(css(".families")) == 1
+}

@@ -26,8 +26,6 @@ html, body, .game { background: var(--night) }
   padding: 12px 20px;
 }
 
-.game > header { grid-column: 1 / -1; display: flex; align-items: center; gap: 8px 12px }
-h1 { margin-inline-end: auto; font-size: 1.7rem; font-style: italic; color: var(--gold) }
 h2 { font: 600 1.4rem/1.2 var(--font-heading); letter-spacing: 0 }
 .game :is(p, h1, h2, h3) { margin: 0 }
 h3 { font: 600 1rem var(--font-sans); letter-spacing: 0 }
@@ -49,5 +47,5 @@ canvas { display: block; width: 100%; height: auto }
 @media (max-width: 52rem) {
   .game { grid-template-columns: minmax(0, 1fr); gap: 8px; max-width: 36rem; padding: 8px 10px }
   .scenes, .bench { gap: 8px }
-  h1 { font-size: 1.2rem }
+  h2 { font-size: 1.1rem }
 }

@@ -7,6 +7,7 @@ import ./rules/horn { Turn }
 import ./rules/marking { Answer }
 import ./rules/puzzle { Level }
 import ./rules/trial { Trial }
+import ./saved
 import ./tray
 import ./trying
 
@@ -30,6 +31,8 @@ pub live marked: List<Answer> = if @stage == :trying {
 
 pub live verdict = if @stage is :judged | :freeing { @game.answers.last() } else { none }
 
+pub live is_under_way = not @game.answers.is_empty() and not @is_escaping
+
 // An address such as /?oak=41&level=old gives everyone the same holes.
 fn first_game() -> Game {
   level = Level.from_name(router.query("level") else "") else Level.sapling
@@ -38,6 +41,11 @@ fn first_game() -> Game {
 }
 
 fn any_oak() -> OakNumber { 1 + Random.below(999_999) }
+
+pub fn start(level: Level) {
+  @game = Game(level, any_oak())
+  start_choosing()
+}
 
 // Once the verdict is in, any horn can be tried in the hole, and that isn't marked.
 pub fn pick(position: Int) {
@@ -69,6 +77,7 @@ pub fn replay(round: Int) {
 task await_verdict {
   run while @stage == :trying and trying.is_over
 
+  if @game.is_complete() { saved.record(@game.level, marking.score(@game.answers)) }
   @stage = :judged
 }
 

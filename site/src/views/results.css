@@ -28,3 +28,6 @@ li button {
 li button:hover { border-color: var(--gold) }
 b { display: flex; align-items: center; gap: 6px }
 .marks { font-size: 0.78rem; color: var(--good) }
+
+footer { display: flex; flex-wrap: wrap; justify-content: end; gap: 8px }
+footer .ghost { margin-inline-end: auto }

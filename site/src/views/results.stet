@@ -1,12 +1,16 @@
 // The results, which keep mistakes about the twist apart from mistakes about the shape.
+import browser
 import icons { Icon }
+import widgets/toasts
 import ../play
 import ../rules/game { hole_count }
 import ../rules/marking { Answer, Family, Mistake }
+import ../rules/puzzle { Level }
 import ../words
 
 pub view Results() {
   live answers = play.game.answers
+  live harder = Level.all.get(Int(play.game.level) + 1)
 
   <h2 id="results" tabindex="-1" autofocus>
     "Humphrey is free! {marking.score(@answers)} of {hole_count} were perfect."
@@ -18,6 +22,27 @@ pub view Results() {
   <ol aria-label="Holes">
     for round, answer in @answers key round { <Hole round={round} answer={answer}/> }
   </ol>
+  <footer>
+    <button class="ghost" on.click={copy_link()}><Icon name={icons.link}/>"Share this oak"</button>
+    <button class.primary={@harder is none} on.click={play.start(play.game.level)}>
+      "Play again"
+    </button>
+    if @harder is some(level) {
+      <button class="primary" on.click={play.start(level)}>"Next: {level.label}"</button>
+    }
+  </footer>
+}
+
+action copy_link() {
+  skip if running
+
+  here = "{window.location.origin}{window.location.pathname}"
+  link = "{here}?oak={play.game.number}&level={play.game.level.name}"
+  if await Clipboard.write(link) {
+    toasts.show("Link copied. It opens these same six holes.", kind: :success)
+  } else {
+    toasts.show("This browser wouldn't copy the link, which is {link}", kind: :error, duration: 0s)
+  }
 }
 
 view Totals(family: Family, answers: List<Answer>) {

@@ -39,3 +39,16 @@ test "Humphrey is unscrewed the true way, whatever was answered, before the resu
   wait(3s)
   expect tab.count(css(".families")) == 1
 }
+
+test "a finished oak can be shared, and the next one starts from nothing" {
+  tab = open_oak()
+  finish(tab, perfect_answers)
+  tab.click("Share this oak")
+  expect (tab.copied() else "").ends_with("/?oak=3&level=sapling")
+
+  tab.click("Next: Old oak")
+  wait(5s)
+  expect tab.texts(css(".progress")) == ["Hole 1 of 6 · 0 perfect"]
+  expect tab.texts(css(".segmented [aria-pressed=true]")) == ["Old oak"]
+  expect tab.is_visible("Which horn made Clover's hole?")
+}

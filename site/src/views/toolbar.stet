@@ -1,0 +1,40 @@
+// The bar along the top, which has the title, the progress and the choice of oak.
+import widgets/dialog
+import ../play
+import ../rules/game { hole_count }
+import ../rules/marking
+import ../rules/puzzle { Level }
+import ../saved
+
+pub view Toolbar() {
+  <header>
+    <h1>"Unscrew the Unicorn"</h1>
+    <p class="progress">
+      "Hole {play.game.round + 1} of {hole_count} · {marking.score(play.marked)} perfect"
+    </p>
+    <div class="segmented" role="group" aria-label="Level">
+      for level in Level.all {
+        <button aria-pressed={level == play.game.level} on.click={change_level(level)}>
+          {level.label}
+          if saved.best(level) is some(best) { <small title="Your best">" ★{best}"</small> }
+        </button>
+      }
+    </div>
+  </header>
+}
+
+action change_level(level: Level) {
+  skip if running
+
+  if play.is_under_way {
+    is_sure = await dialog.confirm(
+      "Leave this oak?",
+      detail: "Your answers so far will be lost.",
+      accept: "Start a new oak",
+      decline: "Keep playing",
+    )
+    if not is_sure { return }
+  }
+
+  play.start(level)
+}

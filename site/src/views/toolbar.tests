@@ -1,0 +1,41 @@
+import test_tabs { css }
+import ../playing { answer, finish, open_oak, perfect_answers }
+
+with test_tabs
+
+test "the progress counts an answer once its verdict is in" {
+  tab = open_oak()
+  tab.click("Horn B")
+  tab.click("Anticlockwise")
+  expect tab.texts(css(".progress")) == ["Hole 1 of 6 · 0 perfect"]
+  tab.click("Skip")
+  tab.click("Next hole")
+  answer(tab, "A", "Anticlockwise")
+  expect tab.texts(css(".progress")) == ["Hole 2 of 6 · 1 perfect"]
+}
+
+test "changing level asks first, if there are answers to lose" {
+  tab = open_oak()
+  tab.click("Ancient oak")
+  expect tab.count(css(".horn")) == 6
+
+  // The horn is still trying the hole when the oak is left.
+  tab.click("Horn F")
+  tab.click("Clockwise")
+  tab.click("Old oak")
+  tab.click("Keep playing")
+  expect tab.count(css(".horn")) == 6
+  tab.click("Old oak")
+  tab.click("Start a new oak")
+  expect tab.count(css(".horn")) == 4 and tab.is_disabled("Clockwise")
+  expect tab.texts(css("figcaption")) == ["You see the far wall. The near half has been cut away."]
+}
+
+test "the best score for a level is kept, and a worse game in another tab doesn't replace it" {
+  set_time_limit(120s)
+  (tab, other) = (open_oak(), open_oak())
+  finish(tab, perfect_answers)
+  finish(other, perfect_answers[..5] + [("B", "Clockwise")])
+  tab.reload()
+  expect tab.texts(css(".segmented button")) == ["Sapling ★6", "Old oak", "Ancient oak"]
+}

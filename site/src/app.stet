@@ -2,6 +2,7 @@
 import site
 import widgets/dialog
 import widgets/toasts
+import ./keys
 import ./play
 import ./views/hole
 import ./views/questions
@@ -13,7 +14,7 @@ import ./views/toolbar
 const config = site.Config { base: "./", wasm: ["site/src/render/models"] }
 
 view Page() {
-  <main class="dark game">
+  <main class="dark game" on.keydown={keys.press(event)}>
     <toolbar.Toolbar/>
     <div class="scenes"><scene.Meadow/><hole.Cutaway/></div>
     <div class="bench">

@@ -12,6 +12,7 @@ pub const height = 600
 pub const scale = 6.4
 pub const mouth = 88.0
 const half_height = F64(height) / scale / 2.0
+pub const middle = F64(width) / scale / 2.0 - mouth
 const far_edge = F64(width) / scale - mouth
 
 pub fn pen_for(canvas: HTMLCanvasElement) -> Pen? {
@@ -26,6 +27,10 @@ pub fn draw_oak(pen: Pen, hole: Horn) {
   draw_open_air(pen)
   draw_grain(pen)
   draw_bark(pen)
+  draw_hole(pen, hole)
+}
+
+pub fn draw_hole(pen: Pen, hole: Horn) {
   Stamp(models.hole_sprite(hole, scale)).press(pen, length / 2.0, 0.0)
   shade_under_lip(pen, cut_edge(hole))
   line(pen, "#4a2a14", 0.55, cut_edge(hole))

@@ -1,12 +1,16 @@
 // The bar along the top, which has the title, the progress and the choice of oak.
+import icons { Icon }
 import widgets/dialog
 import ../play
 import ../rules/game { hole_count }
 import ../rules/marking
 import ../rules/puzzle { Level }
 import ../saved
+import ./guide
 
 pub view Toolbar() {
+  var is_guide_open = false
+
   <header>
     <h1>"Unscrew the Unicorn"</h1>
     <p class="progress">
@@ -20,7 +24,12 @@ pub view Toolbar() {
         </button>
       }
     </div>
+    <button aria-label="How to play" on.click={@is_guide_open = true}>
+      <Icon name={icons.book_open}/>
+      <span class="wide-only">"How to play"</span>
+    </button>
   </header>
+  if @is_guide_open { <guide.Guide on.close={@is_guide_open = false}/> }
 }
 
 action change_level(level: Level) {

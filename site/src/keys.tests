@@ -1,0 +1,22 @@
+import test_tabs { css }
+import ./playing { open_oak }
+
+with test_tabs
+
+test "a hole can be played from the keyboard, and keys that don't apply do nothing" {
+  tab = open_oak()
+  for key in ["right", "f", "s", "a", "b", "left", "right", "c", "s"] { tab.press(key) }
+  expect tab.is_visible("A perfect fit, and out it comes!")
+  tab.press("enter")
+  expect tab.texts(css(".progress")) == ["Hole 2 of 6 · 1 perfect"]
+}
+
+test "the guide explains the turns, and keeps the keys from the game while it's open" {
+  tab = open_oak()
+  tab.click("How to play")
+  expect tab.texts(css("dialog figcaption"))[..2]
+    == ["left-handed: comes out clockwise", "right-handed: comes out anticlockwise"]
+  tab.press("a")
+  tab.click("Back to the oak")
+  expect tab.count(css("dialog")) == 0 and tab.is_disabled("Clockwise")
+}

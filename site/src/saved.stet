@@ -11,6 +11,11 @@ data Bests { by_level: Map<Text, Score> = Map() }
 Bests is Json
 
 live bests = storage.slot("bests", Bests {})
+live muted = storage.slot("muted", false)
+
+pub live is_muted = @muted.value
+
+pub fn toggle_sound() { @muted.set(not @is_muted) }
 
 pub fn best(level: Level) -> Int? { @bests.value.by_level.get(level.name) }
 

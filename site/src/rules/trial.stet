@@ -9,7 +9,7 @@ import ./surface { length }
 pub type Outcome = binds | fits | comes_out | tightens
 
 // The second at which each part of a trial ends.
-const lined_up = 0.8
+pub const lined_up = 0.8
 pub const arrived = 2.6
 pub const rested = 3.3
 const turned = 4.7

@@ -6,6 +6,7 @@ import ../rules/game { hole_count }
 import ../rules/marking
 import ../rules/puzzle { Level }
 import ../saved
+import ../sound
 import ./guide
 
 pub view Toolbar() {
@@ -28,6 +29,7 @@ pub view Toolbar() {
       <Icon name={icons.book_open}/>
       <span class="wide-only">"How to play"</span>
     </button>
+    <sound.Switch/>
   </header>
   if @is_guide_open { <guide.Guide on.close={@is_guide_open = false}/> }
 }

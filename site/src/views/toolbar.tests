@@ -39,3 +39,11 @@ test "the best score for a level is kept, and a worse game in another tab doesn'
   tab.reload()
   expect tab.texts(css(".segmented button")) == ["Sapling ★6", "Old oak", "Ancient oak"]
 }
+
+test "the sound stays off once it's been turned off" {
+  tab = open_oak()
+  expect tab.attribute("Sound", "aria-pressed") == "true"
+  tab.click("Sound")
+  tab.reload()
+  expect tab.attribute("Sound", "aria-pressed") == "false"
+}

@@ -15,15 +15,25 @@
 
 html, body, .game { background: var(--night) }
 
+/* The page is always at dusk, so the look's grays are replaced with its blues. */
+:root, .dark {
+  --background: #14172b;
+  --popover: #1f2342;
+  --secondary: #2d325c;
+  --muted: #262b50;
+  --accent: #383e6b;
+  --border: #383e6b;
+  --muted-foreground: #b0b6e6;
+}
+
 /* The columns are as wide as they can be while the whole game still fits the window's height. */
 .game {
   display: grid;
   grid-template-columns: minmax(0, 1.42fr) minmax(0, 1fr);
   gap: 12px 20px;
-  align-content: start;
   max-width: max(62rem, 166dvh);
   margin: 0 auto;
-  padding: 12px 20px;
+  padding: clamp(12px, 10dvh - 56px, 64px) 20px 12px;
 }
 
 h2 { font: 600 1.4rem/1.2 var(--font-heading); letter-spacing: 0 }
@@ -44,8 +54,13 @@ h3 { font: 600 1rem var(--font-sans); letter-spacing: 0 }
 .scenes, .bench { display: flex; flex-direction: column; gap: 12px }
 canvas { display: block; width: 100%; height: auto }
 
+/* Six horns need more room than four. */
+.game.ancient { grid-template-columns: minmax(0, 1fr) minmax(0, 1.08fr); max-width: max(62rem, 185dvh) }
+
 @media (max-width: 52rem) {
-  .game { grid-template-columns: minmax(0, 1fr); gap: 8px; max-width: 36rem; padding: 8px 10px }
+  .game, .game.ancient { grid-template-columns: minmax(0, 1fr); gap: 8px; max-width: 36rem; padding: 8px 10px }
   .scenes, .bench { gap: 8px }
   h2 { font-size: 1.1rem }
+  h3 { font-size: 0.9rem }
+  .panel { padding: 10px 12px }
 }

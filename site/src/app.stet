@@ -14,7 +14,11 @@ import ./views/toolbar
 const config = site.Config { base: "./", wasm: ["site/src/render/models"] }
 
 view Page() {
-  <main class="dark game" on.keydown={keys.press(event)}>
+  <main
+    class="dark game"
+    class.ancient={play.game.level == :ancient}
+    on.keydown={keys.press(event)}
+  >
     <toolbar.Toolbar/>
     <div class="scenes"><scene.Meadow/><hole.Cutaway/></div>
     <div class="bench">

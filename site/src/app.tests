@@ -1,5 +1,5 @@
 import test_tabs { css, open_tab }
-import ./playing { answer, open_oak }
+import ./playing { answer, finish, open_oak, perfect_answers }
 
 with test_tabs
 
@@ -54,4 +54,27 @@ test "a wrong horn is explained, and every horn is then described" {
   ]
   expect tab.texts(css(".fitting small")) == ["right-handed, 4 medium ridges, slender"]
   expect tab.count(css(".horn small")) == 4
+}
+
+test "a laptop shows the whole game without scrolling" {
+  tab = open_oak(level: each("sapling", "ancient"))
+  tab.resize(1366, 700)
+  answer(tab, "C", "Clockwise")
+  box = tab.bounding_box(css("main"))
+  expect box.y + box.height <= 700.0
+}
+
+test "nothing spills off a small phone, from the first hole to the results" {
+  set_time_limit(120s)
+  tab = open_oak()
+  tab.resize(340, 640)
+  expect not tab.overflows_horizontally(css("html"))
+  expect tab.bounding_box(css(".speech")).y >= tab.bounding_box(css(".meadow")).y
+  finish(tab, perfect_answers)
+  expect not tab.overflows_horizontally(css("html"))
+}
+
+test "random clicks and keys break nothing" {
+  set_time_limit(240s)
+  open_oak(level: "ancient").run_random_steps(60)
 }

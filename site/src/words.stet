@@ -23,7 +23,7 @@ pub fn remark(round: Round, verdict: Answer?) -> Text {
   }
 
   if not answer.is_right_about(:shape) {
-    return "The twist is fine, but I heard that crunch from here."
+    return "I heard that crunch from here. Have another look at the ridges."
   }
 
   if round == hole_count - 1 { return "Ow. Ow! Other way!" }

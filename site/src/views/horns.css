@@ -11,7 +11,7 @@
   transition: border-color 0.15s, box-shadow 0.15s;
 }
 
-.six .horn { padding: 22px 0 30px }
+.six .horn { padding: 6px 0 22px }
 .horn:hover { border-color: #8189cf }
 .horn[aria-pressed="true"] { border-color: var(--gold); box-shadow: 0 0 18px -4px var(--gold) }
 .horn canvas { max-width: 25dvh; margin: auto; filter: drop-shadow(0 6px 5px #0b0c1c) }
@@ -38,4 +38,11 @@ small {
   line-height: 1.2;
   text-align: center;
   color: #dfe2ff;
+}
+
+@media (max-width: 52rem) {
+  .horns { gap: 6px }
+  .horn, .six .horn { padding: 0 }
+  .horn canvas { max-width: max(8rem, 16dvh) }
+  small { position: static; display: block; font-size: 0.65rem }
 }

@@ -12,7 +12,7 @@ pub view Results() {
   live answers = play.game.answers
   live harder = Level.all.get(Int(play.game.level) + 1)
 
-  <h2 id="results" tabindex="-1" autofocus>
+  <h2 tabindex="-1" autofocus>
     "Humphrey is free! {marking.score(@answers)} of {hole_count} were perfect."
   </h2>
   <div class="families">

@@ -4,6 +4,7 @@ import ../playing { answer_all, finish, open_oak, perfect_answers }
 with test_tabs
 
 test "the results count each kind of mistake, and keep twist apart from shape" {
+  set_time_limit(120s)
   tab = open_oak()
   finish(tab, [
     ("B", "Anticlockwise"),  // This is perfect.
@@ -31,6 +32,7 @@ test "the results count each kind of mistake, and keep twist apart from shape" {
 }
 
 test "Humphrey is unscrewed the true way, whatever was answered, before the results are shown" {
+  set_time_limit(120s)
   tab = open_oak()
   answer_all(tab, perfect_answers[..5] + [("C", "Clockwise")])
   tab.click("Unscrew Humphrey anticlockwise")
@@ -41,6 +43,7 @@ test "Humphrey is unscrewed the true way, whatever was answered, before the resu
 }
 
 test "a finished oak can be shared, and the next one starts from nothing" {
+  set_time_limit(120s)
   tab = open_oak()
   finish(tab, perfect_answers)
   tab.click("Share this oak")

@@ -23,3 +23,7 @@
 }
 
 .free { inset: auto 46% 62% auto; max-width: 52% }
+
+@container (max-width: 30rem) {
+  .speech { max-width: 62%; padding: 0.4em 0.7em; font-size: 3.1cqw }
+}

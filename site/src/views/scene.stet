@@ -24,6 +24,13 @@ pub view Meadow() {
     }
   }
 
+  // On a phone, the meadow may have been scrolled away.
+  task show_escape {
+    run while play.is_escaping
+
+    Window.scroll_into_view("meadow")
+  }
+
   task cast_horns {
     restart on @holes
 
@@ -43,7 +50,7 @@ pub view Meadow() {
     }
   }
 
-  <div class="meadow">
+  <div id="meadow" class="meadow">
     <canvas
       width="1440"
       height="680"

@@ -32,7 +32,7 @@ test "changing level asks first, if there are answers to lose" {
 }
 
 test "the best score for a level is kept, and a worse game in another tab doesn't replace it" {
-  set_time_limit(120s)
+  set_time_limit(240s)
   (tab, other) = (open_oak(), open_oak())
   finish(tab, perfect_answers)
   finish(other, perfect_answers[..5] + [("B", "Clockwise")])

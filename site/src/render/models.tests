@@ -83,3 +83,13 @@ expect red_pixels(
   Horn { hand: :right, ridges: 4, spacing: :wide, taper: :slender },
   Horn { hand: :left, ridges: 3, spacing: :close, taper: :stout },
 ) > 40
+
+test "a horn's gold stays in the gold groove as it screws in" {
+  horn = Horn { hand: each(Hand.left, Hand.right), ridges: 4, spacing: :medium, taper: :even }
+  groove = if horn.hand == :right { 28.5 } else { 50.5 }
+  for protrusion in [0.0, 7.0, 11.0, 30.0] {
+    picture = trial_sprite(horn, horn, Stance { protrusion }, pearl, 2.0)
+    color = picture.color_at(vec3(groove + protrusion - 60.0, 0.0, 0.0)) else panic("no horn there")
+    expect is_gold(color)
+  }
+}

@@ -83,3 +83,21 @@ test "someone who asks for less motion gets the verdict at once" {
   expect caption(tab) == "Horn B fits, but that turn only drives it deeper."
   expect tab.is_visible("Next hole")
 }
+
+test "the dots cross the near side the way that the matching horn's gold does" {
+  tab = open_oak()
+
+  // Clover's horn is right-handed, so its gold comes down toward the tip, crossing the axis at
+  // 28.5.
+  expect color(tab, ".overlay", 22.6, -11.7).a > 0 and color(tab, ".overlay", 22.6, 11.7).a == 0
+}
+
+test "the arrow for clockwise comes over the top toward the viewer, and the other from below" {
+  tab = open_oak()
+  tab.click("Horn A")
+  for (turn, side) in [("Clockwise", -1.0), ("Anticlockwise", 1.0)] {
+    tab.hover(turn)
+    expect color(tab, ".overlay", -17.4, side * 23.4).a == 255
+    expect color(tab, ".overlay", -17.4, side * -23.4).a == 0
+  }
+}

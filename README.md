@@ -44,8 +44,8 @@ Proved, in site/src/rules:
 
 - **Exactly one horn in a group matches the hole** in twist, ridge count and spacing, and that one
   matches its taper too.
-- **No pose is within 50° of end on,** even in the middle of a move. That the twist can still be
-  read at that limit is only tested, from the pixels.
+- **No pose is within 50° of end on,** even in the middle of a move. That a horn is drawn at its
+  pose's tilt, and that its twist still shows in the pixels at the limit, are only tested.
 - **No pose is a mirror image,** end for end or otherwise, so turning a horn can't change its hand.
   That's proved of the three directions that a pose gives, from a fact about sines that's checked on
   every call. That the drawn horn keeps its hand is only tested.

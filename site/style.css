@@ -16,7 +16,7 @@
 html, body, .game { background: var(--night) }
 
 /* The page is always at dusk, so the look's grays are replaced with its blues. */
-:root, .dark {
+.dark {
   --background: #14172b;
   --popover: #1f2342;
   --secondary: #2d325c;

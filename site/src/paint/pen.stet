@@ -5,7 +5,7 @@ import ../render/sprite { Sprite }
 
 pub type Pen = CanvasRenderingContext2D
 
-pub const serif = `"Iowan Old Style", "Palatino Linotype", Palatino, Georgia, serif`
+const serif = `"Iowan Old Style", "Palatino Linotype", Palatino, Georgia, serif`
 
 // Puts a sprite's pixels on a canvas of their own, from which they can be blended into a picture.
 pub type Stamp { image: OffscreenCanvas, left: F64, top: F64, width: F64, height: F64 }

@@ -5,7 +5,7 @@ import ./horn { Horn }
 import ./surface { length }
 
 // Oak gives this much before it stops a horn.
-pub const give = 1.2
+const give = 1.2
 
 // A horn is screwed in by its own thread, so that it would have no spin left once it was home.
 pub fn spin_at(horn: Horn, protrusion: F64) -> F64 {

@@ -26,10 +26,10 @@ pub fn Puzzle.new(level: Level, edit rng: Rng) -> Puzzle {
 
   var horns = lineup(level, edit rng)
   hole = horns[rng.below(horns.size)]
-  prove horns.count(horn => horn.matches(hole)) == 1
   rng.shuffle(edit horns)
-  prove horns.count(horn => horn.matches(hole)) == 1
   candidates = scatter(horns, level, edit rng)
+
+  // Neither shuffling the horns nor giving them poses changes how many match.
   prove candidates.map(candidate => candidate.horn).count(horn => horn.matches(hole)) == 1
   Puzzle { hole, candidates }
 }

@@ -25,6 +25,12 @@ test "end for end, the tip is where the base was" (heading: i16) {
   expect (pose.frame().axis + pose.end_for_end().frame().axis).length() < 1e-9
 }
 
+test "a pose's tilt is the angle between its axis and the picture" (heading: i16) {
+  tilt = each(-40.0, 0.0, 17.0, 40.0)
+  axis = Pose { heading: F64(heading), tilt }.frame().axis
+  expect (axis.z / axis.length()).asin().to_degrees().is_near(tilt, 1e-9)
+}
+
 test "seen from behind the base, `around` grows clockwise" {
   // With the tip pointing right, someone behind the base has the viewer on their right hand.
   frame = Pose {}.frame()

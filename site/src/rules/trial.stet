@@ -16,7 +16,7 @@ const turned = 4.7
 
 // How much of a horn is outside once it has been unscrewed, and once it has been overtightened.
 const unscrewed = 62.0
-const overtightened = -3.0
+const overtightened = -1.2
 
 // `turn` is none for a horn that's only being tried for size.
 pub type Trial {

@@ -1,12 +1,33 @@
 // These read the pixels, since a picture can be mirrored though every number behind it is right.
+import ../eye { Paint, Subject, every_horn }
 import ../rules/horn { Hand }
 import ../rules/pose { Frame }
 
 const pearl = Color.of(0xd9c8ff)
 
-// This goes by hue, so that a highlight or a shadow makes no difference. Wood is redder than gold.
-fn is_gold(color: Color) -> Bool {
-  color.red > color.blue + 20.0 and (color.green - color.blue) / (color.red - color.blue) > 0.6
+fn is_gold(color: Color) -> Bool { eye.is_gold(color.red, color.green, color.blue) }
+
+fn seen_in(picture: Sprite, subject: Subject, heading: F64) -> Horn? {
+  sighting = eye.look(subject, heading, (x, y) => {
+    color = picture.color_at(vec3(x, y, 0.0)) else return Paint.nothing
+    if is_gold(color) { :gold } else { :plain }
+  })
+
+  sighting?.horn
+}
+
+test "every kind of horn can be told from all the others, flat or at the steepest tilts" {
+  set_time_limit(120s)
+  tilt = each(-40.0, 0.0, 40.0)
+  for i, horn in every_horn() {
+    pose = Pose { heading: 47.0 * F64(i), tilt }
+    expect seen_in(horn_sprite(horn, pose, F64(i), pearl, 2.0), :horn(tilt), pose.heading) == horn
+  }
+}
+
+test "every kind of hole can be told from all the others" {
+  set_time_limit(120s)
+  for hole in every_horn() { expect seen_in(hole_sprite(hole, 2.0), :hole, 0.0) == hole }
 }
 
 // Whether each point is gold, along a line that runs beside the axis in the picture.

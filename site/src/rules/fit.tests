@@ -1,10 +1,4 @@
-import ./horn { Hand, Spacing, Taper }
-
-fn every_horn() -> List<Horn> {
-  Hand.all.flat_map(hand => [2, 3, 4].flat_map(ridges => Spacing.all.flat_map(spacing => {
-    Taper.all.map(taper => Horn { hand, ridges, spacing, taper })
-  })))
-}
+import ../eye { every_horn }
 
 test "a horn goes all the way into its own hole, and never touches the wood on the way" {
   for horn in every_horn() {

@@ -25,9 +25,14 @@ pub fn every_horn() -> List<Horn> {
   })))
 }
 
-// This goes by hue, so that a highlight or a shadow makes no difference. Wood is redder than gold.
-pub fn is_gold(red: F64, green: F64, blue: F64) -> Bool {
-  red > blue + 20.0 and (green - blue) / (red - blue) > 0.6
+// On a horn, gold is the only warm color, even deep in a groove. In a hole, the wood is warm too.
+pub fn paint_of(subject: Subject, red: F64, green: F64, blue: F64) -> Paint {
+  is_gold = match subject {
+    :horn(_) => red > blue + 30.0 and green > blue
+    :hole => green > 2.0 * blue + 12.0
+  }
+
+  if is_gold { :gold } else { :plain }
 }
 
 // `paint_at` is given x and y from the middle of the axis, with y up, and the axis points `heading`
@@ -46,19 +51,20 @@ pub fn look(subject: Subject, heading: F64, paint_at: fn(F64, F64) -> Paint) -> 
 }
 
 fn outline_misses(dots: [Dot], subject: Subject, taper: Taper) -> Int {
-  dots.count(dot => (spot_behind(dot, subject, taper) is none) != (dot.paint == :nothing))
+  dots.count(dot => (spot_behind(dot, subject, taper, 0.8) is none) != (dot.paint == :nothing))
 }
 
 // Every spin is tried, so a hand can only be told by how the stripes lean.
 fn read_stripes(dots: [Dot], subject: Subject, taper: Taper) -> Sighting? {
+  // A stripe's edges are down in the grooves.
   spots = dots.filter_map(dot => {
-    spot = try spot_behind(dot, subject, taper)
+    spot = try spot_behind(dot, subject, taper, 2.6)
     if dot.paint == :nothing or spot.along < 2.0 { none } else { (spot, dot.paint == :gold) }
   })
 
   guesses = every_horn()
     .filter(horn => horn.taper == taper)
-    .flat_map(horn => List.filled_by(32, i => Sighting { horn, spin: F64(i) / 32.0 }))
+    .flat_map(horn => List.filled_by(64, i => Sighting { horn, spin: F64(i) / 64.0 }))
   best = try guesses.min_by(guess => stripe_misses(spots, guess))
   if stripe_misses(spots, best) > spots.size / 8 { none } else { best }
 }
@@ -75,8 +81,9 @@ fn is_on_gold_ridge(spot: Spot, guess: Sighting) -> Bool {
   (start - guess.spin).floor_mod(1.0) < 1.0 / ridges
 }
 
-// Follows the line of sight through a dot, to where it meets a smooth cone.
-fn spot_behind(dot: Dot, subject: Subject, taper: Taper) -> Spot? {
+// Follows the line of sight through a dot, to where it meets a smooth cone that is `inset` below
+// the tops of the ridges.
+fn spot_behind(dot: Dot, subject: Subject, taper: Taper, inset: F64) -> Spot? {
   (tilt, toward_viewer) = match subject {
     :horn(degrees) => (degrees.to_radians(), 1.0)
     :hole => (0.0, -1.0)
@@ -87,7 +94,7 @@ fn spot_behind(dot: Dot, subject: Subject, taper: Taper) -> Spot? {
     near = dot.up * sin / cos - toward_viewer * F64(step) / 4.0
     (along, front) = (60.0 + dot.up * cos + near * sin, near * cos - dot.up * sin)
     if along < 0.0 or along > 120.0 { continue }
-    if front.hypot(dot.right) > 19.0 * (1.0 - along / 120.0).pow(taper.power) - 0.8 { continue }
+    if front.hypot(dot.right) > 19.0 * (1.0 - along / 120.0).pow(taper.power) - inset { continue }
 
     // Seen from below an upright horn, clockwise runs across its front from left to right.
     return Spot { along, turns: dot.right.atan2(front) / tau }

@@ -1,16 +1,19 @@
 // These read the pixels, since a picture can be mirrored though every number behind it is right.
 import ../eye { Paint, Subject, every_horn }
-import ../rules/horn { Hand }
+import ../rules/horn { Hand, Spacing }
 import ../rules/pose { Frame }
 
 const pearl = Color.of(0xd9c8ff)
 
-fn is_gold(color: Color) -> Bool { eye.is_gold(color.red, color.green, color.blue) }
+// This goes by hue, so that a highlight or a shadow makes no difference. Wood is redder than gold.
+fn is_gold(color: Color) -> Bool {
+  color.red > color.blue + 20.0 and (color.green - color.blue) / (color.red - color.blue) > 0.6
+}
 
 fn seen_in(picture: Sprite, subject: Subject, heading: F64) -> Horn? {
   sighting = eye.look(subject, heading, (x, y) => {
     color = picture.color_at(vec3(x, y, 0.0)) else return Paint.nothing
-    if is_gold(color) { :gold } else { :plain }
+    eye.paint_of(subject, color.red, color.green, color.blue)
   })
 
   sighting?.horn
@@ -23,6 +26,24 @@ test "every kind of horn can be told from all the others, flat or at the steepes
     pose = Pose { heading: 47.0 * F64(i), tilt }
     expect seen_in(horn_sprite(horn, pose, F64(i), pearl, 2.0), :horn(tilt), pose.heading) == horn
   }
+}
+
+type Lean = Int where -40 <= it <= 40
+
+// Three wide ridges climb as steeply as four medium ones, and only the gold's width tells them
+// apart.
+test "horns that are equally steep can be told apart" (heading: u8, lean: Lean, spin: u8) {
+  (ridges, spacing) = each((3, Spacing.wide), (4, Spacing.medium))
+  horn = Horn { hand: :left, ridges, spacing, taper: :even }
+  pose = Pose { heading: F64(heading), tilt: F64(lean) }
+  picture = horn_sprite(horn, pose, F64(spin), pearl, 2.0)
+  expect seen_in(picture, :horn(pose.tilt), pose.heading) == horn
+}
+
+test "four medium ridges aren't taken for three wide ones when the horn leans away" {
+  horn = Horn { hand: :left, ridges: 4, spacing: :medium, taper: :even }
+  expect seen_in(horn_sprite(horn, Pose { tilt: -26.0 }, 81.0, pearl, 2.0), :horn(-26.0), 0.0)
+    == horn
 }
 
 test "every kind of hole can be told from all the others" {

@@ -1,5 +1,8 @@
 import test_tabs { BrowserTab, css, wait }
+import ../looking { hole_on_screen, look_at, tile }
 import ../playing { answer, open_oak }
+import ../rules/game { Game }
+import ../rules/puzzle { Level }
 
 with test_tabs
 
@@ -35,4 +38,70 @@ test "a second press in the middle of the turn brings them back" {
   tab.click("End for end")
   wait(2s)
   expect points_right(tab)
+}
+
+// The horns that the group shows, if they're drawn in these poses.
+fn horns_on_screen(tab: BrowserTab, poses: [Pose]) -> List<Horn?> {
+  List.filled_by(poses.size, i => {
+    look_at(tab, tile(".horn:nth-child({i + 1}) canvas", poses[i]))?.horn
+  })
+}
+
+// Only the poses come from the game, to say where to look. The answers come from the pixels.
+test "someone who goes by the pictures alone gets every hole right" {
+  set_time_limit(240s)
+  tab = open_oak(level: "ancient")
+  for round, puzzle in Game(:ancient, 3).puzzles {
+    if round > 0 { tab.click("Next hole") }
+    hole = hole_on_screen(tab) else panic("the cutaway shows no hole")
+    horns = horns_on_screen(tab, puzzle.candidates.map(candidate => candidate.pose))
+    expect horns.count(horn => horn == hole) == 1
+
+    position = horns.find(some(hole)) else panic("no horn looks like the hole")
+    answer(
+      tab,
+      words.letters[position],
+      if hole.hand == :right { "Anticlockwise" } else { "Clockwise" },
+    )
+    expect tab.is_visible("A perfect fit, and out it comes!")
+
+    // Each horn is then described as what it looked like.
+    expect tab.texts(css(".horn small")) == horns.filter_map(seen => {
+      horn = try seen
+      "{horn.hand.name}-handed, {horn.ridges} {horn.spacing.name} ridges, {horn.taper.name}"
+    })
+  }
+}
+
+test "each horn on the screen is the one that was dealt, end for end and halfway round" {
+  set_time_limit(240s)
+  level = each(Level.sapling, Level.old, Level.ancient)
+  tab = open_oak(level: level.name)
+  tab.set_frame_rate(20)
+  dealt = Game(level, 3).puzzle().candidates
+  horns = dealt.map(candidate => some(candidate.horn))
+
+  tab.click("End for end")
+  wait(450ms)
+  halfway = dealt.map(candidate => Pose { heading: candidate.pose.heading + 90.0, tilt: 0.0 })
+  expect horns_on_screen(tab, halfway) == horns
+
+  wait(1s)
+  reversed = dealt.map(candidate => {
+    Pose { heading: candidate.pose.heading + 180.0, tilt: -candidate.pose.tilt }
+  })
+
+  expect horns_on_screen(tab, reversed) == horns
+}
+
+test "the horn that's picked rolls, and is still the same horn" {
+  tab = open_oak(level: "old")
+  dealt = Game(:old, 3).puzzle().candidates[1]
+  place = tile("[aria-label='Horn B'] canvas", dealt.pose)
+  still = look_at(tab, place)
+  tab.click("Horn B")
+  wait(2s)
+  rolled = look_at(tab, place)
+  expect still?.horn == dealt.horn and rolled?.horn == dealt.horn
+  expect rolled?.spin != still?.spin
 }

@@ -1,0 +1,28 @@
+import test_tabs { BrowserTab, css }
+import ../playing { answer, open_oak }
+
+with test_tabs
+
+// The outline of the icon in an element, as an SVG path.
+fn icon(tab: BrowserTab, parent: Str) -> Text {
+  tab.attribute(css("{parent} svg path"), "d") else panic("there's no icon")
+}
+
+test "each turn's icon goes round the way that its button says" {
+  tab = open_oak()
+  expect tab.texts(css(".turns button")) == ["Anticlockwise", "Clockwise"]
+
+  // An arrow begins with its arc, whose fifth number is 1 if it's drawn clockwise.
+  expect icon(tab, ".turns button:first-child").starts_with("M3 12a9 9 0 1 0")
+  expect icon(tab, ".turns button:last-child").starts_with("M21 12a9 9 0 1 1")
+}
+
+test "the verdict puts its tick and its cross beside the right halves of the answer" {
+  (letter, right, wrong) = each(("A", "Shape", "Twist"), ("D", "Twist", "Shape"))
+  tab = open_oak()
+  answer(tab, letter, "Anticlockwise")
+  expect tab.texts(css(".finding.right strong")) == [right]
+  expect tab.texts(css(".finding:not(.right) strong")) == [wrong]
+  expect icon(tab, ".finding.right").starts_with("M20 6 9 17")
+  expect icon(tab, ".finding:not(.right)").starts_with("M18 6 6 18")
+}

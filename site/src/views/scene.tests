@@ -1,12 +1,21 @@
-import test_tabs { BrowserTab, css }
-import ../playing { answer, open_oak }
+import test_tabs { BrowserTab, TestColor, css, wait }
+import ../eye { Sighting }
+import ../looking { Place, look_at }
+import ../playing { answer, answer_all, open_oak }
+import ../rules/horn { Horn, Turn }
+import ../rules/pose { Pose }
 
 with test_tabs
 
-// What's in the hole that is at this point of the meadow, which is 720 wide.
-fn filling(tab: BrowserTab, x: F64, y: F64) -> Text {
+// The color at a point of the meadow, which is 720 wide.
+fn actors_color(tab: BrowserTab, x: F64, y: F64) -> TestColor {
   scale = tab.bounding_box(css(".actors")).width / 720.0
-  color = tab.color_at(css(".actors"), x * scale, y * scale)
+  tab.color_at(css(".actors"), x * scale, y * scale)
+}
+
+// What's in the hole that is at this point.
+fn filling(tab: BrowserTab, x: F64, y: F64) -> Text {
+  color = actors_color(tab, x, y)
   if color.r > 240 { "flower" } else if color.r > 160 { "cork" } else { "nothing" }
 }
 
@@ -23,4 +32,79 @@ test "a hole blooms or is corked, but not before its verdict" {
   expect filling(tab, 574.0, 200.0) == "nothing"
   expect tab.texts(css(".speech"))
     == ["Tighter? Please get that out of your system before my turn."]
+}
+
+fn has_clover_a_horn(tab: BrowserTab) -> Bool {
+  List
+    .filled_by(16, i => actors_color(tab, 69.0 + F64(i) / 2.0, 192.0))
+    .any(color => color.a == 255)
+}
+
+test "a unicorn's horn would give her hole away, so she doesn't wear it until the verdict" {
+  tab = open_oak()
+  tab.click("Horn B")
+  tab.click("Anticlockwise")
+  expect not has_clover_a_horn(tab)
+  tab.click("Skip")
+  tab.click("Next hole")
+  expect has_clover_a_horn(tab)
+}
+
+// Humphrey's horn in a sapling and an old oak, and the way that it comes out.
+const endings: List<(Text, Horn, Turn)> = [
+  ("sapling", Horn { hand: :right, ridges: 4, spacing: :wide, taper: :stout }, :anticlockwise),
+  ("old", Horn { hand: :left, ridges: 2, spacing: :wide, taper: :stout }, :clockwise),
+]
+
+// Every answer is the same guess, which is the wrong horn and the wrong turn for Humphrey.
+fn reach_ending(level: Str, way_out: Turn) -> BrowserTab {
+  tab = open_oak(level)
+  wrong_way = if way_out == :clockwise { "Anticlockwise" } else { "Clockwise" }
+  answer_all(tab, List.filled(6, ("B", wrong_way)))
+  tab
+}
+
+// How far across the meadow the base of his horn is, as he backs out.
+fn brow_at(seconds: F64) -> F64 { 503.0 - 43.0 * (seconds / 3.0).powi(2) }
+
+fn spinning_horn(tab: BrowserTab, seconds: F64) -> Sighting {
+  place = Place { canvas: ".actors", x: 2.0 * brow_at(seconds) + 60.0, y: 440.0, scale: 1.0 }
+  look_at(tab, place) else panic("his horn isn't there")
+}
+
+test "Humphrey's horn and its arrow both turn the way that the button names" {
+  set_time_limit(240s)
+  (level, horn, way_out) = endings[each(0, 1)]
+  tab = reach_ending(level, way_out)
+  tab.set_frame_rate(10)
+  tab.click("Unscrew Humphrey {way_out.name}")
+  wait(2800ms)
+  earlier = spinning_horn(tab, 2.8)
+  wait(100ms)
+  later = spinning_horn(tab, 2.9)
+  expect earlier.horn == horn and later.horn == horn
+
+  // By now it makes a quarter of a turn in each frame.
+  turned = (later.spin - earlier.spin).floor_mod(1.0)
+  expect turned.is_near(if way_out == :clockwise { 0.25 } else { 0.75 }, 0.05)
+
+  // As in the cutaway, the arrow for clockwise comes over the top toward the viewer.
+  (above, below) = (220.0 - 37.4, 220.0 + 37.4)
+  is_arrow = [above, below].map(y => {
+    actors_color(tab, brow_at(2.9) - 202.6, y) == TestColor { r: 255, g: 207, b: 90, a: 255 }
+  })
+
+  expect is_arrow == [way_out == :clockwise, way_out == :anticlockwise]
+}
+
+test "once he's free, Humphrey wears the horn that made his hole" {
+  set_time_limit(120s)
+  (level, horn, way_out) = endings[1]
+  tab = reach_ending(level, way_out)
+
+  // With less motion, he's at once in his last pose, and stays there.
+  tab.set_reduced_motion(true)
+  tab.click("Unscrew Humphrey {way_out.name}")
+  place = Place { canvas: ".actors", x: 840.2, y: 260.1, scale: 1.0, pose: Pose { heading: 73.9 } }
+  expect look_at(tab, place)?.horn == horn
 }

@@ -4,8 +4,8 @@ import ./eye { Paint, Sighting, Subject }
 import ./rules/horn { Horn }
 import ./rules/pose { Pose }
 
-// Where a horn should be on a canvas. `x` and `y` are the middle of its axis, and `scale` is the size
-// of one of its units, all in the canvas's own pixels.
+// Where a horn should be on a canvas. `x` and `y` are the middle of its axis, and `scale` is the
+// size of one of its units, all in the canvas's own pixels.
 pub data Place { canvas: Text, x: F64, y: F64, scale: F64, pose: Pose = Pose {} }
 
 pub fn tile(canvas: Str, pose: Pose) -> Place {
@@ -34,9 +34,11 @@ fn scan(
 ) -> Sighting? {
   canvas = css(place.canvas)
   box = tab.bounding_box(canvas)
-  (across, down) = (box.width / pixels(tab, canvas, "width"), box.height / pixels(tab, canvas, "height"))
+  (across, down) =
+    (box.width / pixels(tab, canvas, "width"), box.height / pixels(tab, canvas, "height"))
   eye.look(subject, place.pose.heading, (x, y) => {
-    color = tab.color_at(canvas, (place.x + x * place.scale) * across, (place.y - y * place.scale) * down)
+    color =
+      tab.color_at(canvas, (place.x + x * place.scale) * across, (place.y - y * place.scale) * down)
     if is_background(color) { return Paint.nothing }
     eye.paint_of(subject, F64(color.r), F64(color.g), F64(color.b))
   })

@@ -2,7 +2,7 @@
 import router
 import ./frames
 import ./paint/escape
-import ./rules/game { Game, OakNumber }
+import ./rules/game { Game, OakNumber, Round }
 import ./rules/horn { Turn }
 import ./rules/marking { Answer }
 import ./rules/puzzle { Level }
@@ -32,6 +32,24 @@ pub live marked: List<Answer> = if @stage == :trying {
 pub live verdict = if @stage is :judged | :freeing { @game.answers.last() } else { none }
 
 pub live is_under_way = not @game.answers.is_empty() and not @is_escaping
+
+// A hole can be answered for just as long as its horns are offered.
+tested claim (@stage == :choosing) == not @game.is_answered()
+tested claim if @is_escaping { @game.is_complete() }
+
+// The horn in the cutaway belongs with its hole, which is this round's until the results.
+tested claim if trying.shown is some(shown) {
+  puzzles = if @stage == :finished {
+    @game.puzzles[..]
+  } else {
+    @game.puzzles[@game.round..=@game.round]
+  }
+
+  puzzles.any(puzzle => {
+    puzzle.hole == shown.trial.hole
+      and puzzle.candidates.get(shown.position)?.horn == shown.trial.horn
+  })
+}
 
 // An address such as /?oak=41&level=old gives everyone the same holes.
 fn first_game() -> Game {
@@ -68,10 +86,8 @@ pub fn answer(turn: Turn) {
 }
 
 // Shows the trial of the answer that was given for a hole.
-pub fn replay(round: Int) {
-  given = @game.answers[round]
-  candidate = @game.puzzles[round].candidates[given.position]
-  trying.start(Trial(given.hole, candidate, given.turn), given.position)
+pub fn replay(round: Round) {
+  trying.start(@game.trial_of(round), @game.answers[round].position)
 }
 
 task await_verdict {

@@ -3,6 +3,7 @@ import random
 import ./horn { Turn }
 import ./marking { Answer }
 import ./puzzle { Level, Puzzle }
+import ./trial { Trial }
 
 pub const hole_count = 6
 pub type Round = Int where 0 <= it < hole_count
@@ -28,6 +29,9 @@ pub type Game {
   }
 
 pub fn Game.new(level: Level, number: OakNumber) -> Game {
+  claim result.level == level and result.number == number
+  claim result.round == 0 and result.answers.is_empty()
+
   var rng = random.stream(number, Int(level))
   var puzzles = List<Puzzle>()
   for _ in 0..hole_count { puzzles.push(Puzzle(level, edit rng)) }
@@ -48,6 +52,7 @@ pub fn Game.answer(edit self, position: Int, turn: Turn) -> Bool {
   }
 
   claim every i, earlier in old @answers { @answers[i] == earlier }
+  claim identical(self, Game { ..old self, answers: @answers })
 
   if @is_answered() { return false }
   candidate = @puzzle().candidates.get(position) else return false
@@ -55,9 +60,20 @@ pub fn Game.answer(edit self, position: Int, turn: Turn) -> Bool {
   true
 }
 
+// The trial of the answer that was given for a hole, which is the same whenever it's replayed.
+pub fn Game.trial_of(self, round: Round) -> Trial {
+  require round < @answers.size
+
+  claim result.hole == @puzzles[round].hole
+  claim result.horn == @answers[round].horn and result.turn == @answers[round].turn
+
+  given = @answers[round]
+  Trial(given.hole, @puzzles[round].candidates[given.position], given.turn)
+}
+
 // Moves to the next hole, if this one has been answered and there is another.
 pub fn Game.advance(edit self) {
-  claim @answers == old @answers
+  claim identical(self, Game { ..old self, round: @round })
   claim @round == min(@answers.size, hole_count - 1)
 
   if @is_answered() and not @is_last_round() { @round += 1 }

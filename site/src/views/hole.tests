@@ -1,5 +1,7 @@
 import test_tabs { BrowserTab, TestColor, css, wait }
-import ../playing { answer, open_oak }
+import ../looking { in_cutaway, look_at }
+import ../playing { answer, answer_all, open_oak, perfect_answers }
+import ../rules/horn { Horn }
 
 with test_tabs
 
@@ -100,4 +102,19 @@ test "the arrow for clockwise comes over the top toward the viewer, and the othe
     expect color(tab, ".overlay", -17.4, side * 23.4).a == 255
     expect color(tab, ".overlay", -17.4, side * -23.4).a == 0
   }
+}
+
+test "the horn that comes out of the hole is the one that was picked, under its own turn's arrow" {
+  set_time_limit(120s)
+  (holes, horn) = each(
+    (1, Horn { hand: :right, ridges: 4, spacing: :medium, taper: :slender }),
+    (4, Horn { hand: :left, ridges: 4, spacing: :medium, taper: :even }),
+  )
+
+  tab = open_oak()
+  answer_all(tab, perfect_answers[..holes])
+  expect look_at(tab, in_cutaway(".overlay", protrusion: 62.0))?.horn == horn
+  side = if horn.hand == :left { -1.0 } else { 1.0 }
+  expect color(tab, ".overlay", -70.4, side * 23.4).a == 255
+  expect color(tab, ".overlay", -70.4, side * -23.4).a == 0
 }

@@ -1,19 +1,23 @@
 import test_tabs { css, wait }
+import ../looking { hole_on_screen }
 import ../playing { answer_all, finish, open_oak, perfect_answers }
+import ../rules/game { Game }
 
 with test_tabs
+
+const mixed_answers: List<(Text, Text)> = [
+  ("B", "Anticlockwise"),  // This is perfect.
+  ("A", "Clockwise"),      // The mirror image, turned the wrong way.
+  ("D", "Clockwise"),      // The right horn, turned the wrong way.
+  ("B", "Clockwise"),      // The wrong spacing and count.
+  ("C", "Clockwise"),      // Everything is wrong.
+  ("A", "Anticlockwise"),  // This is perfect.
+]
 
 test "the results count each kind of mistake, and keep twist apart from shape" {
   set_time_limit(120s)
   tab = open_oak()
-  finish(tab, [
-    ("B", "Anticlockwise"),  // This is perfect.
-    ("A", "Clockwise"),      // The mirror image, turned the wrong way.
-    ("D", "Clockwise"),      // The right horn, turned the wrong way.
-    ("B", "Clockwise"),      // The wrong spacing and count.
-    ("C", "Clockwise"),      // Everything is wrong.
-    ("A", "Anticlockwise"),  // This is perfect.
-  ])
+  finish(tab, mixed_answers)
   expect tab.texts(css("h2")) == ["Humphrey is free! 2 of 6 were perfect."]
   expect tab.texts(css(".twist .total")) == ["3 of 6 correct"]
   expect tab.texts(css(".twist dl div")) == ["Mirror-image horn 2", "Turned the wrong way 3"]
@@ -29,6 +33,29 @@ test "the results count each kind of mistake, and keep twist apart from shape" {
   tab.click("Replay Thistle's hole")
   tab.click("Skip")
   expect tab.has_text(css("figcaption"), "Horn B binds")
+}
+
+test "a replay tries the horn that was picked in its own hole, and turns it the way that was said" {
+  set_time_limit(120s)
+  tab = open_oak()
+  finish(tab, mixed_answers)
+  replays = [
+    ("Clover", "Horn B fits, and unscrews anticlockwise."),
+    ("Bramble", "Horn A binds where it's red. Its gold should follow the dots."),
+    ("Juniper", "Horn D fits, but that turn only drives it deeper."),
+    ("Thistle", "Horn B binds where it's red. Its gold should follow the dots."),
+    ("Marigold", "Horn C binds where it's red. Its gold should follow the dots."),
+    ("Humphrey", "Horn A fits, and unscrews anticlockwise."),
+  ]
+
+  for round, (unicorn, caption) in replays {
+    tab.click("Replay {unicorn}'s hole")
+    tab.click("Skip")
+    expect tab.texts(css("figcaption")) == [caption]
+    expect hole_on_screen(tab) == Game(:sapling, 3).puzzles[round].hole
+  }
+
+  expect tab.texts(css("h2")) == ["Humphrey is free! 2 of 6 were perfect."]
 }
 
 test "Humphrey is unscrewed the true way, whatever was answered, before the results are shown" {

@@ -14,11 +14,36 @@ pub table Mistake | family: Family | label: Str {
   ridges          | :shape         | "Wrong ridge count"
 }
 
+// Left and right are matters of twist, and nothing else is.
+claim every mistake: Mistake { (mistake.family == :twist) == (mistake is :mirror | :turn) }
+
 // `position` is where the chosen horn lay in its group.
 pub data Answer { hole: Horn, position: Int, horn: Horn, turn: Turn }
 
+// What each mistake means. It's kept apart from `Answer.has`, so that a slip can't change both.
+spec fn was_made(answer: Answer, mistake: Mistake) -> Bool {
+  (horn, hole) = (answer.horn, answer.hole)
+  match mistake {
+    :mirror => (horn.hand == :right) != (hole.hand == :right)
+    :turn => (answer.turn == :clockwise) == (hole.hand == :right)
+    :spacing => Horn { ..hole, spacing: horn.spacing } != hole
+    :taper => Horn { ..hole, taper: horn.taper } != hole
+    :ridges => Horn { ..hole, ridges: horn.ridges } != hole
+  }
+}
+
+spec fn was_right(answer: Answer, family: Family) -> Bool {
+  (horn, hole) = (answer.horn, answer.hole)
+  match family {
+    :twist => horn.hand == hole.hand and (answer.turn == :anticlockwise) == (hole.hand == :right)
+    :shape => Horn { ..horn, hand: hole.hand } == hole
+  }
+}
+
 // The turn is marked against the hole, since that's what a horn has to come out of.
 pub fn Answer.has(self, mistake: Mistake) -> Bool {
+  claim result == was_made(self, mistake)
+
   match mistake {
     :mirror => @horn.hand != @hole.hand
     :turn => @turn != way_out(@hole.hand)
@@ -28,14 +53,18 @@ pub fn Answer.has(self, mistake: Mistake) -> Bool {
   }
 }
 
-pub fn Answer.mistakes(self) -> List<Mistake> { Mistake.all.filter(mistake => @has(mistake)) }
+pub fn Answer.mistakes(self) -> List<Mistake> {
+  // Each mistake that was made is named once, and no other is.
+  claim every mistake: Mistake {
+    result.count(named => named == mistake) == if was_made(self, mistake) { 1 } else { 0 }
+  }
+
+  Mistake.all.filter(mistake => @has(mistake))
+}
 
 pub fn Answer.is_right_about(self, family: Family) -> Bool {
   // The twist is marked without regard to the shape, and the shape without regard to the twist.
-  claim result == match family {
-    :twist => @horn.hand == @hole.hand and (@turn == :anticlockwise) == (@hole.hand == :right)
-    :shape => Horn { ..@horn, hand: @hole.hand } == @hole
-  }
+  claim result == was_right(self, family)
 
   Mistake.all.all(mistake => mistake.family != family or not @has(mistake))
 }
@@ -47,17 +76,52 @@ pub fn Answer.is_perfect(self) -> Bool {
 }
 
 pub fn times_made(answers: [Answer], mistake: Mistake) -> Int {
+  claim result == answers.count(answer => was_made(answer, mistake))
+
   answers.count(answer => answer.has(mistake))
 }
 
 pub fn times_right(answers: [Answer], family: Family) -> Int {
+  claim result == answers.count(answer => was_right(answer, family))
+
   answers.count(answer => answer.is_right_about(family))
 }
 
-pub fn score(answers: [Answer]) -> Int { answers.count(answer => answer.is_perfect()) }
+pub fn score(answers: [Answer]) -> Int {
+  claim result == answers.count(answer => was_right(answer, :twist) and was_right(answer, :shape))
+
+  answers.count(answer => answer.is_perfect())
+}
 
 // The first of the mistakes that were made most often.
 pub fn commonest_mistake(answers: [Answer]) -> Mistake? {
+  claim (result is none) == answers.all(answer => answer.is_perfect())
+  claim if result is some(commonest) {
+    times_made(answers, commonest) > 0
+      and every other: Mistake { times_made(answers, other) <= times_made(answers, commonest) }
+  }
+
   worst = try Mistake.all.min_by(mistake => -times_made(answers, mistake))
   if times_made(answers, worst) > 0 { worst } else { none }
+}
+
+// Someone who always got the twist right is never blamed for it, in a count or in the advice,
+// whatever else went wrong. The same goes for the shape.
+pub proof fn blames_only_what_went_wrong(answers: [Answer], family: Family) {
+  require answers.all(answer => was_right(answer, family))
+
+  claim times_right(answers, family) == answers.size
+  claim every mistake: Mistake {
+    if mistake.family == family {
+      times_made(answers, mistake) == 0 and commonest_mistake(answers) != mistake
+    }
+  }
+}
+
+// A hole that isn't counted as correct always has a mistake of that family to show for it.
+pub proof fn explains_every_lost_mark(answers: [Answer]) {
+  claim answers.size - times_right(answers, :twist)
+    <= times_made(answers, :mirror) + times_made(answers, :turn)
+  claim answers.size - times_right(answers, :shape)
+    <= times_made(answers, :spacing) + times_made(answers, :taper) + times_made(answers, :ridges)
 }

@@ -99,13 +99,34 @@ pub fn outcome(trial: Trial, position: Int) -> Text {
 
 // A tip about whatever went wrong most often.
 pub fn advice(answers: [Answer]) -> Text {
-  mistake =
-    marking.commonest_mistake(answers) else return "Not one slip. You have a true eye for a spiral."
-  match mistake {
-    :mirror => "Mirror images caught you out. The cutaway shows the far wall, so its grooves lean the opposite way from the stripes on the matching horn."
-    :turn => "The turn caught you out. A right-handed horn comes out anticlockwise, like a jam jar's lid, and a left-handed one clockwise."
-    :spacing => "Spacing caught you out. A horn that leans toward you looks shorter, so count its ridges from base to tip."
-    :taper => "Taper caught you out. Every horn has the same base, so compare how thick they are halfway along."
-    :ridges => "Ridge counts caught you out. Count from one gold stripe to the next."
+  claim result
+    == if marking.commonest_mistake(answers) is some(mistake) { tip(mistake) } else { no_slips }
+
+  tip(marking.commonest_mistake(answers) else return no_slips)
+}
+
+const no_slips = "Not one slip. You have a true eye for a spiral."
+
+table tip(mistake: Mistake) -> Str {
+  :mirror  => "Mirror images caught you out. The cutaway shows the far wall, so its grooves lean the opposite way from the stripes on the matching horn."
+  :turn    => "The turn caught you out. A right-handed horn comes out anticlockwise, like a jam jar's lid, and a left-handed one clockwise."
+  :spacing => "Spacing caught you out. A horn that leans toward you looks shorter, so count its ridges from base to tip."
+  :taper   => "Taper caught you out. Every horn has the same base, so compare how thick they are halfway along."
+  :ridges  => "Ridge counts caught you out. Count from one gold stripe to the next."
+}
+
+// A tip never blames the twist for a mistake of shape, or the shape for a mistake of twist.
+claim every mistake: Mistake {
+  every family: Family {
+    speaks_of(tip(mistake), family) == (mistake.family == family)
   }
+}
+
+spec fn speaks_of(text: Str, family: Family) -> Bool {
+  terms = match family {
+    :twist => ["Mirror", "mirror", "handed", "clockwise", "Twist", "twist", "turn"]
+    :shape => ["Spacing", "spacing", "Taper", "taper", "Ridge", "ridge"]
+  }
+
+  terms.any(term => text.contains(term))
 }

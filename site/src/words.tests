@@ -1,3 +1,6 @@
+import ./eye { every_horn }
+import ./rules/horn { Turn }
+
 const hole = Horn { hand: :left, ridges: 3, spacing: :medium, taper: :even }
 
 fn shape_of(horn: Horn) -> Text {
@@ -12,3 +15,72 @@ expect shape_of(Horn { ..hole, spacing: :close, taper: :stout })
 
 expect shape_of(Horn { ..hole, spacing: :wide, taper: :slender })
   == "Its ridges are too far apart. It's too slender."
+
+fn advice_for(horn: Horn, turn: Turn = :clockwise) -> Text {
+  advice([Answer { hole, position: 0, horn, turn }])
+}
+
+test "the advice names the mistake that was made" {
+  expect advice_for(hole).starts_with("Not one slip.")
+  expect advice_for(hole.mirrored()).starts_with("Mirror images caught you out.")
+  expect advice_for(Horn { ..hole, spacing: :wide }).starts_with("Spacing caught you out.")
+  expect advice_for(Horn { ..hole, taper: :stout }).starts_with("Taper caught you out.")
+  expect advice_for(Horn { ..hole, ridges: 2 }).starts_with("Ridge counts caught you out.")
+  expect advice_for(hole, turn: :anticlockwise)
+    .starts_with("The turn caught you out. A right-handed horn comes out anticlockwise,")
+}
+
+fn every_answer() -> List<Answer> {
+  every_horn().flat_map(made => every_horn().flat_map(horn => {
+    Turn.all.map(turn => Answer { hole: made, position: 0, horn, turn })
+  }))
+}
+
+test "what's said about the twist depends on the hands and the turn, and never on the shape" {
+  for answer in every_answer() {
+    said = match (answer.hole.hand, answer.horn.hand, answer.turn) {
+      (:left, :left, :clockwise) => "It's left-handed, and comes out clockwise."
+      (:left, :left, :anticlockwise) => "The way out is clockwise."
+      (:left, :right, :clockwise) => "Your horn is right-handed, but the hole is left-handed."
+      (:left, :right, :anticlockwise) =>
+        "Your horn is right-handed, but the hole is left-handed. The way out is clockwise."
+      (:right, :right, :anticlockwise) => "It's right-handed, and comes out anticlockwise."
+      (:right, :right, :clockwise) => "The way out is anticlockwise."
+      (:right, :left, :anticlockwise) => "Your horn is left-handed, but the hole is right-handed."
+      (:right, :left, :clockwise) =>
+        "Your horn is left-handed, but the hole is right-handed. The way out is anticlockwise."
+    }
+
+    expect explain(answer, :twist) == said
+  }
+}
+
+test "what's said about the shape never depends on the twist" {
+  for answer in every_answer() {
+    untwisted = Answer {
+      hole: Horn { ..answer.hole, hand: :left },
+      position: 0,
+      horn: Horn { ..answer.horn, hand: :left },
+      turn: :clockwise,
+    }
+
+    expect explain(answer, :shape) == explain(untwisted, :shape)
+  }
+}
+
+test "Humphrey only complains about what really went wrong" {
+  for answer in every_answer() {
+    is_way_out = (answer.turn == :clockwise) == (answer.hole.hand == :left)
+    start = if answer.horn.hand != answer.hole.hand {
+      "That one twists the other way."
+    } else if answer.horn != answer.hole {
+      "I heard that crunch"
+    } else if is_way_out {
+      "That's the one!"
+    } else {
+      "Ow. Ow! Other way!"
+    }
+
+    expect remark(5, answer).starts_with(start)
+  }
+}

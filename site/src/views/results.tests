@@ -19,8 +19,11 @@ test "the results count each kind of mistake, and keep twist apart from shape" {
   tab = open_oak()
   finish(tab, mixed_answers)
   expect tab.texts(css("h2")) == ["Humphrey is free! 2 of 6 were perfect."]
+  expect tab.texts(css(".segmented button"))[0] == "Sapling ★2"
+  expect tab.texts(css(".twist h3")) == ["Left and right"]
   expect tab.texts(css(".twist .total")) == ["3 of 6 correct"]
   expect tab.texts(css(".twist dl div")) == ["Mirror-image horn 2", "Turned the wrong way 3"]
+  expect tab.texts(css(".shape h3")) == ["Spacing, taper and ridges"]
   expect tab.texts(css(".shape .total")) == ["4 of 6 correct"]
   expect tab.texts(css(".shape dl div"))
     == ["Wrong spacing 2", "Wrong taper 1", "Wrong ridge count 2"]

@@ -15,6 +15,18 @@ test "the address chooses the level, and nonsense in it is ignored" {
   expect open_tab("/?oak=-1&level=elm").count(css(".horn")) == 4
 }
 
+test "an address opens the oak that its number and level have always given" {
+  (address, hole) = each(
+    ("/?oak=1", "right-handed, 4 medium ridges, even"),
+    ("/?oak=41&level=old", "left-handed, 4 medium ridges, even"),
+    ("/?level=ancient&oak=999999", "right-handed, 4 close ridges, stout"),
+  )
+
+  tab = open_tab(address)
+  answer(tab, "A", "Clockwise")
+  expect tab.texts(css(".fitting small")) == [hole]
+}
+
 test "a turn can't be chosen until a horn has been" {
   tab = open_oak()
   expect tab.is_disabled("Clockwise") and tab.is_disabled("Anticlockwise")

@@ -1,3 +1,5 @@
+import ./horn { Horn }
+
 test "an oak's number and level decide its holes" {
   expect Game(:old, 7).puzzles == Game(:old, 7).puzzles
   expect Game(:old, 7).puzzles != Game(:old, 8).puzzles
@@ -16,4 +18,79 @@ test "a game goes through its six holes in order, and takes one answer for each"
   game.advance()
   expect game.is_complete() and game.is_last_round()
   expect game.answers.map(answer => answer.position) == [0, 1, 2, 3, 0, 1]
+}
+
+fn summary(horn: Horn) -> Text {
+  "{horn.hand.name} {horn.ridges} {horn.spacing.name} {horn.taper.name}"
+}
+
+// Each hole, after the position of the horn that made it.
+fn holes_of(game: Game) -> List<Text> {
+  game.puzzles.map(puzzle => "{puzzle.answer()}: {summary(puzzle.hole)}")
+}
+
+// Each horn, and then its heading and its tilt.
+fn last_group_of(game: Game) -> List<Text> {
+  game.puzzles[5].candidates.map(candidate => {
+    pose = candidate.pose
+    "{summary(candidate.horn)}, {pose.heading.to_fixed(0)}, {pose.tilt.to_fixed(0)}"
+  })
+}
+
+// If a change makes one of these three fail, it has changed the holes behind links that people have
+// already shared.
+test "the first sapling is always dealt the same way" {
+  game = Game(:sapling, 1)
+  expect holes_of(game) == [
+    "0: right 4 medium even",
+    "3: left 3 wide stout",
+    "1: right 2 medium slender",
+    "0: left 4 medium even",
+    "0: right 4 medium slender",
+    "3: right 2 close slender",
+  ]
+  expect last_group_of(game) == [
+    "left 3 wide stout, 153, 0",
+    "right 3 wide stout, 74, 0",
+    "left 2 close slender, 336, 0",
+    "right 2 close slender, 244, 0",
+  ]
+}
+
+test "old oak 41 is always dealt the same way" {
+  game = Game(:old, 41)
+  expect holes_of(game) == [
+    "3: left 4 medium even",
+    "3: right 4 wide even",
+    "2: right 4 medium stout",
+    "3: right 4 medium even",
+    "3: left 3 wide stout",
+    "3: right 2 wide stout",
+  ]
+  expect last_group_of(game) == [
+    "left 4 wide stout, 7, -16",
+    "right 4 wide stout, 162, -14",
+    "left 2 wide stout, 252, 21",
+    "right 2 wide stout, 67, 27",
+  ]
+}
+
+test "the last ancient oak is always dealt the same way" {
+  game = Game(:ancient, 999_999)
+  expect holes_of(game) == [
+    "5: right 4 close stout",
+    "4: left 3 close even",
+    "4: right 4 medium even",
+    "5: left 2 close even",
+    "2: right 4 medium even",
+    "2: left 4 wide even",
+  ]
+  expect last_group_of(game) == [
+    "right 2 medium slender, 273, -38",
+    "left 4 medium slender, 90, 39",
+    "left 4 wide even, 23, -24",
+    "right 4 wide even, 321, -18",
+    "right 4 medium slender, 206, -17",
+    "left 2 medium slender, 143, 23",
+  ]
 }

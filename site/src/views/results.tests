@@ -1,6 +1,6 @@
-import test_tabs { css, wait }
+import test_tabs { BrowserTab, css, open_tab, wait }
 import ../looking { hole_on_screen }
-import ../playing { answer_all, finish, open_oak, perfect_answers }
+import ../playing { answer, answer_all, finish, open_oak, perfect_answers }
 import ../rules/game { Game }
 
 with test_tabs
@@ -84,4 +84,31 @@ test "a finished oak can be shared, and the next one starts from nothing" {
   expect tab.texts(css(".progress")) == ["Hole 1 of 6 · 0 perfect"]
   expect tab.texts(css(".segmented [aria-pressed=true]")) == ["Old oak"]
   expect tab.is_visible("Which horn made Clover's hole?")
+}
+
+// Guesses its way through an oak, and returns the hole that each verdict names.
+fn holes_named(tab: BrowserTab) -> List<Text> {
+  var named = List<Text>()
+  for round in 0..6 {
+    if round > 0 { tab.click("Next hole") }
+    answer(tab, "A", "Clockwise")
+    named.append(tab.texts(css(".fitting")))
+  }
+
+  named
+}
+
+test "a link is to the oak that was just played, and not to the one in the address" {
+  set_time_limit(240s)
+  tab = open_oak()
+  tab.click("Ancient oak")
+  played = holes_named(tab)
+  tab.click(css("button", showing: "Unscrew Humphrey"))
+  wait(5s)
+  tab.click("Share this oak")
+
+  (_, some(query)) = (tab.copied() else "").cut('?') else panic("no link was copied")
+  friend = open_tab("/?{query}", browser: "friend")
+  friend.set_frame_rate(4)
+  expect played.size == 6 and holes_named(friend) == played
 }

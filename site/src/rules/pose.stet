@@ -27,13 +27,12 @@ pub fn Pose.toward(self, goal: Pose, share: F64) -> Pose {
 // A horn's own three directions: `axis` runs from base to tip, `side` lies flat in the picture, and
 // `front` faces the viewer as nearly as it can.
 pub type Frame { pub readonly axis: Point, pub readonly side: Point, pub readonly front: Point }
-
-pub fn Pose.frame(self) -> Frame {
+  // This is the sine of 40 degrees. It's checked as each Frame is made, whatever pose it came from.
+  where axis.z.abs() <= 0.6428
   // A rotation has a volume of 1, and a mirror has -1. Only a mirror can change a spiral's hand.
-  claim result.side.cross(result.front).dot(result.axis) > 0.99
+  claim @side.cross(@front).dot(@axis) > 0.99
 
-  frame_of(Angle.of(@heading), Angle.of(@tilt))
-}
+pub fn Pose.frame(self) -> Frame { frame_of(Angle.of(@heading), Angle.of(@tilt)) }
 
 // Places a point that is given by its distances along the frame's directions.
 pub fn Frame.place(self, side: F64, front: F64, along: F64) -> Point {
@@ -50,8 +49,6 @@ fn Angle.of(degrees: F64) -> Angle {
 }
 
 fn frame_of(heading: Angle, tilt: Angle) -> Frame {
-  claim result.side.cross(result.front).dot(result.axis) > 0.99
-
   Frame {
     axis: vec3(heading.cos * tilt.cos, heading.sin * tilt.cos, tilt.sin),
     side: vec3(-heading.sin, heading.cos, 0.0),

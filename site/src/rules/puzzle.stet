@@ -19,6 +19,14 @@ pub type Puzzle { pub readonly hole: Horn, pub readonly candidates: List<Candida
   claim every candidate in @candidates {
     if candidate.horn.matches(@hole) { candidate.horn == @hole }
   }
+  // A wrong taper always comes with a wrong spacing.
+  claim every candidate in @candidates {
+    if candidate.horn.taper != @hole.taper { candidate.horn.spacing != @hole.spacing }
+  }
+  // Every horn's mirror image is there too, so the twist always has to be judged.
+  claim every candidate in @candidates {
+    @candidates.map(other => other.horn).has(candidate.horn.mirrored())
+  }
 
 // The hole is chosen last, from among the horns, so that the group gives no clue to the answer.
 pub fn Puzzle.new(level: Level, edit rng: Rng) -> Puzzle {
@@ -27,6 +35,7 @@ pub fn Puzzle.new(level: Level, edit rng: Rng) -> Puzzle {
   var horns = lineup(level, edit rng)
   hole = horns[rng.below(horns.size)]
   rng.shuffle(edit horns)
+  prove every horn in horns { horns.has(horn.mirrored()) }
   candidates = scatter(horns, level, edit rng)
 
   // Neither shuffling the horns nor giving them poses changes how many match.
@@ -47,9 +56,11 @@ fn lineup(level: Level, edit rng: Rng) -> List<Horn> {
   claim every hole in result { result.count(horn => horn.matches(hole)) == 1 }
   claim every hole in result {
     every horn in result {
-      if horn.matches(hole) { horn == hole }
+      if horn.spacing == hole.spacing { horn.taper == hole.taper }
     }
   }
+
+  claim every horn in result { result.has(horn.mirrored()) }
 
   first = any_horn(edit rng)
   recounted = with_other_ridges(first, edit rng)

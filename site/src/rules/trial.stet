@@ -48,6 +48,16 @@ pub fn Trial.new(hole: Horn, candidate: Candidate, turn: Turn?) -> Trial {
 }
 
 pub fn Trial.outcome(self) -> Outcome {
+  // A horn that got home comes out just when it's turned the way that's marked correct.
+  claim (result == :binds) == (@stop > 0.0)
+  claim if result != :binds {
+    result == match (@turn, @hole.hand) {
+      (none, _) => Outcome.fits
+      (some(:anticlockwise), :right) | (some(:clockwise), :left) => Outcome.comes_out
+      else => Outcome.tightens
+    }
+  }
+
   if @stop > 0.0 { return :binds }
   turn = @turn else return :fits
   if turn == way_out(@hole.hand) { :comes_out } else { :tightens }

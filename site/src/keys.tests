@@ -11,6 +11,14 @@ test "a hole can be played from the keyboard, and keys that don't apply do nothi
   expect tab.texts(css(".progress")) == ["Hole 2 of 6 · 1 perfect"]
 }
 
+test "T turns the horns end for end, and the right arrow means clockwise" {
+  tab = open_oak()
+  tab.press("t")
+  expect tab.attribute(css(".flip"), "aria-pressed") == "true"
+  for key in ["b", "right", "s"] { tab.press(key) }
+  expect tab.is_visible("The correct horn, but that way tightens it.")
+}
+
 test "the guide explains the turns, and keeps the keys from the game while it's open" {
   tab = open_oak()
   tab.click("How to play")

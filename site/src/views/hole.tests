@@ -64,6 +64,10 @@ test "a wrong horn binds in red, and trying the right one afterward doesn't chan
   tab.click("Skip")
   expect caption(tab) == "Horn B goes all the way home." and not shows_red(tab)
   expect tab.is_visible("Horn A binds. It was horn B.")
+
+  tab.click("Horn D")
+  tab.click("Skip")
+  expect caption(tab) == "Horn D binds where it's red. Its gold should follow the dots."
 }
 
 test "moving on in the middle of a trial leaves the next hole empty" {
@@ -92,6 +96,15 @@ test "the dots cross the near side the way that the matching horn's gold does" {
   // Clover's horn is right-handed, so its gold comes down toward the tip, crossing the axis at
   // 28.5.
   expect color(tab, ".overlay", 22.6, -11.7).a > 0 and color(tab, ".overlay", 22.6, 11.7).a == 0
+}
+
+fn has_dots(tab: BrowserTab) -> Bool {
+  List.filled_by(100, i => color(tab, ".overlay", F64(i) / 2.0, 0.0)).any(found => found.a > 0)
+}
+
+test "only a sapling has dots before the answer" {
+  level = each("sapling", "old", "ancient")
+  expect has_dots(open_oak(level)) == (level == "sapling")
 }
 
 test "the arrow for clockwise comes over the top toward the viewer, and the other from below" {

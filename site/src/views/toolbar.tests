@@ -1,5 +1,5 @@
 import test_tabs { css }
-import ../playing { answer, finish, open_oak, perfect_answers }
+import ../playing { answer, answer_all, finish, open_oak, perfect_answers }
 
 with test_tabs
 
@@ -38,6 +38,15 @@ test "the best score for a level is kept, and a worse game in another tab doesn'
   finish(other, perfect_answers[..5] + [("B", "Clockwise")])
   tab.reload()
   expect tab.texts(css(".segmented button")) == ["Sapling ★6", "Old oak", "Ancient oak"]
+}
+
+test "a score is kept for its own level" {
+  set_time_limit(120s)
+  tab = open_oak(level: "old")
+
+  // Horn A made the fourth hole, which is right-handed, and the sixth, which is left-handed.
+  answer_all(tab, List.filled(6, ("A", "Clockwise")))
+  expect tab.texts(css(".segmented button")) == ["Sapling", "Old oak ★1", "Ancient oak"]
 }
 
 test "the sound stays off once it's been turned off" {

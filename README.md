@@ -32,7 +32,7 @@ until the verdict.
 - The ridge count is how many ridges wind side by side, from two to four. The spacing is the gap from
   one to the next. Together they set the steepness.
 - A horn that differed only in taper would be a second match, so a wrong taper always comes with a
-  wrong spacing.
+  wrong spacing. The advice goes to spacing in a tie, so the tip about taper never comes up.
 - A turn is judged from behind the horn's base, facing the tree. It's marked against the hole, even
   if the wrong horn was picked, and counts as a matter of twist.
 - Every horn's mirror image is in its group, and the hole is chosen after the horns.
@@ -40,29 +40,52 @@ until the verdict.
 
 ## The rules, and how they're kept
 
-Proved, in site/src/rules:
+### Proved
 
-- **Exactly one horn in a group matches the hole** in twist, ridge count and spacing, and that one
-  matches its taper too.
-- **No pose is within 50° of end on,** even in the middle of a move. That a horn is drawn at its
-  pose's tilt, and that its twist still shows in the pixels at the limit, are only tested.
+The proofs are about the values in site/src/rules and words.stet. None says what the page draws, or
+which values it passes in.
+
+- **Exactly one horn in a group matches the hole** in twist, ridge count and spacing. A wrong taper
+  always comes with a wrong spacing, and every horn's mirror image is in its group.
+- **No pose is tilted to within 50° of end on,** even in the middle of a move. That's proved of the
+  pose's angle. The direction that's worked out from it is checked on every call.
 - **No pose is a mirror image,** end for end or otherwise, so turning a horn can't change its hand.
   That's proved of the three directions that a pose gives, from a fact about sines that's checked on
   every call. That the drawn horn keeps its hand is only tested.
 - **An answer's twist is marked without regard to its shape, and its shape without regard to its
-  twist.** It's perfect just when both the horn and the turn are correct. Naming the mistakes within
-  each kind, and adding them up for the results, are only tested.
+  twist.** It's perfect just when both the horn and the turn are correct. Each mistake that was made
+  is named once, and no other is.
+- **The results' totals count just what happened.** Someone who always got the twist right has no
+  mistake of twist counted against them, and the same goes for the shape.
+- **The advice is the tip for a mistake that was made most often,** or praise if there was none. A tip
+  about shape uses none of a short list of words for twist, and the other way round. That a tip names
+  its own mistake is only tested.
 - **No hole is skipped or answered twice,** and each answer records its own hole and the horn that
   was picked.
+- **An answer's trial has that answer's hole, horn and turn,** whenever it's replayed. If the horn
+  gets home, it comes out just when the turn is correct. Whether it gets home is only tested, and so
+  is which hole each replay button asks for.
 
-Only tested:
+### Only tested
 
 - Each of the 54 kinds of horn goes all the way into its own hole, and binds in every hole that it
   doesn't match. Binding is worked out from the two surfaces. The red is checked on a sample of pairs.
 - The way out that's marked correct is the way that the geometry unscrews.
+- **What's drawn is what's marked.** The tests have an eye, in eye.tests, that reads twist, ridge
+  count, spacing and taper from pixels. It tells all 54 kinds of hole apart, and all 54 kinds of horn,
+  flat and at the steepest tilts. On the page it plays one ancient oak from the pictures, given only
+  the poses. It also reads a group at each level as it's turned end for end, a horn that has come out
+  of its hole, the holes in replays, the guide's pictures and Humphrey's horn.
+- **Each turn looks the way that it's named:** the buttons' icons, the arrows, and the spin of
+  Humphrey's horn, for both hands.
+- The eye can't see what a style does to a canvas, so a test refuses any transform in our styles.
+- What the verdict says about twist never depends on shape, or the other way round, for any answer.
+- An address always gives the same holes. An oak at each level is written out in the tests, and one
+  shared link is followed.
 - The horns point in different directions, and neither position nor hand gives the answer away.
-- The page: picking, the trial, the verdict's words, the results, the saved scores, the keys, and
-  the fit on a laptop and a phone. Some tests read the canvases' pixels.
+- The page: picking, the trial, the results, the saved scores, the keys, and the fit on a laptop and
+  a phone. After every event in these tests, claims in play.stet check that the stage agrees with the
+  game, and that a horn in the cutaway was dealt for that hole.
 
 The sounds haven't been listened to or tested. The meadow's artwork was only checked by eye.
 
@@ -75,6 +98,7 @@ The sounds haven't been listened to or tested. The meadow's artwork was only che
 | paint/ | Everything that's drawn on a 2D canvas. |
 | views/ | The markup, and its styles. |
 | play, trying, tray, saved | The state of the game, the trial, the horns' poses and the saved scores. |
+| eye.tests, looking.tests, playing.tests | The tests' helpers, which read a picture, find one on the page and play a game. |
 
 It uses Stet's look, icons, dialog, toasts and shortcuts. It leaves out extra/data_table, since the
 results are five counts and six replay buttons, with nothing to sort or filter. It leaves out tabs,

@@ -26,3 +26,14 @@ test "the verdict puts its tick and its cross beside the right halves of the ans
   expect icon(tab, ".finding.right").starts_with("M20 6 9 17")
   expect icon(tab, ".finding:not(.right)").starts_with("M18 6 6 18")
 }
+
+test "a true answer to the question about the turn isn't called the wrong way" {
+  tab = open_oak()
+
+  // Horn A is left-handed, and the hole is right-handed.
+  tab.click("Horn A")
+  tab.click(if tab.has_text(css("h3"), "horn A") { "Clockwise" } else { "Anticlockwise" })
+  tab.click("Skip")
+  expect tab.texts(css(".finding:not(.right) span"))
+    == ["Your horn is left-handed, but the hole is right-handed."]
+}

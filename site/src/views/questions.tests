@@ -1,5 +1,6 @@
 import test_tabs { BrowserTab, css }
-import ../playing { answer, open_oak }
+import ../playing { answer, answer_all, open_oak, perfect_answers }
+import ../rules/game { Game }
 
 with test_tabs
 
@@ -36,4 +37,23 @@ test "a true answer to the question about the turn isn't called the wrong way" {
   tab.click("Skip")
   expect tab.texts(css(".finding:not(.right) span"))
     == ["Your horn is left-handed, but the hole is right-handed."]
+}
+
+test "a turn is marked against whatever the question asks about, for any horn in either hand of hole" {
+  set_time_limit(120s)
+  (round, position, turn) = (each(0, 3), each(0..4), each(Turn.clockwise, Turn.anticlockwise))
+  (puzzle, letter) = (Game(:sapling, 3).puzzles[round], words.letters[position])
+  tab = open_oak()
+  answer_all(tab, perfect_answers[..round])
+  if round > 0 { tab.click("Next hole") }
+  tab.click("Horn {letter}")
+
+  is_about_hole = tab.has_text(css("h3"), "hole")
+  expect is_about_hole != tab.has_text(css("h3"), "horn {letter}")
+  subject = if is_about_hole { puzzle.hole } else { puzzle.candidates[position].horn }
+  is_true = (turn == :anticlockwise) == (subject.hand == :right)
+
+  tab.click(turn.label)
+  tab.click("Skip")
+  expect tab.has_text(css(".finding"), "The way out is") == not is_true
 }

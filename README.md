@@ -33,8 +33,8 @@ until the verdict.
   one to the next. Together they set the steepness.
 - A horn that differed only in taper would be a second match, so a wrong taper always comes with a
   wrong spacing. The advice goes to spacing in a tie, so the tip about taper never comes up.
-- A turn is judged from behind the horn's base, facing the tree. It's marked against the hole, even
-  if the wrong horn was picked, and counts as a matter of twist.
+- A turn is judged from behind the horn's base, facing the tree. It's asked about the hole and
+  marked against it, even if the wrong horn was picked, and counts as a matter of twist.
 - Every horn's mirror image is in its group, and the hole is chosen after the horns.
 - Humphrey always gets out, however badly it went.
 

@@ -31,7 +31,8 @@ test "a turn can't be chosen until a horn has been" {
   tab = open_oak()
   expect tab.is_disabled("Clockwise") and tab.is_disabled("Anticlockwise")
   tab.click("Horn C")
-  expect tab.is_visible("Which way must horn C turn to come out?") and tab.is_enabled("Clockwise")
+  expect tab.is_visible("Which way must a horn turn to come out of this hole?")
+  expect tab.is_enabled("Clockwise")
 }
 
 test "the right horn and the right turn are praised, and the next hole starts afresh" {

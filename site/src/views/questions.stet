@@ -30,10 +30,10 @@ pub view Questions() {
 view Turns() {
   <section class="panel">
     <h3>
-      if play.picked is some(position) {
-        "Which way must horn {words.letters[position]} turn to come out?"
+      if play.picked is none {
+        "Pick a horn, then say which way this hole unscrews."
       } else {
-        "Pick a horn, then say which way it turns to come out."
+        "Which way must a horn turn to come out of this hole?"
       }
     </h3>
     <div class="turns">

@@ -112,3 +112,14 @@ test "a link is to the oak that was just played, and not to the one in the addre
   friend.set_frame_rate(4)
   expect played.size == 6 and holes_named(friend) == played
 }
+
+test "on a phone, the tick for a hole's shape isn't left beside the word Twist" {
+  set_time_limit(120s)
+  tab = open_oak()
+  tab.resize(375, 667)
+  finish(tab, mixed_answers)
+
+  // Bramble's marks are "✗ Twist" and "✓ Shape".
+  marks = tab.bounding_boxes(css("li:nth-child(2) .marks span"))
+  expect marks[1].height == marks[0].height
+}

@@ -123,3 +123,20 @@ test "on a phone, the tick for a hole's shape isn't left beside the word Twist" 
   marks = tab.bounding_boxes(css("li:nth-child(2) .marks span"))
   expect marks[1].height == marks[0].height
 }
+
+test "at every width, each mark is on one line with its word, inside its own hole's button" {
+  set_time_limit(120s)
+  tab = open_oak()
+  finish(tab, mixed_answers)
+  for width in 320..=1400 by 30 {
+    tab.resize(width, 700)
+    buttons = tab.bounding_boxes(css("li button"))
+    marks = tab.bounding_boxes(css(".marks span"))
+    expect marks.size == 12
+    for i, mark in marks {
+      button = buttons[i / 2]
+      expect mark.height < 22.0
+      expect button.x <= mark.x and mark.x + mark.width <= button.x + button.width
+    }
+  }
+}

@@ -27,7 +27,7 @@ li button {
 
 li button:hover { border-color: var(--gold) }
 b { display: flex; align-items: center; gap: 6px }
-.marks { font-size: 0.78rem; color: var(--good) }
+.marks { display: flex; flex-wrap: wrap; column-gap: 0.3em; font-size: 0.78rem; white-space: nowrap; color: var(--good) }
 
 footer { display: flex; flex-wrap: wrap; justify-content: end; gap: 8px }
 footer .ghost { margin-inline-end: auto }

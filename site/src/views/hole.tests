@@ -131,3 +131,17 @@ test "the horn that comes out of the hole is the one that was picked, under its 
   expect color(tab, ".overlay", -70.4, side * 23.4).a == 255
   expect color(tab, ".overlay", -70.4, side * -23.4).a == 0
 }
+
+fn is_in_window(tab: BrowserTab, window_height: Int) -> Bool {
+  box = tab.bounding_box(css(".oak"))
+  box.y > -1.0 and box.y + box.height < F64(window_height) + 1.0
+}
+
+test "on a phone that's held sideways, the horn is seen trying the hole" {
+  tab = open_oak()
+  tab.resize(667, 375)
+  tab.click("Horn A")
+  tab.click("Clockwise")
+  wait(2s)
+  expect is_in_window(tab, 375)
+}

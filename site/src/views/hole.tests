@@ -145,3 +145,30 @@ test "on a phone that's held sideways, the horn is seen trying the hole" {
   wait(2s)
   expect is_in_window(tab, 375)
 }
+
+fn watch(tab: BrowserTab, button: Str, window_height: Int) {
+  tab.click(button)
+  expect is_in_window(tab, window_height)
+  wait(4s)
+  expect is_in_window(tab, window_height)
+}
+
+// A phone, the same phone sideways, and a laptop that's zoomed to 200%.
+const small_windows = [(375, 667), (667, 375), (683, 350)]
+
+test "in a small window, every kind of trial is in sight from its start to its end" {
+  set_time_limit(240s)
+  ((width, height), is_still) = (small_windows[each(0..3)], each(false, true))
+  tab = open_oak()
+  tab.resize(width, height)
+  answer_all(tab, perfect_answers[..5])
+  tab.click("Next hole")
+  tab.set_reduced_motion(is_still)
+
+  tab.click("Horn B")
+  watch(tab, "Clockwise", height)
+  for _ in 0..2 { watch(tab, "Horn D", height) }
+  tab.click(css("button", showing: "Unscrew Humphrey"))
+  wait(5s)
+  for _ in 0..2 { watch(tab, "Replay Humphrey's hole", height) }
+}

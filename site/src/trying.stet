@@ -8,6 +8,9 @@ pub data Shown { trial: Trial, position: Int }
 pub var shown: Shown? = none
 pub var seconds = 0.0
 
+// This changes whenever a trial starts, even if it's the same as the last one.
+pub var starts = 0
+
 pub live is_over = @shown is some(shown) and @seconds >= shown.trial.seconds()
 
 pub action start(trial: Trial, position: Int) {
@@ -15,6 +18,7 @@ pub action start(trial: Trial, position: Int) {
 
   @shown = Shown { trial, position }
   @seconds = 0.0
+  @starts += 1
   if frames.prefers_stillness() { skip() }
   var clock = await frames.Ticker()
   while @seconds < trial.seconds() {

@@ -35,7 +35,16 @@ pub view Cutaway() {
     if play.considered is some(turn) { attempt.draw_arrow(pen, turn, -22.0) }
   }
 
-  <figure>
+  // In a small window, the button that starts a trial is a long way below the cutaway.
+  task show_trial {
+    restart on trying.starts
+
+    if trying.shown is none { return }
+    await next_draw()
+    Window.scroll_into_view("cutaway")
+  }
+
+  <figure id="cutaway">
     <canvas
       class="oak"
       width={cutaway.width}

@@ -1,4 +1,5 @@
 // The two questions about a hole, and the verdict on their answers.
+import browser
 import icons { Icon }
 import ../play
 import ../rules/horn { Turn, way_out }
@@ -68,7 +69,8 @@ view Verdict(answer: Answer) {
     }
     <footer>
       <p class="muted">"Pick any horn to try it in the hole."</p>
-      <button class="primary" autofocus disabled={play.stage != :judged} on.click={play.go_on()}>
+      // With `autofocus`, a small window would scroll away from the horn just as it binds.
+      <button class="primary" disabled={play.stage != :judged} on.mount={element.focus(prevent_scroll: true)} on.click={play.go_on()}>
         if play.game.is_complete() {
           "Unscrew Humphrey {way_out(answer.hole.hand).name}"
         } else {

@@ -56,3 +56,19 @@ test "the sound stays off once it's been turned off" {
   tab.reload()
   expect tab.attribute("Sound", "aria-pressed") == "false"
 }
+
+test "a reload asks first, if there are answers to lose" {
+  tab = open_oak()
+  answer(tab, "B", "Anticlockwise")
+  tab.reload()
+  expect tab.browser_messages() == ["Leave site?"]
+}
+
+test "changing level asks first while Humphrey is being unscrewed" {
+  set_time_limit(120s)
+  tab = open_oak()
+  answer_all(tab, perfect_answers)
+  tab.click("Unscrew Humphrey anticlockwise")
+  tab.click("Old oak")
+  expect tab.is_visible("Leave this oak?")
+}

@@ -1,4 +1,5 @@
-import test_tabs { css }
+import test_tabs { BrowserTab, css, wait }
+import ../play { Stage }
 import ../playing { answer, answer_all, finish, open_oak, perfect_answers }
 
 with test_tabs
@@ -71,4 +72,40 @@ test "changing level asks first while Humphrey is being unscrewed" {
   tab.click("Unscrew Humphrey anticlockwise")
   tab.click("Old oak")
   expect tab.is_visible("Leave this oak?")
+}
+
+// Plays until the game is at this stage of its last hole.
+fn reach(stage: Stage) -> BrowserTab {
+  tab = open_oak()
+  answer_all(tab, perfect_answers[..5])
+  tab.click("Next hole")
+  tab.click("Horn A")
+  if stage == :choosing { return tab }
+  tab.click("Anticlockwise")
+  if stage == :trying { return tab }
+  tab.click("Skip")
+  if stage == :judged { return tab }
+  tab.click("Unscrew Humphrey anticlockwise")
+  if stage == :finished { wait(5s) }
+  tab
+}
+
+fn asks_before_leaving(tab: BrowserTab, by_reload: Bool) -> Bool {
+  if by_reload {
+    tab.reload()
+    return tab.browser_messages() == ["Leave site?"]
+  }
+
+  tab.click("Old oak")
+  tab.is_visible("Leave this oak?")
+}
+
+test "each way of leaving asks first at every stage of a game, until its results are shown" {
+  set_time_limit(240s)
+  (stage, by_reload) = (Stage.all[each(0..Stage.all.size)], each(false, true))
+  expect asks_before_leaving(reach(stage), by_reload) == (stage != :finished)
+}
+
+test "nothing asks before the first answer" {
+  expect not asks_before_leaving(open_oak(), each(false, true))
 }

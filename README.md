@@ -22,7 +22,7 @@ S skips a trial. After the verdict, any horn can be tried in the hole. "How to p
 - **A sapling** has four horns lying flat, and dots that trace the groove's near side. **An old oak**
   has four that lean, and no dots. **An ancient oak** has six that lean further.
 - An address such as `?oak=41&level=old` always gives the same holes. Your best scores and the sound
-  switch are kept in the browser. A game that's under way isn't.
+  switch are kept in the browser. A game that's under way isn't, so the page asks before you leave one.
 
 It's a test of the eye. The controls have labels and keys, but the spirals aren't described in words
 until the verdict.

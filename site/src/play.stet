@@ -31,7 +31,8 @@ pub live marked: List<Answer> = if @stage == :trying {
 
 pub live verdict = if @stage is :judged | :freeing { @game.answers.last() } else { none }
 
-pub live is_under_way = not @game.answers.is_empty() and not @is_escaping
+// Whether there are answers whose results haven't been shown yet.
+pub live is_under_way = not @game.answers.is_empty() and @stage != :finished
 
 // A hole can be answered for just as long as its horns are offered.
 tested claim (@stage == :choosing) == not @game.is_answered()
@@ -63,6 +64,12 @@ fn any_oak() -> OakNumber { 1 + Random.below(999_999) }
 pub fn start(level: Level) {
   @game = Game(level, any_oak())
   start_choosing()
+}
+
+task guard_answers {
+  run while @is_under_way
+
+  await router.ask_before_leaving("Leave this oak? Your answers so far will be lost.")
 }
 
 // Once the verdict is in, any horn can be tried in the hole, and that isn't marked.

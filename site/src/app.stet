@@ -4,6 +4,7 @@ import widgets/dialog
 import widgets/toasts
 import ./keys
 import ./play
+import ./speaker { Speaker, WebAudio }
 import ./views/hole
 import ./views/questions
 import ./views/results
@@ -12,6 +13,8 @@ import ./views/toolbar
 
 // The horns are drawn a pixel at a time in every frame, which is quicker as Wasm.
 const config = site.Config { base: "./", wasm: ["site/src/render/models"] }
+
+with Speaker = WebAudio {}
 
 view Page() {
   <main

@@ -5,12 +5,10 @@ import ./paint/escape
 import ./play
 import ./rules/trial { arrived, lined_up, rested }
 import ./saved
+import ./speaker { Note, Speaker }
 import ./trying
 
 type Cue = creak | crunch | chime | fanfare
-
-// A browser allows sound only after a click or a key press, so this is made for the first note.
-var audio: AudioContext? = none
 
 // The ending has the last word, unless a hole is being replayed.
 live cue = match play.stage {
@@ -55,31 +53,25 @@ pub view Switch() {
 task play_cues {
   restart on @cue, @notch
 
-  if saved.is_muted { return }
-  match @cue else return {
-    :creak => note(150.0 + 25.0 * (@notch % 3.0), 0.0, 0.05, wave: :square)
-    :crunch => for i, pitch in [98.0, 73.0, 87.0, 62.0] {
-      note(pitch, 0.07 * F64(i), 0.2, wave: :sawtooth)
-    }
-    :chime => arpeggio([659.3, 784.0, 1046.5])
-    :fanfare => arpeggio([523.3, 659.3, 784.0, 1046.5, 784.0, 1046.5, 1318.5])
+  play_cue(@cue else return, @notch)
+}
+
+fn play_cue(cue: Cue, notch: F64) {
+  if not saved.is_muted { Speaker.play(notes_of(cue, notch)) }
+}
+
+fn notes_of(cue: Cue, notch: F64) -> List<Note> {
+  match cue {
+    :creak => [
+      Note { pitch: 150.0 + 25.0 * (notch % 3.0), delay: 0.0, seconds: 0.05, wave: :square },
+    ]
+    :crunch => phrase([98.0, 73.0, 87.0, 62.0], 0.07, 0.2, :sawtooth)
+    :chime => phrase([659.3, 784.0, 1046.5], 0.1, 0.8, :triangle)
+    :fanfare => phrase([523.3, 659.3, 784.0, 1046.5, 784.0, 1046.5, 1318.5], 0.1, 0.8, :triangle)
   }
 }
 
-fn arpeggio(pitches: [F64]) {
-  for i, pitch in pitches { note(pitch, 0.1 * F64(i), 0.8, wave: :triangle) }
-}
-
-fn note(pitch: F64, delay: F64, seconds: F64, wave: OscillatorType) {
-  if @audio is none and window.supports("AudioContext") { @audio = AudioContext() }
-  context = @audio else return
-  start = context.current_time + delay
-  tone = OscillatorNode(context, frequency: pitch, type: wave)
-  volume = GainNode(context)
-  volume.gain.set_value_at_time(if wave == :triangle { 0.12 } else { 0.04 }, start)
-  volume.gain.exponential_ramp_to_value_at_time(0.001, start + seconds)
-  tone.connect(volume)
-  volume.connect(context.destination)
-  tone.start(start)
-  tone.stop(start + seconds)
+// `gap` is the seconds from the start of one note to the start of the next.
+fn phrase(pitches: [F64], gap: F64, seconds: F64, wave: OscillatorType) -> List<Note> {
+  List.filled_by(pitches.size, i => Note { pitch: pitches[i], delay: gap * F64(i), seconds, wave })
 }

@@ -1,5 +1,5 @@
 import test_tabs { BrowserTab, wait }
-import ./playing { open_oak }
+import ./playing { answer_all, finish, open_oak, perfect_answers }
 
 type Ear {}
 
@@ -52,4 +52,20 @@ test "nothing is heard while the sound is off" {
   expect listen(tab, "Clockwise") == []
   expect listen(tab, "Sound") == []
   expect without_creaks(listen(tab, "Horn B")) == [:chime]
+}
+
+test "someone who asks for less motion still hears the fanfare" {
+  set_time_limit(120s)
+  tab = open_oak()
+  answer_all(tab, perfect_answers)
+  tab.set_reduced_motion(true)
+  expect listen(tab, "Unscrew Humphrey anticlockwise") == [:fanfare]
+}
+
+test "a replay that's skipped still chimes" {
+  set_time_limit(120s)
+  tab = open_oak()
+  finish(tab, perfect_answers)
+  tab.click("Replay Clover's hole")
+  expect listen(tab, "Skip") == [:chime]
 }

@@ -1,4 +1,4 @@
-import test_tabs { BrowserTab, wait }
+import test_tabs { BrowserTab, css, wait }
 import ./playing { answer_all, finish, open_oak, perfect_answers }
 
 type Ear {}
@@ -68,4 +68,46 @@ test "a replay that's skipped still chimes" {
   finish(tab, perfect_answers)
   tab.click("Replay Clover's hole")
   expect listen(tab, "Skip") == [:chime]
+}
+
+type Pace = watched | skipped | still
+
+// What's heard of the trial that a button starts.
+fn trial_sounds(tab: BrowserTab, button: Str, pace: Pace) -> List<Cue> {
+  heard(() => {
+    tab.click(button)
+    if pace == :skipped { tab.click("Skip") }
+    wait(5s)
+  })
+}
+
+test "a trial sounds the same as an answer, for size and in a replay, and its end is always heard" {
+  set_time_limit(240s)
+  pace = Pace.all[each(0..Pace.all.size)]
+  tab = open_oak()
+  answer_all(tab, perfect_answers[..5])
+  tab.click("Next hole")
+  tab.set_reduced_motion(pace == :still)
+  tab.set_frame_rate(10)
+
+  tab.click("Horn B")
+  answered = trial_sounds(tab, "Clockwise", pace)
+  expect without_creaks(answered) == [:crunch]
+  for _ in 0..2 { expect trial_sounds(tab, "Horn B", pace) == answered }
+  expect without_creaks(listen(tab, "Unscrew Humphrey anticlockwise")) == [:fanfare]
+  for _ in 0..2 {
+    expect trial_sounds(tab, "Replay Humphrey's hole", pace) == answered
+  }
+}
+
+test "Humphrey creaks and then has one fanfare, in a second game as in the first" {
+  set_time_limit(240s)
+  tab = open_oak()
+  for game in 0..2 {
+    if game > 0 { expect listen(tab, "Play again") == [] }
+    answer_all(tab, perfect_answers)
+    cues = listen(tab, css("button", showing: "Unscrew Humphrey"))
+    expect cues.first() == Cue.creak and cues.last() == Cue.fanfare
+    expect without_creaks(cues).size == 1
+  }
 }

@@ -10,25 +10,22 @@ import ./trying
 
 type Cue = creak | crunch | chime | fanfare
 
-// The ending has the last word, unless a hole is being replayed.
-live cue = match play.stage {
-  :freeing => escape_cue()
-  :finished if trying.is_over => none
-  else => trial_cue()
+live trial_cue = cue_of_trial()
+live trial_notch = notch_at(@trial_cue, trying.seconds)
+live escape_cue = cue_of_escape()
+live escape_notch = notch_at(@escape_cue, play.escape_seconds)
+
+// A creak is played again whenever its notch changes.
+fn notch_at(cue: Cue?, seconds: F64) -> F64 {
+  if cue == Cue.creak { (9.0 * seconds).floor() } else { 0.0 }
 }
 
-// A creak is played again whenever this changes.
-live notch = if @cue == Cue.creak {
-  (9.0 * (trying.seconds + play.escape_seconds)).floor()
-} else {
-  0.0
-}
-
-fn escape_cue() -> Cue? {
+fn cue_of_escape() -> Cue? {
+  if not play.is_escaping { return none }
   if play.escape_seconds < escape.pops { Cue.creak } else { Cue.fanfare }
 }
 
-fn trial_cue() -> Cue? {
+fn cue_of_trial() -> Cue? {
   shown = try trying.shown
   if trying.seconds < lined_up { return none }
   if trying.seconds < arrived { return Cue.creak }
@@ -50,10 +47,17 @@ pub view Switch() {
   </button>
 }
 
-task play_cues {
-  restart on @cue, @notch
+task sound_trial {
+  restart on trying.starts, @trial_cue, @trial_notch
 
-  play_cue(@cue else return, @notch)
+  // A horn may still be trying the hole as Humphrey is unscrewed, and he has the last word.
+  if play.stage != :freeing { play_cue(@trial_cue else return, @trial_notch) }
+}
+
+task sound_escape {
+  restart on @escape_cue, @escape_notch
+
+  play_cue(@escape_cue else return, @escape_notch)
 }
 
 fn play_cue(cue: Cue, notch: F64) {

@@ -109,3 +109,12 @@ test "each way of leaving asks first at every stage of a game, until its results
 test "nothing asks before the first answer" {
   expect not asks_before_leaving(open_oak(), each(false, true))
 }
+
+test "the keyboard can find out what a level's star means" {
+  tab = open_oak()
+  tab.store(:local, "bests", `{"by_level":{"sapling":4}}`)
+  tab.press("tab")
+  expect tab.is_focused(css(".segmented button:first-child"))
+  wait(1s)
+  expect tab.has_text(css("body"), "Your best")
+}

@@ -100,6 +100,6 @@ The sounds haven't been listened to or tested. The meadow's artwork was only che
 | play, trying, tray, saved | The state of the game, the trial, the horns' poses and the saved scores. |
 | eye.tests, looking.tests, playing.tests | The tests' helpers, which read a picture, find one on the page and play a game. |
 
-It uses Stet's look, icons, dialog, toasts and shortcuts. It leaves out extra/data_table, since the
-results are five counts and six replay buttons, with nothing to sort or filter. It leaves out tabs,
-since a level's button starts a new game and doesn't show a panel.
+It uses Stet's look, icons, dialog, toasts, tooltips and shortcuts. It leaves out extra/data_table,
+since the results are five counts and six replay buttons, with nothing to sort or filter. It leaves
+out tabs, since a level's button starts a new game and doesn't show a panel.

@@ -2,6 +2,7 @@
 import site
 import widgets/dialog
 import widgets/toasts
+import widgets/tooltips
 import ./keys
 import ./play
 import ./speaker { Speaker, WebAudio }
@@ -29,5 +30,6 @@ view Page() {
     </div>
     <dialog.ConfirmDialog/>
     <toasts.ToastList/>
+    <tooltips.Tooltips/>
   </main>
 }

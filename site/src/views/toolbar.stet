@@ -19,9 +19,14 @@ pub view Toolbar() {
     </p>
     <div class="segmented" role="group" aria-label="Level">
       for level in Level.all {
-        <button aria-pressed={level == play.game.level} on.click={change_level(level)}>
+        best = saved.best(level)
+        <button
+          aria-pressed={level == play.game.level}
+          data-tip={best.map(score => "Your best is {score} of {hole_count}")}
+          on.click={change_level(level)}
+        >
           {level.label}
-          if saved.best(level) is some(best) { <small title="Your best">" ★{best}"</small> }
+          if best is some(score) { <small>" ★{score}"</small> }
         </button>
       }
     </div>

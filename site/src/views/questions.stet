@@ -70,7 +70,12 @@ view Verdict(answer: Answer) {
     <footer>
       <p class="muted">"Pick any horn to try it in the hole."</p>
       // With `autofocus`, a small window would scroll away from the horn just as it binds.
-      <button class="primary" disabled={play.stage != :judged} on.mount={element.focus(prevent_scroll: true)} on.click={play.go_on()}>
+      <button
+        class="primary"
+        disabled={play.stage != :judged}
+        on.mount={element.focus(prevent_scroll: true)}
+        on.click={play.go_on()}
+      >
         if play.game.is_complete() {
           "Unscrew Humphrey {way_out(answer.hole.hand).name}"
         } else {

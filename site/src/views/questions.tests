@@ -57,3 +57,9 @@ test "a turn is marked against whatever the question asks about, for any horn in
   tab.click("Skip")
   expect tab.has_text(css(".finding"), "The way out is") == not is_true
 }
+
+test "the turns fit a window that's 320 wide" {
+  tab = open_oak()
+  tab.resize(320, 568)
+  expect not tab.overflows_horizontally(css(".turns"))
+}

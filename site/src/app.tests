@@ -1,5 +1,5 @@
-import test_tabs { css, open_tab }
-import ./playing { answer, finish, open_oak, perfect_answers }
+import test_tabs { BrowserTab, css, open_tab, wait }
+import ./playing { answer, answer_all, finish, open_oak, perfect_answers }
 
 with test_tabs
 
@@ -85,6 +85,23 @@ test "nothing spills off a small phone, from the first hole to the results" {
   expect tab.bounding_box(css(".speech")).y >= tab.bounding_box(css(".meadow")).y
   finish(tab, perfect_answers)
   expect not tab.overflows_horizontally(css("html"))
+}
+
+fn spills(tab: BrowserTab) -> Bool { tab.overflows_horizontally(css("html, .panel, dialog")) }
+
+test "on the narrowest phone, nothing spills out of the page or a panel, on any screen" {
+  set_time_limit(240s)
+  tab = open_oak(level: each("sapling", "ancient"))
+  tab.resize(320, 568)
+  expect not spills(tab)
+  tab.click("How to play")
+  expect not spills(tab)
+  tab.click("Back to the oak")
+  answer_all(tab, perfect_answers)
+  expect not spills(tab)
+  tab.click(css("button", showing: "Unscrew Humphrey"))
+  wait(5s)
+  expect not spills(tab)
 }
 
 test "random clicks and keys break nothing" {

@@ -13,3 +13,7 @@ header { display: flex; align-items: center; justify-content: space-between; gap
 
 footer { display: flex; align-items: center; justify-content: space-between; gap: 12px; margin-top: auto }
 footer button { flex: none; margin-inline-start: auto }
+
+@media (max-width: 24rem) {
+  .turns button { padding-inline: 6px; font-size: 0.95rem }
+}

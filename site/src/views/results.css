@@ -31,3 +31,7 @@ b { display: flex; align-items: center; gap: 6px }
 
 footer { display: flex; flex-wrap: wrap; justify-content: end; gap: 8px }
 footer .ghost { margin-inline-end: auto }
+
+@media (max-width: 22rem) {
+  ol { grid-template-columns: 1fr 1fr }
+}

@@ -140,3 +140,25 @@ test "at every width, each mark is on one line with its word, inside its own hol
     }
   }
 }
+
+// What a screen reader says of an element: its name, and then its description.
+fn spoken(tab: BrowserTab, target: Str) -> Text {
+  id = tab.attribute(target, "aria-describedby") else return tab.name_of(target)
+  "{tab.name_of(target)} {tab.texts(css("#{id}")).join(" ")}"
+}
+
+test "a screen reader is told each horn's description, and each hole's marks" {
+  set_time_limit(120s)
+  tab = open_oak()
+  answer_all(tab, mixed_answers)
+  for i, description in tab.texts(css(".horn small")) {
+    expect spoken(tab, css(".horn:nth-child({i + 1})")) == "Horn {words.letters[i]} {description}"
+  }
+
+  tab.click(css("button", showing: "Unscrew Humphrey"))
+  wait(5s)
+  for i, marks in tab.texts(css(".marks")) {
+    expect spoken(tab, css("li:nth-child({i + 1}) button"))
+      == "Replay {words.unicorns[i]}'s hole {marks}"
+  }
+}

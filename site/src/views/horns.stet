@@ -19,6 +19,7 @@ pub view Group() {
         class.fitting={play.verdict is not none and play.game.puzzle().answer() == i}
         class.judged={play.verdict is not none}
         aria-label="Horn {words.letters[i]}"
+        aria-describedby={if play.verdict is none { none } else { "description-{i}" }}
         aria-pressed={play.picked == i}
         on.click={play.pick(i)}
       >
@@ -29,7 +30,7 @@ pub view Group() {
           pearl={horn_tile.pearls[i]}
         />
         <span class="letter">{words.letters[i]}</span>
-        if play.verdict is not none { <small>{words.describe(candidate.horn)}</small> }
+        if play.verdict is not none { <small id="description-{i}">{words.describe(candidate.horn)}</small> }
       </button>
     }
   </div>

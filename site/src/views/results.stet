@@ -67,10 +67,11 @@ view Hole(round: Int, answer: Answer) {
     <button
       class="plain"
       aria-label="Replay {words.unicorns[round]}'s hole"
+      aria-describedby="marks-{round}"
       on.click={play.replay(round)}
     >
       <b><Icon name={icons.play}/>{words.unicorns[round]}</b>
-      <span class="marks">
+      <span id="marks-{round}" class="marks">
         for family in Family.all {
           is_right = answer.is_right_about(family)
           <span class.made={not is_right}>

@@ -45,7 +45,7 @@ pub fn Game.is_complete(self) -> Bool { @answers.size == hole_count }
 
 // Returns false if this hole has been answered already, or there's no such horn.
 pub fn Game.answer(edit self, position: Int, turn: Turn) -> Bool {
-  claim result == (not old @is_answered() and 0 <= position < @puzzles[@round].candidates.size)
+  claim result == (old @answers.size == @round and 0 <= position < @puzzles[@round].candidates.size)
   claim if not result { identical(self, old self) }
   claim if result {
     @answers[@round].position == position and @answers[@round].turn == turn

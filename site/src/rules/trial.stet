@@ -26,6 +26,8 @@ pub type Trial {
   start: Pose,
   stop: F64,
 }
+  // The horn stops where it binds in this hole.
+  claim identical(@stop, fit.stopping_point(@horn, @hole))
 
 // `approach` goes from 0 to 1 as the horn swings into line, and `strain` from 0 to 1 and back while
 // it's being forced. `turning` is the way that it's being turned, if it is.

@@ -11,6 +11,21 @@ tries to screw in, and turns red where it binds. The sixth hole is Humphrey's.
 
 It's written in Stet, whose pages are experimental. It has only been tried in Chromium.
 
+## Questions for the owner
+
+1. **Should the turn be about the hole, or about the horn that was picked?** It's about the hole. So
+   someone who picks a mirror image, and turns it as that horn would unscrew, is charged with two
+   mistakes of twist. Marking against the horn would charge one, and wouldn't change any score.
+2. **Should a game survive a reload?** It doesn't. The page asks before it's left, but a phone may
+   close a tab without asking. A reload also goes back to the oak in the address, if there is one.
+3. **Should the advice ever be about taper?** A wrong taper always comes with a wrong spacing, which
+   wins a tie, so that tip never comes up. In a sapling, nor does the tip about ridge counts, and the
+   tip about spacing speaks of leaning horns, though none leans. Ties could go the other way.
+4. **Should a wrong horn ever be as steep as the hole?** Three wide ridges are nearly as steep as
+   four medium ones, for example, and have to be told apart by counting. About one hole in ten has
+   such a horn in a sapling, and one in thirteen in an ancient oak. Leaving them out would change
+   the holes behind links that have been shared.
+
 ## Playing
 
 Click a horn, and then a turn. Or press A to F, and then ← or →. T turns the horns end for end, and
@@ -22,7 +37,9 @@ S skips a trial. After the verdict, any horn can be tried in the hole. "How to p
 - **A sapling** has four horns lying flat, and dots that trace the groove's near side. **An old oak**
   has four that lean, and no dots. **An ancient oak** has six that lean further.
 - An address such as `?oak=41&level=old` always gives the same holes. Your best scores and the sound
-  switch are kept in the browser. A game that's under way isn't, so the page asks before you leave one.
+  switch are kept in the browser. A game isn't, so from its first answer until its results, the page
+  asks before you leave it.
+- In a small window, the cutaway is scrolled into sight for each trial.
 
 It's a test of the eye. The controls have labels and keys, but the spirals aren't described in words
 until the verdict.
@@ -32,7 +49,7 @@ until the verdict.
 - The ridge count is how many ridges wind side by side, from two to four. The spacing is the gap from
   one to the next. Together they set the steepness.
 - A horn that differed only in taper would be a second match, so a wrong taper always comes with a
-  wrong spacing. The advice goes to spacing in a tie, so the tip about taper never comes up.
+  wrong spacing.
 - A turn is judged from behind the horn's base, facing the tree. It's asked about the hole and
   marked against it, even if the wrong horn was picked, and counts as a matter of twist.
 - Every horn's mirror image is in its group, and the hole is chosen after the horns.
@@ -62,15 +79,17 @@ which values it passes in.
   its own mistake is only tested.
 - **No hole is skipped or answered twice,** and each answer records its own hole and the horn that
   was picked.
-- **An answer's trial has that answer's hole, horn and turn,** whenever it's replayed. If the horn
-  gets home, it comes out just when the turn is correct. Whether it gets home is only tested, and so
-  is which hole each replay button asks for.
+- **An answer's trial has that answer's hole, horn and turn,** whenever it's replayed. Its stopping
+  point is the one worked out for that horn in that hole. If the horn gets home, it comes out just
+  when the turn is correct. Working out the stopping point is only tested, and so is which hole each
+  replay button asks for.
 
 ### Only tested
 
 - Each of the 54 kinds of horn goes all the way into its own hole, and binds in every hole that it
   doesn't match. Binding is worked out from the two surfaces. The red is checked on a sample of pairs.
-- The way out that's marked correct is the way that the geometry unscrews.
+- The way out that's marked correct is the way that the geometry unscrews, and is the true answer to
+  the question on the page.
 - **What's drawn is what's marked.** The tests have an eye, in eye.tests, that reads twist, ridge
   count, spacing and taper from pixels. It tells all 54 kinds of hole apart, and all 54 kinds of horn,
   flat and at the steepest tilts. On the page it plays one ancient oak from the pictures, given only
@@ -78,16 +97,22 @@ which values it passes in.
   of its hole, the holes in replays, the guide's pictures and Humphrey's horn.
 - **Each turn looks the way that it's named:** the buttons' icons, the arrows, and the spin of
   Humphrey's horn, for both hands.
-- The eye can't see what a style does to a canvas, so a test refuses any transform in our styles.
+- The eye can't see what a style does to a canvas, so tests refuse any transform in our style sheets,
+  and any style in our markup.
 - What the verdict says about twist never depends on shape, or the other way round, for any answer.
 - An address always gives the same holes. An oak at each level is written out in the tests, and one
   shared link is followed.
 - The horns point in different directions, and neither position nor hand gives the answer away.
+- In three small windows, each kind of trial is in sight as it starts and ends. A result's tick or
+  cross stays beside its word, at widths from 320 to 1400.
+- A reload and a level's button both ask first, at each stage of a game before its results.
+- Which sound is played when, with motion, with less motion and after a skip.
 - The page: picking, the trial, the results, the saved scores, the keys, and the fit on a laptop and
   a phone. After every event in these tests, claims in play.stet check that the stage agrees with the
   game, and that a horn in the cutaway was dealt for that hole.
 
-The sounds haven't been listened to or tested. The meadow's artwork was only checked by eye.
+The tests see which notes are asked for, but nobody has listened to them. The meadow's artwork was
+only checked by eye.
 
 ## The code
 
@@ -98,6 +123,7 @@ The sounds haven't been listened to or tested. The meadow's artwork was only che
 | paint/ | Everything that's drawn on a 2D canvas. |
 | views/ | The markup, and its styles. |
 | play, trying, tray, saved | The state of the game, the trial, the horns' poses and the saved scores. |
+| sound, speaker | Which notes go with what happens, and the port that plays them. |
 | eye.tests, looking.tests, playing.tests | The tests' helpers, which read a picture, find one on the page and play a game. |
 
 It uses Stet's look, icons, dialog, toasts, tooltips and shortcuts. It leaves out extra/data_table,

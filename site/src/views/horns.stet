@@ -30,7 +30,9 @@ pub view Group() {
           pearl={horn_tile.pearls[i]}
         />
         <span class="letter">{words.letters[i]}</span>
-        if play.verdict is not none { <small id="description-{i}">{words.describe(candidate.horn)}</small> }
+        if play.verdict is not none {
+          <small id="description-{i}">{words.describe(candidate.horn)}</small>
+        }
       </button>
     }
   </div>

@@ -33,7 +33,8 @@ test "a true answer to the question about the turn isn't called the wrong way" {
 
   // Horn A is left-handed, and the hole is right-handed.
   tab.click("Horn A")
-  tab.click(if tab.has_text(css("h3"), "horn A") { "Clockwise" } else { "Anticlockwise" })
+  expect tab.is_visible("Which way must a horn turn to come out of this hole?")
+  tab.click("Anticlockwise")
   tab.click("Skip")
   expect tab.texts(css(".finding:not(.right) span"))
     == ["Your horn is left-handed, but the hole is right-handed."]

@@ -10,10 +10,25 @@ import test_tabs { BrowserTab, css, open_tab, wait }
 //   4  right 4 medium even    left 2 close even       left 4 medium even*   right 2 close even
 //   5  right 4 medium stout*  left 4 medium stout     left 3 close even     right 3 close even
 //   6  right 4 wide stout*    right 3 medium slender  left 4 wide stout     left 3 medium slender
-pub fn open_oak(level: Str = "sapling") -> BrowserTab {
-  tab = open_tab("/?oak=3&level={level}")
+pub fn open_oak(level: Str = "sapling") -> BrowserTab { open_at("/?oak=3&level={level}") }
+
+// A perfect game of this one is D↺ C↺ C↺ A↺ D↻ B↻.
+pub const sapling_41 = "/?oak=41&level=sapling"
+
+pub fn open_at(address: Str) -> BrowserTab {
+  tab = open_tab(address)
   tab.set_frame_rate(4)
   tab
+}
+
+// Reads answers that are written as in "D↺ B↻".
+pub fn written(answers: Str) -> List<(Text, Text)> {
+  answers.split(' ').list().map(word => {
+    (
+      Text(word.first_bytes(1)),
+      Text(if word.ends_with("↻") { "Clockwise" } else { "Anticlockwise" }),
+    )
+  })
 }
 
 pub fn answer(tab: BrowserTab, letter: Str, turn: Str) {

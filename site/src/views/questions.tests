@@ -1,5 +1,5 @@
 import test_tabs { BrowserTab, css }
-import ../playing { answer, answer_all, open_oak, perfect_answers }
+import ../playing { answer, answer_all, open_at, open_oak, perfect_answers, sapling_41 }
 import ../rules/game { Game }
 
 with test_tabs
@@ -26,6 +26,15 @@ test "the verdict puts its tick and its cross beside the right halves of the ans
   expect tab.texts(css(".finding:not(.right) strong")) == [wrong]
   expect icon(tab, ".finding.right").starts_with("M20 6 9 17")
   expect icon(tab, ".finding:not(.right)").starts_with("M18 6 6 18")
+}
+
+test "a mirror image's verdict tells the hole's way out, whichever turn came with it" {
+  tab = open_at(sapling_41)
+  answer(tab, "B", each("Clockwise", "Anticlockwise"))
+  expect tab.texts(css(".finding.right strong")) == ["Shape"]
+  expect tab.texts(css(".finding:not(.right) strong")) == ["Twist"]
+  expect tab.texts(css(".finding:not(.right) span"))
+    == ["Your horn is left-handed, but the hole is right-handed. The way out is anticlockwise."]
 }
 
 test "a true answer to the question about the turn isn't called the wrong way" {

@@ -1,6 +1,8 @@
 import test_tabs { BrowserTab, css, open_tab, wait }
 import ../looking { hole_on_screen }
-import ../playing { answer, answer_all, finish, open_oak, perfect_answers }
+import ../playing {
+  answer, answer_all, finish, open_at, open_oak, perfect_answers, sapling_41, written,
+}
 import ../rules/game { Game }
 
 with test_tabs
@@ -36,6 +38,23 @@ test "the results count each kind of mistake, and keep twist apart from shape" {
   tab.click("Replay Thistle's hole")
   tab.click("Skip")
   expect tab.has_text(css("figcaption"), "Horn B binds")
+}
+
+test "a mirror image is one mistake of twist, whichever turn came with it" {
+  set_time_limit(120s)
+  tab = open_at(sapling_41)
+  finish(tab, written(each("B↻ D↻ C↻ A↺ D↻ B↻", "B↺ D↺ C↻ A↺ D↻ B↻")))
+  expect tab.texts(css("h2")) == ["Humphrey is free! 3 of 6 were perfect."]
+  expect tab.texts(css(".twist .total")) == ["3 of 6 correct"]
+  expect tab.texts(css(".twist dl div")) == ["Mirror-image horn 2", "Turned the wrong way 1"]
+  expect tab.has_text(css(".advice"), "Mirror images caught you out.")
+}
+
+test "a wrong horn of the hole's hand can still be turned the wrong way" {
+  set_time_limit(120s)
+  tab = open_at(sapling_41)
+  finish(tab, written("A↻ C↺ C↺ A↺ D↻ B↻"))
+  expect tab.texts(css(".twist dl div")) == ["Mirror-image horn 0", "Turned the wrong way 1"]
 }
 
 test "a replay tries the horn that was picked in its own hole, and turns it the way that was said" {

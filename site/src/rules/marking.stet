@@ -118,10 +118,11 @@ pub proof fn blames_only_what_went_wrong(answers: [Answer], family: Family) {
   }
 }
 
-// A hole that isn't counted as correct always has a mistake of that family to show for it.
+// A hole that isn't counted as correct always has a mistake of that family to show for it. If
+// that's the twist, it has just one, so that no misreading is counted twice.
 pub proof fn explains_every_lost_mark(answers: [Answer]) {
   claim answers.size - times_right(answers, :twist)
-    <= times_made(answers, :mirror) + times_made(answers, :turn)
+    == times_made(answers, :mirror) + times_made(answers, :turn)
   claim answers.size - times_right(answers, :shape)
     <= times_made(answers, :spacing) + times_made(answers, :taper) + times_made(answers, :ridges)
 }

@@ -13,9 +13,6 @@ It's written in Stet, whose pages are experimental. It has only been tried in Ch
 
 ## Questions for the owner
 
-1. **Should the turn be about the hole, or about the horn that was picked?** It's about the hole. So
-   someone who picks a mirror image, and turns it as that horn would unscrew, is charged with two
-   mistakes of twist. Marking against the horn would charge one, and wouldn't change any score.
 2. **Should a game survive a reload?** It doesn't. The page asks before it's left, but a phone may
    close a tab without asking. A reload also goes back to the oak in the address, if there is one.
 3. **Should the advice ever be about taper?** A wrong taper always comes with a wrong spacing, which
@@ -51,7 +48,9 @@ until the verdict.
 - A horn that differed only in taper would be a second match, so a wrong taper always comes with a
   wrong spacing.
 - A turn is judged from behind the horn's base, facing the tree. It's asked about the hole and
-  marked against it, even if the wrong horn was picked, and counts as a matter of twist.
+  marked against it, and counts as a matter of twist.
+- A mirror image binds before it can be turned out, so it's one mistake of twist, whichever turn came
+  with it. Its verdict tells the hole's way out all the same.
 - Every horn's mirror image is in its group, and the hole is chosen after the horns.
 - Humphrey always gets out, however badly it went.
 
@@ -74,6 +73,8 @@ which values it passes in.
   is named once, and no other is.
 - **The results' totals count just what happened.** Someone who always got the twist right has no
   mistake of twist counted against them, and the same goes for the shape.
+- **An answer has at most one mistake of twist.** The two twist counts and the holes with a correct
+  twist add up to the holes played.
 - **The advice is the tip for a mistake that was made most often,** or praise if there was none. A tip
   about shape uses none of a short list of words for twist, and the other way round. That a tip names
   its own mistake is only tested.

@@ -62,7 +62,7 @@ test "a wrong horn is explained, and every horn is then described" {
   answer(tab, "C", "Anticlockwise")
   expect tab.is_visible("Horn C binds. It was horn B.")
   expect tab.texts(css(".finding span")) == [
-    "Your horn is left-handed, but the hole is right-handed.",
+    "Your horn is left-handed, but the hole is right-handed. The way out is anticlockwise.",
     "Its ridges are too far apart. It's too stout. It has 3 ridges, and the hole has 4.",
   ]
   expect tab.texts(css(".fitting small")) == ["right-handed, 4 medium ridges, slender"]

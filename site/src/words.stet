@@ -76,9 +76,10 @@ pub fn explain(answer: Answer, family: Family) -> Text {
 
 fn fault(answer: Answer, mistake: Mistake) -> Text {
   (horn, hole) = (answer.horn, answer.hole)
+  true_turn = "The way out is {way_out(hole.hand).name}."
   match mistake {
-    :mirror => "Your horn is {horn.hand.label}, but the hole is {hole.hand.label}."
-    :turn => "The way out is {way_out(hole.hand).name}."
+    :mirror => "Your horn is {horn.hand.label}, but the hole is {hole.hand.label}. {true_turn}"
+    :turn => true_turn
     :spacing if horn.spacing.gap < hole.spacing.gap => "Its ridges are too close together."
     :spacing => "Its ridges are too far apart."
     :taper if horn.taper.power < hole.taper.power => "It's too stout."

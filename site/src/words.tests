@@ -41,13 +41,11 @@ test "what's said about the twist depends on the hands and the turn, and never o
     said = match (answer.hole.hand, answer.horn.hand, answer.turn) {
       (:left, :left, :clockwise) => "It's left-handed, and comes out clockwise."
       (:left, :left, :anticlockwise) => "The way out is clockwise."
-      (:left, :right, :clockwise) => "Your horn is right-handed, but the hole is left-handed."
-      (:left, :right, :anticlockwise) =>
+      (:left, :right, _) =>
         "Your horn is right-handed, but the hole is left-handed. The way out is clockwise."
       (:right, :right, :anticlockwise) => "It's right-handed, and comes out anticlockwise."
       (:right, :right, :clockwise) => "The way out is anticlockwise."
-      (:right, :left, :anticlockwise) => "Your horn is left-handed, but the hole is right-handed."
-      (:right, :left, :clockwise) =>
+      (:right, :left, _) =>
         "Your horn is left-handed, but the hole is right-handed. The way out is anticlockwise."
     }
 

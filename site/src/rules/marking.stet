@@ -25,7 +25,7 @@ spec fn was_made(answer: Answer, mistake: Mistake) -> Bool {
   (horn, hole) = (answer.horn, answer.hole)
   match mistake {
     :mirror => (horn.hand == :right) != (hole.hand == :right)
-    :turn => (answer.turn == :clockwise) == (hole.hand == :right)
+    :turn => horn.hand == hole.hand and (answer.turn == :clockwise) == (hole.hand == :right)
     :spacing => Horn { ..hole, spacing: horn.spacing } != hole
     :taper => Horn { ..hole, taper: horn.taper } != hole
     :ridges => Horn { ..hole, ridges: horn.ridges } != hole
@@ -40,13 +40,14 @@ spec fn was_right(answer: Answer, family: Family) -> Bool {
   }
 }
 
-// The turn is marked against the hole, since that's what a horn has to come out of.
+// The turn is marked against the hole, since that's what a horn has to come out of. A mirror image
+// binds before it can be turned out, so its turn isn't marked.
 pub fn Answer.has(self, mistake: Mistake) -> Bool {
   claim result == was_made(self, mistake)
 
   match mistake {
     :mirror => @horn.hand != @hole.hand
-    :turn => @turn != way_out(@hole.hand)
+    :turn => @horn.hand == @hole.hand and @turn != way_out(@hole.hand)
     :spacing => @horn.spacing != @hole.spacing
     :taper => @horn.taper != @hole.taper
     :ridges => @horn.ridges != @hole.ridges

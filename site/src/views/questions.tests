@@ -37,19 +37,7 @@ test "a mirror image's verdict tells the hole's way out, whichever turn came wit
     == ["Your horn is left-handed, but the hole is right-handed. The way out is anticlockwise."]
 }
 
-test "a true answer to the question about the turn isn't called the wrong way" {
-  tab = open_oak()
-
-  // Horn A is left-handed, and the hole is right-handed.
-  tab.click("Horn A")
-  expect tab.is_visible("Which way must a horn turn to come out of this hole?")
-  tab.click("Anticlockwise")
-  tab.click("Skip")
-  expect tab.texts(css(".finding:not(.right) span"))
-    == ["Your horn is left-handed, but the hole is right-handed."]
-}
-
-test "a turn is marked against whatever the question asks about, for any horn in either hand of hole" {
+test "a turn is marked against the hole that the question asks about, for any horn in either hand of hole" {
   set_time_limit(120s)
   (round, position, turn) = (each(0, 3), each(0..4), each(Turn.clockwise, Turn.anticlockwise))
   (puzzle, letter) = (Game(:sapling, 3).puzzles[round], words.letters[position])
@@ -57,15 +45,15 @@ test "a turn is marked against whatever the question asks about, for any horn in
   answer_all(tab, perfect_answers[..round])
   if round > 0 { tab.click("Next hole") }
   tab.click("Horn {letter}")
+  expect tab.is_visible("Which way must a horn turn to come out of this hole?")
 
-  is_about_hole = tab.has_text(css("h3"), "hole")
-  expect is_about_hole != tab.has_text(css("h3"), "horn {letter}")
-  subject = if is_about_hole { puzzle.hole } else { puzzle.candidates[position].horn }
-  is_true = (turn == :anticlockwise) == (subject.hand == :right)
-
+  true_turn = if puzzle.hole.hand == :right { Turn.anticlockwise } else { Turn.clockwise }
+  is_mirror = puzzle.candidates[position].horn.hand != puzzle.hole.hand
   tab.click(turn.label)
   tab.click("Skip")
-  expect tab.has_text(css(".finding"), "The way out is") == not is_true
+  expect tab.has_text(css(".finding"), "Your horn is") == is_mirror
+  expect tab.has_text(css(".finding"), "The way out is {true_turn.name}.")
+    == (is_mirror or turn != true_turn)
 }
 
 test "the turns fit a window that's 320 wide" {

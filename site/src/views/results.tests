@@ -9,10 +9,10 @@ with test_tabs
 
 const mixed_answers: List<(Text, Text)> = [
   ("B", "Anticlockwise"),  // This is perfect.
-  ("A", "Clockwise"),      // The mirror image, turned the wrong way.
+  ("A", "Clockwise"),      // The mirror image, turned its own way.
   ("D", "Clockwise"),      // The right horn, turned the wrong way.
   ("B", "Clockwise"),      // The wrong spacing and count.
-  ("C", "Clockwise"),      // Everything is wrong.
+  ("C", "Clockwise"),      // The wrong hand and the wrong shape.
   ("A", "Anticlockwise"),  // This is perfect.
 ]
 
@@ -24,7 +24,7 @@ test "the results count each kind of mistake, and keep twist apart from shape" {
   expect tab.texts(css(".segmented button"))[0] == "Sapling ★2"
   expect tab.texts(css(".twist h3")) == ["Left and right"]
   expect tab.texts(css(".twist .total")) == ["3 of 6 correct"]
-  expect tab.texts(css(".twist dl div")) == ["Mirror-image horn 2", "Turned the wrong way 3"]
+  expect tab.texts(css(".twist dl div")) == ["Mirror-image horn 2", "Turned the wrong way 1"]
   expect tab.texts(css(".shape h3")) == ["Spacing, taper and ridges"]
   expect tab.texts(css(".shape .total")) == ["4 of 6 correct"]
   expect tab.texts(css(".shape dl div"))
@@ -33,7 +33,7 @@ test "the results count each kind of mistake, and keep twist apart from shape" {
     "✓ Twist ✓ Shape", "✗ Twist ✓ Shape", "✗ Twist ✓ Shape", "✓ Twist ✗ Shape", "✗ Twist ✗ Shape",
     "✓ Twist ✓ Shape",
   ]
-  expect tab.has_text(css(".advice"), "like a jam jar")
+  expect tab.has_text(css(".advice"), "Mirror images caught you out.")
 
   tab.click("Replay Thistle's hole")
   tab.click("Skip")

@@ -57,6 +57,21 @@ test "a wrong horn of the hole's hand can still be turned the wrong way" {
   expect tab.texts(css(".twist dl div")) == ["Mirror-image horn 0", "Turned the wrong way 1"]
 }
 
+test "mistakes of shape that tie are advised on by ridge count, then taper, then spacing" {
+  set_time_limit(120s)
+  (address, answers, (spacing, taper, ridges), tip) = each(
+    (sapling_41, "A↺ C↺ C↺ A↺ D↻ B↻", (1, 1, 1), "Ridge counts"),
+    ("/?oak=41&level=old", "A↻ D↺ C↺ D↺ D↻ D↺", (1, 1, 0), "Taper"),
+    ("/?oak=1&level=old", "B↻ A↺ B↻ A↺ D↺ C↺", (1, 0, 0), "Spacing"),
+  )
+
+  tab = open_at(address)
+  finish(tab, written(answers))
+  expect tab.texts(css(".shape dl div"))
+    == ["Wrong spacing {spacing}", "Wrong taper {taper}", "Wrong ridge count {ridges}"]
+  expect tab.has_text(css(".advice"), "{tip} caught you out.")
+}
+
 test "a replay tries the horn that was picked in its own hole, and turns it the way that was said" {
   set_time_limit(120s)
   tab = open_oak()

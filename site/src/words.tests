@@ -1,5 +1,7 @@
 import ./eye { every_horn }
+import ./rules/game { Game, OakNumber }
 import ./rules/horn { Turn }
+import ./rules/puzzle { Level }
 
 const hole = Horn { hand: :left, ridges: 3, spacing: :medium, taper: :even }
 
@@ -28,6 +30,43 @@ test "the advice names the mistake that was made" {
   expect advice_for(Horn { ..hole, ridges: 2 }).starts_with("Ridge counts caught you out.")
   expect advice_for(hole, turn: :anticlockwise)
     .starts_with("The turn caught you out. A right-handed horn comes out anticlockwise,")
+}
+
+// Plays a whole oak. Each hole is answered perfectly, unless it has a guess.
+fn played(level: Level, number: OakNumber, guesses: [(u8, Turn)?]) -> List<Answer> {
+  var oak = Game(level, number)
+  for round in 0..hole_count {
+    oak.advance()
+    (position, turn) = match guesses.get(round) {
+      some(some((guess, turn))) => (Int(guess) % oak.puzzle().candidates.size, turn)
+      else => (oak.puzzle().answer(), way_out(oak.puzzle().hole.hand))
+    }
+
+    expect oak.answer(position, turn)
+  }
+
+  oak.answers
+}
+
+test "a sapling's advice is never about horns that lean" (
+  number: OakNumber,
+  guesses: List<(u8, Turn)?>,
+) {
+  expect tip(:spacing).contains("horn that leans")
+  expect not advice(played(:sapling, number, guesses)).contains("horn that leans")
+}
+
+test "every tip can come up in an oak that's really dealt" {
+  var given = Set<Text>()
+  for number in 1..=20 {
+    for position in 0..4 {
+      for turn in Turn.all {
+        given.add(advice(played(:old, number, [(u8(position), turn)])))
+      }
+    }
+  }
+
+  expect Mistake.all.filter(mistake => not given.has(tip(mistake))) == []
 }
 
 fn every_answer() -> List<Answer> {

@@ -94,12 +94,31 @@ pub fn score(answers: [Answer]) -> Int {
   answers.count(answer => answer.is_perfect())
 }
 
+// The lowest wins a tie.
+spec fn rank(mistake: Mistake) -> Int {
+  match mistake {
+    :mirror => 1
+    :turn => 2
+    :ridges => 3
+    :taper => 4
+    :spacing => 5
+  }
+}
+
 // The first of the mistakes that were made most often.
 pub fn commonest_mistake(answers: [Answer]) -> Mistake? {
   claim (result is none) == answers.all(answer => answer.is_perfect())
   claim if result is some(commonest) {
     times_made(answers, commonest) > 0
       and every other: Mistake { times_made(answers, other) <= times_made(answers, commonest) }
+  }
+
+  claim if result is some(commonest) {
+    every other: Mistake {
+      if rank(other) < rank(commonest) {
+        times_made(answers, other) < times_made(answers, commonest)
+      }
+    }
   }
 
   worst = try Mistake.all.min_by(mistake => -times_made(answers, mistake))

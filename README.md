@@ -15,13 +15,6 @@ It's written in Stet, whose pages are experimental. It has only been tried in Ch
 
 2. **Should a game survive a reload?** It doesn't. The page asks before it's left, but a phone may
    close a tab without asking. A reload also goes back to the oak in the address, if there is one.
-3. **Should the advice ever be about taper?** A wrong taper always comes with a wrong spacing, which
-   wins a tie, so that tip never comes up. In a sapling, nor does the tip about ridge counts, and the
-   tip about spacing speaks of leaning horns, though none leans. Ties could go the other way.
-4. **Should a wrong horn ever be as steep as the hole?** Three wide ridges are nearly as steep as
-   four medium ones, for example, and have to be told apart by counting. About one hole in ten has
-   such a horn in a sapling, and one in thirteen in an ancient oak. Leaving them out would change
-   the holes behind links that have been shared.
 
 ## Playing
 
@@ -51,6 +44,7 @@ until the verdict.
   marked against it, and counts as a matter of twist.
 - A mirror image binds before it can be turned out, so it's one mistake of twist, whichever turn came
   with it. Its verdict tells the hole's way out all the same.
+- A wrong horn may be as steep as the hole, since counting ridges is part of the game.
 - Every horn's mirror image is in its group, and the hole is chosen after the horns.
 - Humphrey always gets out, however badly it went.
 
@@ -75,9 +69,10 @@ which values it passes in.
   mistake of twist counted against them, and the same goes for the shape.
 - **An answer has at most one mistake of twist.** The two twist counts and the holes with a correct
   twist add up to the holes played.
-- **The advice is the tip for a mistake that was made most often,** or praise if there was none. A tip
-  about shape uses none of a short list of words for twist, and the other way round. That a tip names
-  its own mistake is only tested.
+- **The advice is the tip for a mistake that was made most often,** or praise if there was none. Ties
+  go in this order: mirror image, turn, ridge count, taper, spacing. A tip about shape uses none of a
+  short list of words for twist, and the other way round. That a tip names its own mistake is only
+  tested.
 - **No hole is skipped or answered twice,** and each answer records its own hole and the horn that
   was picked.
 - **An answer's trial has that answer's hole, horn and turn,** whenever it's replayed. Its stopping
@@ -101,6 +96,7 @@ which values it passes in.
 - The eye can't see what a style does to a canvas, so tests refuse any transform in our style sheets,
   and any style in our markup.
 - What the verdict says about twist never depends on shape, or the other way round, for any answer.
+- Every tip can come up, and a sapling's is never about horns that lean.
 - An address always gives the same holes. An oak at each level is written out in the tests, and one
   shared link is followed.
 - The horns point in different directions, and neither position nor hand gives the answer away.

@@ -105,7 +105,11 @@ spec fn rank(mistake: Mistake) -> Int {
   }
 }
 
-// The first of the mistakes that were made most often.
+// A wrong taper always comes with a wrong spacing, and so does a sapling's wrong ridge count. So
+// spacing is last, or it would hide them.
+const tie_order: List<Mistake> = [:mirror, :turn, :ridges, :taper, :spacing]
+
+// The mistake that was made most often.
 pub fn commonest_mistake(answers: [Answer]) -> Mistake? {
   claim (result is none) == answers.all(answer => answer.is_perfect())
   claim if result is some(commonest) {
@@ -121,7 +125,7 @@ pub fn commonest_mistake(answers: [Answer]) -> Mistake? {
     }
   }
 
-  worst = try Mistake.all.min_by(mistake => -times_made(answers, mistake))
+  worst = try tie_order.min_by(mistake => -times_made(answers, mistake))
   if times_made(answers, worst) > 0 { worst } else { none }
 }
 

@@ -19,6 +19,7 @@ pub type Game {
   pub readonly answers: List<Answer> = [],
 }
   claim @puzzles.size == hole_count
+  claim identical(@puzzles, deal(@level, @number))
   // No hole is skipped, and none is answered twice.
   claim @round <= @answers.size <= @round + 1
   // Each answer is marked against its own hole, with the horn that was picked.
@@ -32,10 +33,19 @@ pub fn Game.new(level: Level, number: OakNumber) -> Game {
   claim result.level == level and result.number == number
   claim result.round == 0 and result.answers.is_empty()
 
+  Game { level, number, puzzles: deal(level, number) }
+}
+
+fn deal(level: Level, number: OakNumber) -> List<Puzzle> {
+  claim result.size == hole_count
+  claim every puzzle in result {
+    puzzle.candidates.size == if level == :ancient { 6 } else { 4 }
+  }
+
   var rng = random.stream(number, Int(level))
   var puzzles = List<Puzzle>()
   for _ in 0..hole_count { puzzles.push(Puzzle(level, edit rng)) }
-  Game { level, number, puzzles }
+  puzzles
 }
 
 pub fn Game.puzzle(self) -> read Puzzle { @puzzles[@round] }
@@ -77,4 +87,48 @@ pub fn Game.advance(edit self) {
   claim @round == min(@answers.size, hole_count - 1)
 
   if @is_answered() and not @is_last_round() { @round += 1 }
+}
+
+pub data Choice { position: Int, turn: Turn }
+
+// All that's needed to bring a game back. Its holes are dealt again, and its answers marked again.
+// It may have been written by anyone, so nothing in it is taken on trust.
+pub data Progress { level: Level, number: OakNumber, round: Int, choices: List<Choice> }
+
+pub fn Game.progress(self) -> Progress {
+  choices = @answers.map(given => Choice { position: given.position, turn: given.turn })
+  Progress { level: @level, number: @number, round: @round, choices }
+}
+
+// Plays the choices again. The result is none unless a game that has begun could have got there.
+pub fn Game.resume(progress: Progress) -> Game? {
+  claim (result is not none) == is_possible(progress)
+  claim if result is some(game) { game.progress() == progress }
+
+  if progress.choices.is_empty() { return none }
+  var game = Game(progress.level, progress.number)
+  for done, choice in progress.choices {
+    invariant game.progress().choices == progress.choices[..done]
+
+    game.advance()
+    if not game.answer(choice.position, choice.turn) { return none }
+  }
+
+  if progress.round > game.round { game.advance() }
+  if progress.round == game.round { game } else { none }
+}
+
+spec fn is_possible(progress: Progress) -> Bool {
+  answered = progress.choices.size
+  horns = if progress.level == :ancient { 6 } else { 4 }
+  1 <= answered <= 6
+    and answered - 1 <= progress.round <= min(answered, 5)
+    and progress.choices.all(choice => 0 <= choice.position < horns)
+}
+
+// A game that has begun comes back with the same holes and answers, at the same hole.
+pub proof fn comes_back_unchanged(game: Game) {
+  require not game.answers.is_empty()
+
+  claim Game.resume(game.progress()) is some(resumed) and identical(resumed, game)
 }

@@ -94,3 +94,27 @@ test "the last ancient oak is always dealt the same way" {
     "left 2 medium slender, 143, 23",
   ]
 }
+
+test "a game comes back from its progress at every step" (level: Level, number: OakNumber) {
+  var game = Game(level, number)
+  expect Game.resume(game.progress()) is none
+  for round in 0..6 {
+    expect game.answer((number + round) % 4, Turn.all[round % 2])
+    expect Game.resume(game.progress()) == game
+    game.advance()
+    expect Game.resume(game.progress()) == game
+  }
+}
+
+fn resumes(level: Level, round: Int, positions: [Int]) -> Bool {
+  choices = positions.map(position => Choice { position, turn: :clockwise })
+  Game.resume(Progress { level, number: 41, round, choices }) is not none
+}
+
+test "progress that no game could have made is refused" {
+  expect resumes(:ancient, 0, [5]) and not resumes(:ancient, 0, [6])
+  expect resumes(:old, 0, [3]) and not resumes(:old, 0, [4]) and not resumes(:old, 0, [-1])
+  expect [-1, 0, 1, 2, 3].filter(round => resumes(:old, round, [0, 0])) == [1, 2]
+  expect [4, 5, 6].filter(round => resumes(:old, round, [0; 6])) == [5]
+  expect not resumes(:old, each(5, 6), [0; 7])
+}

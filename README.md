@@ -11,11 +11,6 @@ tries to screw in, and turns red where it binds. The sixth hole is Humphrey's.
 
 It's written in Stet, whose pages are experimental. It has only been tried in Chromium.
 
-## Questions for the owner
-
-2. **Should a game survive a reload?** It doesn't. The page asks before it's left, but a phone may
-   close a tab without asking. A reload also goes back to the oak in the address, if there is one.
-
 ## Playing
 
 Click a horn, and then a turn. Or press A to F, and then ← or →. T turns the horns end for end, and
@@ -27,8 +22,11 @@ S skips a trial. After the verdict, any horn can be tried in the hole. "How to p
 - **A sapling** has four horns lying flat, and dots that trace the groove's near side. **An old oak**
   has four that lean, and no dots. **An ancient oak** has six that lean further.
 - An address such as `?oak=41&level=old` always gives the same holes. Your best scores and the sound
-  switch are kept in the browser. A game isn't, so from its first answer until its results, the page
-  asks before you leave it.
+  switch are kept in the browser.
+- **The browser keeps one game,** from its first answer until its results. Any address that names no
+  other oak or level brings it back at the same hole, with that hole's verdict if it was answered.
+  Another oak replaces it at that oak's first answer. The page asks before a reload only if the game
+  isn't kept. A kept game that's unreadable or impossible is ignored.
 - In a small window, the cutaway is scrolled into sight for each trial.
 
 It's a test of the eye. The controls have labels and keys, but the spirals aren't described in words

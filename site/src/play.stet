@@ -52,22 +52,49 @@ tested claim if trying.shown is some(shown) {
   })
 }
 
-// An address such as /?oak=41&level=old gives everyone the same holes.
+// An address such as /?oak=41&level=old gives everyone the same holes. One that names no other oak
+// or level than the kept game's gives that game's oak, for `take_up_kept_game` to go on with.
 fn first_game() -> Game {
-  level = Level.from_name(router.query("level") else "") else Level.sapling
-  number = OakNumber.of((router.query("oak") else "").to_int() else 0) else any_oak()
-  Game(level, number)
+  level = Level.from_name(router.query("level") else "")
+  number = OakNumber.of((router.query("oak") else "").to_int() else 0)
+  if saved.game is some(kept)
+      and (level else kept.level) == kept.level
+      and (number else kept.number) == kept.number {
+    return Game(kept.level, kept.number)
+  }
+
+  Game(level else Level.sapling, number else any_oak())
 }
 
 fn any_oak() -> OakNumber { 1 + Random.below(999_999) }
 
 pub fn start(level: Level) {
+  if @is_under_way { saved.drop() }
   @game = Game(level, any_oak())
   start_choosing()
 }
 
+task take_up_kept_game {
+  kept = saved.game else return
+  if not kept.is_same_oak(@game) { return }
+  @game = kept
+  start_choosing()
+  if @game.is_answered() {
+    position = @game.answers[@game.round].position
+    @picked = position
+    @stage = :trying
+    trying.show_missed(@game.trial_of(@game.round), position)
+  }
+}
+
+task drop_finished_game {
+  run while @stage == :finished
+
+  saved.drop()
+}
+
 task guard_answers {
-  run while @is_under_way
+  run while @is_under_way and saved.game != @game
 
   await router.ask_before_leaving("Leave this oak? Your answers so far will be lost.")
 }
@@ -88,6 +115,7 @@ pub fn consider(turn: Turn?) { @considered = turn }
 pub fn answer(turn: Turn) {
   position = @picked else return
   if not @game.answer(position, turn) { return }
+  saved.keep(@game)
   @stage = :trying
   replay(@game.round)
 }
@@ -110,6 +138,7 @@ pub fn go_on() {
     @stage = :freeing
   } else {
     @game.advance()
+    saved.keep(@game)
     start_choosing()
   }
 }

@@ -1,5 +1,5 @@
-import test_tabs { BrowserTab, css, open_tab, wait }
-import ./playing { answer, finish, open_at, sapling_41, written }
+import test_tabs { BrowserTab, css, open_blank_tab, open_tab, wait }
+import ./playing { answer, answer_all, finish, open_at, sapling_41, written }
 
 with test_tabs
 
@@ -67,4 +67,119 @@ test "a game that's reloaded at every stage of every hole goes just as one that 
   for tab in [steady, reloaded] { tab.click(unscrew) }
   wait(5s)
   expect steady.count(css(".families")) == 1 and reloaded.screen() == steady.screen()
+  expect reloaded.browser_messages() == []
+}
+
+// Answers sapling 41's first two holes, and goes on to the third.
+fn two_holes_in() -> BrowserTab {
+  tab = open_at(sapling_41)
+  answer_all(tab, written("D↺ C↺"))
+  tab.click("Next hole")
+  tab
+}
+
+fn level(tab: BrowserTab) -> Text { tab.texts(css(".segmented [aria-pressed=true]")).join("") }
+
+test "an address brings the game back unless it names another oak or level" {
+  set_time_limit(120s)
+  tab = two_holes_in()
+  for (query, opened) in [
+    ("?oak=42&level=sapling", "Sapling"),
+    ("?oak=42", "Sapling"),
+    ("?oak=41&level=old", "Old oak"),
+    ("?level=ancient", "Ancient oak"),
+  ] {
+    tab.visit("/{query}")
+    expect level(tab) == opened and progress(tab) == "Hole 1 of 6 · 0 perfect"
+  }
+
+  for query in ["", "?oak=41", "?level=sapling", "?level=sapling&oak=41", "?oak=-1&level=elm"] {
+    tab.visit("/{query}")
+    expect level(tab) == "Sapling" and progress(tab) == "Hole 3 of 6 · 2 perfect"
+  }
+
+  expect tab.browser_messages() == []
+}
+
+test "another oak replaces the kept game at its first answer" {
+  set_time_limit(120s)
+  tab = two_holes_in()
+  tab.visit("/?oak=41&level=old")
+  answer(tab, "D", "Clockwise")
+  for address in ["/", "/?oak=41"] {
+    tab.visit(address)
+    expect level(tab) == "Old oak" and tab.is_visible("A perfect fit, and out it comes!")
+  }
+
+  tab.visit(sapling_41)
+  expect progress(tab) == "Hole 1 of 6 · 0 perfect"
+}
+
+test "a reload in the last trial keeps the score, and the game is dropped at its results" {
+  set_time_limit(120s)
+  tab = open_at(sapling_41)
+  answer_all(tab, written("D↺ C↺ C↺ A↺ D↻"))
+  for button in ["Next hole", "Horn B", "Clockwise"] { tab.click(button) }
+  tab.reload()
+  expect tab.is_visible("A perfect fit, and out it comes!")
+  tab.click("Unscrew Humphrey clockwise")
+  wait(5s)
+  expect tab.texts(css("h2")) == ["Humphrey is free! 6 of 6 were perfect."]
+  expect level(tab) == "Sapling ★6"
+  tab.reload()
+  expect progress(tab) == "Hole 1 of 6 · 0 perfect" and tab.is_disabled("Clockwise")
+  expect level(tab) == "Sapling ★6"
+}
+
+// Opens a plain address in a browser that has this game, a best score and the sound turned off.
+fn open_with(kept: Str) -> BrowserTab {
+  tab = open_blank_tab()
+  tab.store(:local, "bests", `{"by_level":{"sapling":4}}`)
+  tab.store(:local, "muted", "true")
+  tab.store(:local, "game", kept)
+  tab.visit("/")
+  tab
+}
+
+const old_oak =
+  `{"level":"old","number":41,"round":1,"choices":[{"position":3,"turn":"clockwise"}]}`
+
+test "a game that this version kept still opens" {
+  tab = open_with(old_oak)
+  expect level(tab) == "Old oak" and progress(tab) == "Hole 2 of 6 · 1 perfect"
+}
+
+test "a kept game that's unreadable or impossible is ignored, and nothing else is lost" {
+  (sound, spoiled) = each(
+    (old_oak, ""),
+    (old_oak, "null"),
+    ("]}", ""),
+    ("old", "elm"),
+    ("41", "0"),
+    ("clockwise", "sideways"),
+    (`"position":3`, `"position":4`),
+    (`"round":1`, `"round":2`),
+    (`{"position":3,"turn":"clockwise"}`, ""),
+  )
+
+  tab = open_with(old_oak.replace(sound, spoiled))
+  expect level(tab) == "Sapling ★4" and progress(tab) == "Hole 1 of 6 · 0 perfect"
+  expect tab.attribute("Sound", "aria-pressed") == "false"
+  answer(tab, "A", "Clockwise")
+  tab.reload()
+  expect tab.is_visible("Next hole") and level(tab) == "Sapling ★4"
+}
+
+test "a reload asks first only while the browser is refusing to keep the game" {
+  set_time_limit(120s)
+  has_room_again = each(false, true)
+  tab = two_holes_in()
+  tab.set_storage_full(true)
+  answer(tab, "C", "Anticlockwise")
+  tab.set_storage_full(not has_room_again)
+  tab.click("Next hole")
+  tab.reload()
+  expect tab.browser_messages().is_empty() == has_room_again
+  expect progress(tab)
+    == if has_room_again { "Hole 4 of 6 · 3 perfect" } else { "Hole 3 of 6 · 2 perfect" }
 }

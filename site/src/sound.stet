@@ -27,7 +27,9 @@ fn cue_of_escape() -> Cue? {
 
 fn cue_of_trial() -> Cue? {
   shown = try trying.shown
-  if trying.seconds < lined_up { return none }
+
+  // A sound as the page opens would come before the browser allows any.
+  if shown.was_missed or trying.seconds < lined_up { return none }
   if trying.seconds < arrived { return Cue.creak }
   match shown.trial.outcome() {
     :binds => Cue.crunch

@@ -70,6 +70,18 @@ test "a replay that's skipped still chimes" {
   expect listen(tab, "Skip") == [:chime]
 }
 
+test "a verdict that comes back after a reload is silent, and the next trial isn't" {
+  tab = open_oak()
+  tab.click("Horn A")
+  tab.click("Clockwise")
+  expect heard(() => {
+    tab.reload()
+    wait(6s)
+  }) == []
+
+  expect without_creaks(listen(tab, "Horn A")) == [:crunch]
+}
+
 type Pace = watched | skipped | still
 
 // What's heard of the trial that a button starts.

@@ -2,8 +2,9 @@
 import ./frames
 import ./rules/trial { Trial }
 
-// `position` is where the horn lies in its group.
-pub data Shown { trial: Trial, position: Int }
+// `position` is where the horn lies in its group. A trial `was_missed` if this page didn't start
+// it.
+pub data Shown { trial: Trial, position: Int, was_missed: Bool = false }
 
 pub var shown: Shown? = none
 pub var seconds = 0.0
@@ -25,6 +26,13 @@ pub action start(trial: Trial, position: Int) {
     step = await clock.tick()
     @seconds += step
   }
+}
+
+// Shows how a trial ended.
+pub fn show_missed(trial: Trial, position: Int) {
+  start.stop()
+  @shown = Shown { trial, position, was_missed: true }
+  skip()
 }
 
 pub fn skip() {

@@ -1,4 +1,5 @@
 // A game is one oak: five empty holes, and then the one that a unicorn is still stuck in.
+import json { Json }
 import random
 import ./horn { Turn }
 import ./marking { Answer }
@@ -53,6 +54,10 @@ pub fn Game.is_answered(self) -> Bool { @answers.size > @round }
 pub fn Game.is_last_round(self) -> Bool { @round == hole_count - 1 }
 pub fn Game.is_complete(self) -> Bool { @answers.size == hole_count }
 
+pub fn Game.is_same_oak(self, other: Game) -> Bool {
+  @level == other.level and @number == other.number
+}
+
 // Returns false if this hole has been answered already, or there's no such horn.
 pub fn Game.answer(edit self, position: Int, turn: Turn) -> Bool {
   claim result == (old @answers.size == @round and 0 <= position < @puzzles[@round].candidates.size)
@@ -94,6 +99,7 @@ pub data Choice { position: Int, turn: Turn }
 // All that's needed to bring a game back. Its holes are dealt again, and its answers marked again.
 // It may have been written by anyone, so nothing in it is taken on trust.
 pub data Progress { level: Level, number: OakNumber, round: Int, choices: List<Choice> }
+pub Progress is Json { is_saved = true }
 
 pub fn Game.progress(self) -> Progress {
   choices = @answers.map(given => Choice { position: given.position, turn: given.turn })

@@ -39,7 +39,7 @@ pub view Cutaway() {
   task show_trial {
     restart on trying.starts
 
-    if trying.shown is none { return }
+    if trying.shown?.was_missed != false { return }
     await next_draw()
     Window.scroll_into_view("cutaway")
   }

@@ -58,8 +58,9 @@ test "the sound stays off once it's been turned off" {
   expect tab.attribute("Sound", "aria-pressed") == "false"
 }
 
-test "a reload asks first, if there are answers to lose" {
+test "a reload asks first, if there are answers that the browser wouldn't keep" {
   tab = open_oak()
+  tab.set_storage_full(true)
   answer(tab, "B", "Anticlockwise")
   tab.reload()
   expect tab.browser_messages() == ["Leave site?"]
@@ -75,8 +76,9 @@ test "changing level asks first while Humphrey is being unscrewed" {
 }
 
 // Plays until the game is at this stage of its last hole.
-fn reach(stage: Stage) -> BrowserTab {
+fn reach(stage: Stage, is_storage_full: Bool) -> BrowserTab {
   tab = open_oak()
+  tab.set_storage_full(is_storage_full)
   answer_all(tab, perfect_answers[..5])
   tab.click("Next hole")
   tab.click("Horn A")
@@ -100,10 +102,13 @@ fn asks_before_leaving(tab: BrowserTab, by_reload: Bool) -> Bool {
   tab.is_visible("Leave this oak?")
 }
 
-test "each way of leaving asks first at every stage of a game, until its results are shown" {
+test "each way of losing a game asks first at every stage, until its results are shown" {
   set_time_limit(240s)
   (stage, by_reload) = (Stage.all[each(0..Stage.all.size)], each(false, true))
-  expect asks_before_leaving(reach(stage), by_reload) == (stage != :finished)
+
+  // A reload only loses a game that the browser refused to keep.
+  tab = reach(stage, by_reload)
+  expect asks_before_leaving(tab, by_reload) == (stage != :finished)
 }
 
 test "nothing asks before the first answer" {

@@ -71,6 +71,9 @@ fn any_oak() -> OakNumber { 1 + Random.below(999_999) }
 pub fn start(level: Level) {
   if @is_under_way { saved.drop() }
   @game = Game(level, any_oak())
+
+  // If the address still named another oak, a reload would open that one.
+  router.replace("?level={level.name}")
   start_choosing()
 }
 

@@ -183,3 +183,48 @@ test "a reload asks first only while the browser is refusing to keep the game" {
   expect progress(tab)
     == if has_room_again { "Hole 4 of 6 · 3 perfect" } else { "Hole 3 of 6 · 2 perfect" }
 }
+
+test "agreeing to a level's button drops the kept game, and declining doesn't" {
+  tab = open_at(sapling_41)
+  answer(tab, "D", "Anticlockwise")
+  tab.click("Ancient oak")
+  tab.click("Keep playing")
+  tab.reload()
+  expect tab.address() == sapling_41 and tab.is_visible("Next hole")
+
+  tab.click("Ancient oak")
+  tab.click("Start a new oak")
+  expect tab.address() == "/?level=ancient"
+  tab.reload()
+  expect level(tab) == "Ancient oak" and progress(tab) == "Hole 1 of 6 · 0 perfect"
+  tab.visit(sapling_41)
+  expect progress(tab) == "Hole 1 of 6 · 0 perfect" and tab.is_disabled("Clockwise")
+}
+
+test "a level's button that didn't ask leaves another oak's kept game alone" {
+  set_time_limit(120s)
+  tab = two_holes_in()
+  tab.visit("/?oak=41&level=old")
+  tab.click("Sapling")
+  expect progress(tab) == "Hole 1 of 6 · 0 perfect"
+  tab.visit("/")
+  expect progress(tab) == "Hole 3 of 6 · 2 perfect"
+}
+
+test "each button's new game names its level in the address, survives a reload, and adds no step for Back" {
+  set_time_limit(120s)
+  (button, name) =
+    each(("Play again", "sapling"), ("Next: Old oak", "old"), ("Ancient oak", "ancient"))
+  tab = open_at("/?oak=7")
+  tab.visit(sapling_41)
+  finish(tab, written("D↺ C↺ C↺ A↺ D↻ B↻"))
+  tab.click(button)
+  expect tab.address() == "/?level={name}"
+
+  answer(tab, "A", "Clockwise")
+  verdict = tab.screen()
+  tab.reload()
+  expect tab.screen() == verdict
+  tab.back()
+  expect tab.address() == "/?oak=7"
+}

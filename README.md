@@ -27,6 +27,8 @@ S skips a trial. After the verdict, any horn can be tried in the hole. "How to p
   other oak or level brings it back at the same hole, with that hole's verdict if it was answered.
   Another oak replaces it at that oak's first answer. The page asks before a reload only if the game
   isn't kept. A kept game that's unreadable or impossible is ignored.
+- Two tabs of the same game follow each other. Of two different games, the one that was answered last
+  is kept, so the other asks before a reload.
 - A level's button asks first if this game has answers, and agreeing drops it. Any button that starts
   a game changes the address to name just its level, with no step for Back.
 - In a small window, the cutaway is scrolled into sight for each trial.

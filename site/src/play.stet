@@ -53,7 +53,7 @@ tested claim if trying.shown is some(shown) {
 }
 
 // An address such as /?oak=41&level=old gives everyone the same holes. One that names no other oak
-// or level than the kept game's gives that game's oak, for `take_up_kept_game` to go on with.
+// or level than the kept game's gives that game's oak, for `catch_up` to go on with.
 fn first_game() -> Game {
   level = Level.from_name(router.query("level") else "")
   number = OakNumber.of((router.query("oak") else "").to_int() else 0)
@@ -69,7 +69,7 @@ fn first_game() -> Game {
 fn any_oak() -> OakNumber { 1 + Random.below(999_999) }
 
 pub fn start(level: Level) {
-  if @is_under_way { saved.drop() }
+  if @is_under_way { saved.drop(@game) }
   @game = Game(level, any_oak())
 
   // If the address still named another oak, a reload would open that one.
@@ -77,9 +77,18 @@ pub fn start(level: Level) {
   start_choosing()
 }
 
-task take_up_kept_game {
-  kept = saved.game else return
-  if not kept.is_same_oak(@game) { return }
+task follow_kept_game {
+  restart on saved.game
+
+  _ = catch_up()
+}
+
+// Takes up the kept game, if it's this one at a later point, and returns whether it was. That's so
+// after a reload, and when another tab has played on.
+fn catch_up() -> Bool {
+  saved.read_again()
+  kept = saved.game else return false
+  if kept == @game or not kept.continues(@game) { return false }
   @game = kept
   start_choosing()
   if @game.is_answered() {
@@ -88,12 +97,14 @@ task take_up_kept_game {
     @stage = :trying
     trying.show_missed(@game.trial_of(@game.round), position)
   }
+
+  true
 }
 
 task drop_finished_game {
   run while @stage == :finished
 
-  saved.drop()
+  saved.drop(@game)
 }
 
 task guard_answers {
@@ -117,7 +128,7 @@ pub fn consider(turn: Turn?) { @considered = turn }
 
 pub fn answer(turn: Turn) {
   position = @picked else return
-  if not @game.answer(position, turn) { return }
+  if catch_up() or not @game.answer(position, turn) { return }
   saved.keep(@game)
   @stage = :trying
   replay(@game.round)
@@ -136,12 +147,12 @@ task await_verdict {
 }
 
 pub fn go_on() {
-  if @stage != :judged { return }
+  if @stage != :judged or catch_up() { return }
   if @game.is_complete() {
     @stage = :freeing
   } else {
     @game.advance()
-    saved.keep(@game)
+    if not saved.keeps_another(@game) { saved.keep(@game) }
     start_choosing()
   }
 }

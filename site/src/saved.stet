@@ -34,11 +34,23 @@ fn read_game() -> Game? {
   Game.resume(try json.try_decode<Progress>(text))
 }
 
+live other_tabs = storage.watch(game_key, on.outside_change: read_again())
+
+// A tab that was asleep doesn't hear what the others saved meanwhile.
+pub fn read_again() { @game = read_game() }
+
+// Whether the kept game is some other game than this one, which only an answer may replace.
+pub fn keeps_another(played: Game) -> Bool {
+  read_game() is some(kept) and not kept.continues(played) and not played.continues(kept)
+}
+
 pub fn keep(played: Game) { write_game(json.encode(played.progress())) }
 
-pub fn drop() { write_game(none) }
+pub fn drop(played: Game) {
+  if not keeps_another(played) { write_game(none) }
+}
 
 fn write_game(text: Str?) {
   _ = Storage.set(:local, game_key, text)
-  @game = read_game()
+  read_again()
 }

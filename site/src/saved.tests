@@ -228,3 +228,62 @@ test "each button's new game names its level in the address, survives a reload, 
   tab.back()
   expect tab.address() == "/?oak=7"
 }
+
+test "two tabs of one game take turns, and neither can answer a hole again" {
+  set_time_limit(120s)
+  (first, second) = (open_at(sapling_41), open_at(sapling_41))
+  second.click("Horn B")
+  answer(first, "D", "Anticlockwise")
+  second.press("right")
+  expect second.is_visible("A perfect fit, and out it comes!")
+
+  second.click("Next hole")
+  answer(first, "D", "Clockwise")
+  for tab in [second, first] {
+    tab.reload()
+    expect progress(tab) == "Hole 2 of 6 · 1 perfect" and tab.browser_messages() == []
+    expect tab.is_visible("Horn D binds. It was horn C.")
+  }
+}
+
+test "a tab that slept while another played on undoes none of its answers" {
+  set_time_limit(120s)
+  is_at_verdict = each(false, true)
+  further = two_holes_in().stored(:local, "game")
+  tab = open_tab(sapling_41, browser: "asleep")
+  if is_at_verdict { answer(tab, "D", "Anticlockwise") } else { tab.click("Horn B") }
+  tab.store(:local, "game", further, is_heard: false)
+
+  tab.click(if is_at_verdict { "Next hole" } else { "Clockwise" })
+  expect progress(tab) == "Hole 3 of 6 · 2 perfect" and tab.stored(:local, "game") == further
+}
+
+test "going on, finishing or leaving an oak doesn't lose the game that another tab has begun" {
+  set_time_limit(120s)
+  (answers, buttons) = each(
+    ("D↺", ["Next hole"].list()),
+    ("D↺", ["Ancient oak", "Start a new oak"].list()),
+    ("D↺ C↺ C↺ A↺ D↻ B↻", ["Unscrew Humphrey clockwise"].list()),
+  )
+
+  first = open_at(sapling_41)
+  answer_all(first, written(answers))
+  second = open_at("/?oak=41&level=old")
+  answer(second, "D", "Clockwise")
+  for button in buttons { first.click(button) }
+  wait(5s)
+  second.reload()
+  expect second.is_visible("A perfect fit, and out it comes!") and second.browser_messages() == []
+}
+
+test "a game that another tab has replaced asks before a reload, until its next answer keeps it" {
+  set_time_limit(120s)
+  answers_again = each(false, true)
+  first = two_holes_in()
+  answer(open_at("/?oak=41&level=old"), "D", "Clockwise")
+  if answers_again { answer(first, "C", "Anticlockwise") }
+  first.reload()
+  expect first.browser_messages().is_empty() == answers_again
+  expect progress(first)
+    == if answers_again { "Hole 3 of 6 · 3 perfect" } else { "Hole 1 of 6 · 0 perfect" }
+}

@@ -54,8 +54,16 @@ pub fn Game.is_answered(self) -> Bool { @answers.size > @round }
 pub fn Game.is_last_round(self) -> Bool { @round == hole_count - 1 }
 pub fn Game.is_complete(self) -> Bool { @answers.size == hole_count }
 
-pub fn Game.is_same_oak(self, other: Game) -> Bool {
-  @level == other.level and @number == other.number
+// Whether this is the other game, at the same point or a later one.
+pub fn Game.continues(self, earlier: Game) -> Bool {
+  claim if result {
+    every i, given in earlier.answers { @answers.get(i) == given }
+  }
+
+  (@level, @number) == (earlier.level, earlier.number)
+    and @round >= earlier.round
+    and @answers.size >= earlier.answers.size
+    and @answers[..earlier.answers.size] == earlier.answers
 }
 
 // Returns false if this hole has been answered already, or there's no such horn.

@@ -118,3 +118,15 @@ test "progress that no game could have made is refused" {
   expect [4, 5, 6].filter(round => resumes(:old, round, [0; 6])) == [5]
   expect not resumes(:old, each(5, 6), [0; 7])
 }
+
+test "a game continues itself and its own past, and nothing else" {
+  fresh = Game(:old, 41)
+  var answered = fresh, otherwise = fresh
+  expect answered.answer(0, :clockwise) and otherwise.answer(0, :anticlockwise)
+  var gone_on = answered
+  gone_on.advance()
+
+  games = [fresh, answered, gone_on, otherwise, Game(:old, 42), Game(:sapling, 41)]
+  expect games.map(game => gone_on.continues(game)) == [true, true, true, false, false, false]
+  expect games.map(game => answered.continues(game)) == [true, true, false, false, false, false]
+}

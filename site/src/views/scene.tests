@@ -1,7 +1,7 @@
 import test_tabs { BrowserTab, TestColor, css, wait }
 import ../eye { Sighting }
 import ../looking { Place, look_at }
-import ../playing { answer, answer_all, open_oak }
+import ../playing { answer, answer_all, open_at, open_oak, sapling_41 }
 import ../rules/horn { Horn, Turn }
 import ../rules/pose { Pose }
 
@@ -48,6 +48,21 @@ test "a unicorn's horn would give her hole away, so she doesn't wear it until th
   tab.click("Skip")
   tab.click("Next hole")
   expect has_clover_a_horn(tab)
+}
+
+test "Clover gets her horn back for a perfect answer, and for no other" {
+  (letter, turn, is_perfect) = each(
+    ("B", "Clockwise", false),
+    ("B", "Anticlockwise", false),
+    ("A", "Clockwise", false),
+    ("D", "Anticlockwise", true),
+  )
+
+  tab = open_at(sapling_41)
+  answer(tab, letter, turn)
+  expect has_clover_a_horn(tab) == is_perfect
+  tab.click("Next hole")
+  expect has_clover_a_horn(tab) == is_perfect
 }
 
 // Humphrey's horn in a sapling and an old oak, and the way that it comes out.

@@ -1,7 +1,7 @@
 import test_tabs { BrowserTab, TestColor, css, wait }
 import ../eye { Sighting }
 import ../looking { Place, look_at }
-import ../playing { answer, answer_all, open_at, open_oak, sapling_41 }
+import ../playing { answer, answer_all, open_at, open_oak, sapling_41, written }
 import ../rules/horn { Horn, Turn }
 import ../rules/pose { Pose }
 
@@ -63,6 +63,70 @@ test "Clover gets her horn back for a perfect answer, and for no other" {
   expect has_clover_a_horn(tab) == is_perfect
   tab.click("Next hole")
   expect has_clover_a_horn(tab) == is_perfect
+}
+
+// Where each of the five stands, and her size.
+const herd = [
+  (44.0, 250.0, 0.339),
+  (112.0, 228.0, 0.3),
+  (98.0, 296.0, 0.421),
+  (182.0, 250.0, 0.339),
+  (200.0, 310.0, 0.446),
+]
+
+// The color at a point of a unicorn's head, from its middle, in a meadow that's standing still.
+fn head_color(tab: BrowserTab, unicorn: Int, forward: F64, down: F64) -> TestColor {
+  (x, y, size) = herd[unicorn]
+  bow = 0.08 + 0.08 * (2.0 * F64(unicorn)).sin()
+  (cos, sin) = ((1.13 * bow).cos(), (1.13 * bow).sin())
+  actors_color(
+    tab,
+    x + size * (54.0 + 26.0 * bow + forward * cos - down * sin),
+    y + size * (-118.0 + 26.0 * bow + forward * sin + down * cos),
+  )
+}
+
+// A smile closes her eye, which leaves her coat where its middle was.
+fn expect_rejoicing(tab: BrowserTab, expected: [Bool]) {
+  expect List.filled_by(5, i => head_color(tab, i, 17.0, -36.0).a == 255) == expected
+  expect List.filled_by(5, i => head_color(tab, i, 8.0, 1.5).r > 160) == expected
+}
+
+test "just those whose answers were perfect have horns and smiles, until Humphrey is free" {
+  set_time_limit(120s)
+  (answers, perfect) = each(
+    ("D↺ D↺ C↺ A↻ D↻ B↻", [true, false, true, false, true]),
+    ("A↺ C↺ C↻ A↺ A↺ A↺", [false, true, false, true, false]),
+  )
+
+  tab = open_at(sapling_41)
+  tab.set_reduced_motion(true)
+  tab.reload()
+  for round, (letter, turn) in written(answers) {
+    if round > 0 { tab.click("Next hole") }
+    expect_rejoicing(tab, List.filled_by(5, i => i < round and perfect[i]))
+    tab.click("Horn {letter}")
+    tab.click(turn)
+    expect_rejoicing(tab, List.filled_by(5, i => i <= round and perfect[i]))
+  }
+
+  tab.reload()
+  expect_rejoicing(tab, perfect)
+  tab.click("Unscrew Humphrey clockwise")
+  expect_rejoicing(tab, [true; 5])
+  tab.click("Play again")
+  expect_rejoicing(tab, [false; 5])
+}
+
+test "the others get their horns as Humphrey pops out, and not as he starts to turn" {
+  set_time_limit(120s)
+  tab = open_at(sapling_41)
+  answer_all(tab, written("B↻ C↺ C↺ A↺ D↻ B↻"))
+  tab.click("Unscrew Humphrey clockwise")
+  wait(2500ms)
+  expect not has_clover_a_horn(tab)
+  wait(1s)
+  expect has_clover_a_horn(tab)
 }
 
 // Humphrey's horn in a sapling and an old oak, and the way that it comes out.

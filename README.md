@@ -48,7 +48,8 @@ until the verdict.
   with it. Its verdict tells the hole's way out all the same.
 - A wrong horn may be as steep as the hole, since counting ridges is part of the game.
 - Every horn's mirror image is in its group, and the hole is chosen after the horns.
-- Humphrey always gets out, however badly it went.
+- A unicorn gets her horn back at the verdict only for a perfect answer. The others get theirs when
+  Humphrey comes free, which he always does, however badly it went.
 
 ## The rules, and how they're kept
 

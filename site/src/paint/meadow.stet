@@ -18,14 +18,15 @@ const holes = [(560.0, 146.0), (616.0, 168.0), (574.0, 200.0), (626.0, 236.0), (
 const pasture = [(44.0, 250.0), (112.0, 228.0), (98.0, 296.0), (182.0, 250.0), (200.0, 310.0)]
 
 // `marks` says, for each hole that's done, whether its answer was perfect. `horns` has a picture of
-// each unicorn's horn, which is only drawn once its hole is done.
-pub fn draw(pen: Pen, seconds: F64, round: Int, marks: [Bool], horns: [Stamp]) {
+// each unicorn's horn, which she wears after a perfect answer, or else once Humphrey is free.
+pub fn draw(pen: Pen, seconds: F64, round: Int, marks: [Bool], horns: [Stamp], is_free: Bool) {
   for i, (x, y) in holes {
     draw_hole(pen, x, y, marks.get(i), if i == round { seconds } else { none })
   }
 
   for i in 0..pasture.size {
-    draw_onlooker(pen, i, seconds, i == round, if i < marks.size { horns.get(i) } else { none })
+    has_horn = is_free or marks.get(i) == true
+    draw_onlooker(pen, i, seconds, i == round, if has_horn { horns.get(i) } else { none })
   }
 
   draw_fireflies(pen, seconds)

@@ -42,7 +42,8 @@ pub view Meadow() {
 
     pen = landscape.pen_for(@canvas else return) else return
     if play.is_escaping { escape.draw_rainbow(pen, play.escape_seconds) }
-    meadow.draw(pen, @seconds, play.game.round, @marks, @horns)
+    is_free = play.is_escaping and play.escape_seconds >= escape.pops
+    meadow.draw(pen, @seconds, play.game.round, @marks, @horns, is_free)
     if play.is_escaping and @horns.last() is some(horn) {
       escape.draw(pen, play.escape_seconds, play.game.puzzle().hole, horn)
     } else {

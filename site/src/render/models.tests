@@ -126,6 +126,59 @@ expect red_pixels(
   Horn { hand: :left, ridges: 3, spacing: :close, taper: :stout },
 ) > 40
 
+// How far round a level horn the spot is that shows at this height, on its near side.
+fn around_at(horn: Horn, along: F64, height: F64, spin: F64) -> F64 {
+  var above = 0.0, below = pi
+  for _ in 0..20 {
+    middle = (above + below) / 2.0
+    if surface.radius(horn, along, middle - spin) * middle.cos() > height {
+      above = middle
+    } else {
+      below = middle
+    }
+  }
+
+  above - spin
+}
+
+// The most that a pixel's redness differs from what the bite at that very pixel calls for, at the
+// cutaway's scale. The bite changes smoothly, so a step in the red's edge shows as a difference.
+fn roughness(horn: Horn, hole: Horn, protrusion: F64) -> F64 {
+  spin = fit.spin_at(horn, protrusion)
+  plain = horn_sprite(horn, Pose {}, spin, pearl, 6.4)
+  bound = trial_sprite(horn, hole, Stance { protrusion }, pearl, 6.4)
+  var worst = 0.0
+  for column in 20..680 by 3 {
+    for row in 0..plain.height by 3 {
+      at = vec3(plain.left + (F64(column) + 0.5) / 6.4, plain.top - (F64(row) + 0.5) / 6.4, 0.0)
+      along = at.x + 60.0
+
+      // Toward the outline, one ridge hides another.
+      if at.y.abs() > 0.4 * surface.outer_radius(horn, along) { continue }
+
+      // A pixel whose middle is exactly in the hole's mouth may fall on either side of it.
+      if (along - protrusion).abs() < 1e-9 { continue }
+      (some(before), some(after)) = (plain.color_at(at), bound.color_at(at)) else panic("a gap")
+
+      // The red has almost no green in it.
+      redness = (before.green - after.green) / (before.green - 12.0)
+      bite = fit.bite(horn, hole, protrusion, along, around_at(horn, along, at.y, spin))
+      worst = max(worst, (redness - (2.0 * (bite + 1.2)).clamp(0.0, 0.9)).abs())
+    }
+  }
+
+  worst
+}
+
+// The steepest horns' flat triangles lie up to a tenth of a unit under their true surface.
+const smooth = 0.2
+
+test "the red on a mirror image has smooth edges" {
+  hole = Horn { hand: :right, ridges: 3, spacing: :medium, taper: :slender }
+  horn = hole.mirrored()
+  expect roughness(horn, hole, fit.stopping_point(horn, hole)) < smooth
+}
+
 test "a horn's gold stays in the gold groove as it screws in" {
   horn = Horn { hand: each(Hand.left, Hand.right), ridges: 4, spacing: :medium, taper: :even }
   groove = if horn.hand == :right { 28.5 } else { 50.5 }

@@ -179,6 +179,17 @@ test "the red on a mirror image has smooth edges" {
   expect roughness(horn, hole, fit.stopping_point(horn, hole)) < smooth
 }
 
+test "the red is smooth and in its place on any wrong horn, as it binds and on its way in" (
+  horn: Horn,
+  hole: Horn,
+  further_out: u8,
+) {
+  set_time_limit(120s)
+  if horn.matches(hole) { return }
+  protrusion = fit.stopping_point(horn, hole) + F64(further_out % 16)
+  expect roughness(horn, hole, protrusion) < smooth
+}
+
 test "a horn's gold stays in the gold groove as it screws in" {
   horn = Horn { hand: each(Hand.left, Hand.right), ridges: 4, spacing: :medium, taper: :even }
   groove = if horn.hand == :right { 28.5 } else { 50.5 }

@@ -86,7 +86,8 @@ which values it passes in.
 ### Only tested
 
 - Each of the 54 kinds of horn goes all the way into its own hole, and binds in every hole that it
-  doesn't match. Binding is worked out from the two surfaces. The red is checked on a sample of pairs.
+  doesn't match. Binding is worked out from the two surfaces. On a sample of pairs, the red is there,
+  and follows the bite from pixel to pixel.
 - The way out that's marked correct is the way that the geometry unscrews, and is the true answer to
   the question on the page.
 - **What's drawn is what's marked.** The tests have an eye, in eye.tests, that reads twist, ridge

@@ -3,7 +3,7 @@ import ../rules/horn { Horn }
 import ../rules/pose { Frame, Point }
 import ../rules/surface
 import ./color { Color }
-import ./sprite { Easel, Vertex }
+import ./sprite { Easel, Paint, Vertex }
 
 const steps_across_ridge = 10
 const radians_per_step = 0.14
@@ -16,17 +16,17 @@ pub data Spot { along: F64, around: F64, at: Point, normal: Point, is_gilded: Bo
 
 // Draws the part between two angles around the axis. If `to` is less than `from`, the surface faces
 // inward, as the wall of a hole does.
-pub fn Solid.cover(self, edit easel: Easel, from: F64, to: F64, paint: fn(Spot) -> Color) {
+pub fn Solid.cover<P: Paint>(self, edit easel: Easel, from: F64, to: F64, paint: fn(Spot) -> P) {
   steps = ((to - from).abs() / radians_per_step).ceil().to_int_clamped(1, 100)
   step = (to - from) / F64(steps)
   for ridge in @first_ridge(from, to)..=@last_ridge(from, to) {
-    var behind = List<Vertex>()
+    var behind = List<Vertex<P>>()
     for i in 0..=steps {
       around = from + step * F64(i)
       if not @reaches(ridge, around, step) { continue }
       ahead = List.filled_by(steps_across_ridge + 1, j => {
         spot = @spot(ridge, F64(j) / F64(steps_across_ridge), around, step.sign())
-        Vertex { at: spot.at, color: paint(spot) }
+        Vertex { at: spot.at, paint: paint(spot) }
       })
 
       stitch(edit easel, behind, ahead)
@@ -37,12 +37,12 @@ pub fn Solid.cover(self, edit easel: Easel, from: F64, to: F64, paint: fn(Spot) 
 
 // Draws the flat cut across the base.
 pub fn Solid.cap(self, edit easel: Easel, middle: Color, rim: Color) {
-  center = Vertex { at: @frame.place(0.0, 0.0, -surface.length / 2.0), color: middle }
-  edge = List.filled_by(121, i => Vertex { at: @point(0.0, F64(3 * i).to_radians()), color: rim })
+  center = Vertex { at: @frame.place(0.0, 0.0, -surface.length / 2.0), paint: middle }
+  edge = List.filled_by(121, i => Vertex { at: @point(0.0, F64(3 * i).to_radians()), paint: rim })
   for i in 1..edge.size { easel.fill(center, edge[i], edge[i - 1]) }
 }
 
-fn stitch(edit easel: Easel, behind: [Vertex], ahead: [Vertex]) {
+fn stitch<P: Paint>(edit easel: Easel, behind: [Vertex<P>], ahead: [Vertex<P>]) {
   for j in 1..behind.size {
     easel.fill(behind[j - 1], ahead[j - 1], ahead[j])
     easel.fill(behind[j - 1], ahead[j], behind[j])

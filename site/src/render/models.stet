@@ -1,7 +1,7 @@
 // Pictures of a horn, and of the far wall of a hole.
 import math { pi, tau }
 import vectors { vec3 }
-import ../rules/fit
+import ../rules/fit { Contact }
 import ../rules/horn { Horn }
 import ../rules/pose { Pose }
 import ../rules/surface { base_radius, length }
@@ -30,16 +30,40 @@ export fn horn_sprite(horn: Horn, pose: Pose, spin: F64, pearl: Color, scale: F6
 export fn trial_sprite(horn: Horn, hole: Horn, stance: Stance, pearl: Color, scale: F64) -> Sprite {
   solid = Solid { horn, frame: stance.pose.frame(), spin: fit.spin_at(horn, stance.protrusion) }
 
-  // A wrong horn may touch at only a few points, so the red spreads a little way round each.
-  spread = if horn == hole { 0.0 } else { 1.2 }
-  sculpt(solid, pearl, scale, spot => {
-    bite = fit.bite(horn, hole, stance.protrusion, spot.along, spot.around)
-    red = sore * (0.6 + 0.4 * spot.normal.dot(light) + 0.3 * stance.strain)
-    polish(horn, spot, pearl).mix(red, min(0.9, 2.0 * (bite + spread)))
-  })
+  // A horn's triangles follow the grooves of its own hole, so there it's enough to color the
+  // corners.
+  if horn == hole {
+    return sculpt(solid, pearl, scale, spot => Bruise(horn, hole, stance, spot, pearl).color(0.0))
+  }
+
+  sculpt(solid, pearl, scale, spot => Bruise(horn, hole, stance, spot, pearl))
 }
 
-fn sculpt(solid: Solid, pearl: Color, scale: F64, paint: fn(Spot) -> Color) -> Sprite {
+// A wrong hole's grooves cut across the horn's triangles, so the bite is worked out for each pixel.
+// If the corners were reddened and then blended, the red would have the triangles' edges.
+data Bruise { skin: Color, red: Color, contact: Contact }
+Bruise is vector
+
+Bruise is sprite.Paint {
+  fn blend(self, own_share: F64, b: Bruise, of_b: F64, c: Bruise, of_c: F64) -> Color {
+    // A wrong horn may touch at only a few points, so the red spreads a little way round each.
+    (self * own_share + b * of_b + c * of_c).color(1.2)
+  }
+}
+
+fn Bruise.new(horn: Horn, hole: Horn, stance: Stance, spot: Spot, pearl: Color) -> Bruise {
+  Bruise {
+    skin: polish(horn, spot, pearl),
+    red: sore * (0.6 + 0.4 * spot.normal.dot(light) + 0.3 * stance.strain),
+    contact: fit.contact(horn, hole, stance.protrusion, spot.along, spot.around),
+  }
+}
+
+fn Bruise.color(self, spread: F64) -> Color {
+  @skin.mix(@red, min(0.9, 2.0 * (@contact.bite() + spread)))
+}
+
+fn sculpt<P: sprite.Paint>(solid: Solid, pearl: Color, scale: F64, paint: fn(Spot) -> P) -> Sprite {
   var easel = Easel(reach(solid.frame.axis.x), reach(solid.frame.axis.y), scale)
   solid.cover(edit easel, 0.0, tau, paint)
   solid.cap(edit easel, pearl.mix(white, 0.5), pearl.mix(shadow, 0.12))

@@ -120,10 +120,15 @@ expect red_pixels(
   Horn { hand: :left, ridges: 2, spacing: :close, taper: :even },
 ) > 40
 
-// Of all the pairs, this one shows the least red.
 expect red_pixels(
   Horn { hand: :right, ridges: 4, spacing: :wide, taper: :slender },
   Horn { hand: :left, ridges: 3, spacing: :close, taper: :stout },
+) > 40
+
+// Of all the pairs, this one shows the least red.
+expect red_pixels(
+  Horn { hand: :left, ridges: 3, spacing: :medium, taper: :slender },
+  Horn { hand: :left, ridges: 4, spacing: :close, taper: :stout },
 ) > 40
 
 // How far round a level horn the spot is that shows at this height, on its near side.

@@ -7,7 +7,18 @@ import ./color { Color }
 // space, where y is up, and `scale` is its pixels to one unit.
 pub data Sprite { left: F64, top: F64, scale: F64, width: Int, height: Int, pixels: List<u8> }
 
-pub data Vertex { at: Point, color: Color }
+// What a triangle has at each corner. A pixel's color comes from its share of the three.
+pub trait Paint {
+  blend(self, own_share: F64, b: Self, of_b: F64, c: Self, of_c: F64) -> Color
+}
+
+pub Color is Paint {
+  fn blend(self, own_share: F64, b: Color, of_b: F64, c: Color, of_c: F64) -> Color {
+    self * own_share + b * of_b + c * of_c
+  }
+}
+
+pub data Vertex<P> { at: Point, paint: P }
 
 pub type Easel { sprite: Sprite, depths: List<F32> }
 
@@ -25,7 +36,7 @@ pub fn Easel.new(half_width: F64, half_height: F64, scale: F64) -> Easel {
 pub fn Easel.finish(take self) -> Sprite { take @sprite }
 
 // A triangle whose corners go clockwise faces away, and isn't drawn.
-pub fn Easel.fill(edit self, a: Vertex, b: Vertex, c: Vertex) {
+pub fn Easel.fill<P: Paint>(edit self, a: Vertex<P>, b: Vertex<P>, c: Vertex<P>) {
   (ax, ay) = @sprite.pixel_of(a.at)
   (bx, by) = @sprite.pixel_of(b.at)
   (cx, cy) = @sprite.pixel_of(c.at)
@@ -44,7 +55,7 @@ pub fn Easel.fill(edit self, a: Vertex, b: Vertex, c: Vertex) {
       // The slack keeps rounding from leaving a pinhole between two triangles.
       if min(of_a, min(of_b, of_c)) < -1e-6 { continue }
       depth = a.at.z * of_a + b.at.z * of_b + c.at.z * of_c
-      @plot(column, row, F32(depth), a.color * of_a + b.color * of_b + c.color * of_c)
+      @plot(column, row, F32(depth), a.paint.blend(of_a, b.paint, of_b, c.paint, of_c))
     }
   }
 }

@@ -4,11 +4,11 @@ const red = Color.of(0xff0000)
 const blue = Color.of(0x0000ff)
 
 // Its corners go anticlockwise, round the top right quarter of the picture.
-fn corners(z: F64, color: Color) -> List<Vertex> {
-  [(0.0, 0.0), (10.0, 0.0), (0.0, 10.0)].map(((x, y)) => Vertex { at: vec3(x, y, z), color })
+fn corners(z: F64, color: Color) -> List<Vertex<Color>> {
+  [(0.0, 0.0), (10.0, 0.0), (0.0, 10.0)].map(((x, y)) => Vertex { at: vec3(x, y, z), paint: color })
 }
 
-fn drawn(triangles: [List<Vertex>]) -> Sprite {
+fn drawn(triangles: [List<Vertex<Color>>]) -> Sprite {
   var easel = Easel(8.0, 8.0, 2.0)
   for triangle in triangles { easel.fill(triangle[0], triangle[1], triangle[2]) }
   easel.finish()

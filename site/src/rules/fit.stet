@@ -2,7 +2,7 @@
 // of the horn is still outside.
 import math { tau }
 import ./horn { Horn }
-import ./surface { length }
+import ./surface { Relief, length }
 
 // Oak gives this much before it stops a horn.
 const give = 1.2
@@ -12,11 +12,24 @@ pub fn spin_at(horn: Horn, protrusion: F64) -> F64 {
   -tau * protrusion / (horn.spacing.gap * surface.winding(horn))
 }
 
-// How deep a spot on the horn digs into the wood. It's zero or less where the spot is clear.
+// A spot on the horn, which is `depth` into the hole and `radius` from its axis, and the wall that
+// it faces there.
+pub data Contact { depth: F64, radius: F64, wall: Relief }
+pub Contact is vector
+
+pub fn contact(horn: Horn, hole: Horn, protrusion: F64, along: F64, around: F64) -> Contact {
+  depth = along - protrusion
+  wall = surface.relief(hole, depth, around + spin_at(horn, protrusion))
+  Contact { depth, radius: surface.radius(horn, along, around), wall }
+}
+
+// How deep the spot digs into the wood. It's zero or less where the spot is clear.
+pub fn Contact.bite(self) -> F64 {
+  if @depth < 0.0 { -surface.base_radius } else { @radius - @wall.radius() }
+}
+
 pub fn bite(horn: Horn, hole: Horn, protrusion: F64, along: F64, around: F64) -> F64 {
-  if along < protrusion { return -surface.base_radius }
-  wall = surface.radius(hole, along - protrusion, around + spin_at(horn, protrusion))
-  surface.radius(horn, along, around) - wall
+  contact(horn, hole, protrusion, along, around).bite()
 }
 
 // The protrusion at which the horn binds, or 0 if it goes all the way home. Each turn brings a

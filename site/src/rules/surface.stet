@@ -38,11 +38,20 @@ pub fn is_gilded(horn: Horn, index: Int) -> Bool { index.floor_mod(horn.ridges) 
 // How high up its ridge a phase is, from 0 in a groove to 1 on top.
 pub fn height(ridge_phase: F64) -> F64 { (pi * ridge_phase.floor_mod(1.0)).sin() }
 
-pub fn radius(horn: Horn, along: F64, around: F64) -> F64 {
+// What sets the radius at a spot. Each part changes gently from one spot to the next, so they can
+// be blended. The radius itself can't be, since it has a crease at every groove.
+pub data Relief { outer: F64, groove: F64, ridge_phase: F64 }
+pub Relief is vector
+
+pub fn relief(horn: Horn, along: F64, around: F64) -> Relief {
   outer = outer_radius(horn, along)
   groove = min(deepest_groove * (outer / base_radius).sqrt(), outer * 0.4)
-  outer - groove * (1.0 - height(phase(horn, along, around)))
+  Relief { outer, groove, ridge_phase: phase(horn, along, around) }
 }
+
+pub fn Relief.radius(self) -> F64 { @outer - @groove * (1.0 - height(@ridge_phase)) }
+
+pub fn radius(horn: Horn, along: F64, around: F64) -> F64 { relief(horn, along, around).radius() }
 
 // Where a spot is in space, from the middle of the horn's axis, once the horn has been turned
 // clockwise by `spin`.

@@ -77,6 +77,22 @@ test "a laptop shows the whole game without scrolling" {
   expect box.y + box.height <= 700.0
 }
 
+fn cutaway_width(level: Str, width: Int, height: Int) -> F64 {
+  tab = open_oak(level)
+  tab.resize(width, height)
+  tab.bounding_box(css(".oak")).width
+}
+
+test "at 1280 by 800, an ancient oak's cutaway is as large as a sapling's, over a slim caption" {
+  expect cutaway_width("ancient", 1280, 800) >= cutaway_width("sapling", 1280, 800)
+  tab = open_oak(level: "ancient")
+  for is_answered in [false, true] {
+    if is_answered { answer(tab, "A", "Clockwise") }
+    band = tab.bounding_box(css("#cutaway")).height - tab.bounding_box(css(".oak")).height
+    expect band < 45.0
+  }
+}
+
 test "nothing spills off a small phone, from the first hole to the results" {
   set_time_limit(120s)
   tab = open_oak()

@@ -77,19 +77,33 @@ test "a laptop shows the whole game without scrolling" {
   expect box.y + box.height <= 700.0
 }
 
-fn cutaway_width(level: Str, width: Int, height: Int) -> F64 {
-  tab = open_oak(level)
+fn cutaway_width(tab: BrowserTab, width: Int, height: Int) -> F64 {
   tab.resize(width, height)
   tab.bounding_box(css(".oak")).width
 }
 
+fn caption_band(tab: BrowserTab) -> F64 {
+  tab.bounding_box(css("#cutaway")).height - tab.bounding_box(css(".oak")).height
+}
+
 test "at 1280 by 800, an ancient oak's cutaway is as large as a sapling's, over a slim caption" {
-  expect cutaway_width("ancient", 1280, 800) >= cutaway_width("sapling", 1280, 800)
   tab = open_oak(level: "ancient")
+  expect cutaway_width(tab, 1280, 800) >= cutaway_width(open_oak(), 1280, 800)
   for is_answered in [false, true] {
     if is_answered { answer(tab, "A", "Clockwise") }
-    band = tab.bounding_box(css("#cutaway")).height - tab.bounding_box(css(".oak")).height
-    expect band < 45.0
+    expect caption_band(tab) < 45.0
+  }
+}
+
+test "in no window does a harder level have a smaller cutaway, or any level an empty band under it" {
+  set_time_limit(120s)
+  tabs = ["sapling", "old", "ancient"].map(level => open_oak(level))
+  for width in [375, 768, 900, 1024, 1280, 1366, 1920] {
+    for height in [600, 800, 1024] {
+      widths = tabs.map(tab => cutaway_width(tab, width, height))
+      expect widths[0] <= widths[1] <= widths[2]
+      for tab in tabs { expect caption_band(tab) < 60.0 }
+    }
   }
 }
 

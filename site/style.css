@@ -26,12 +26,14 @@ html, body, .game { background: var(--night) }
   --muted-foreground: #b0b6e6;
 }
 
-/* The columns are as wide as they can be while the whole game still fits the window's height. */
+/* The columns are as wide as they can be while the whole game still fits the window's height. The
+   scenes are the same size at every level. */
 .game {
+  --widest: max(62rem, 166dvh);
   display: grid;
-  grid-template-columns: minmax(0, 1.42fr) minmax(0, 1fr);
+  grid-template-columns: calc((min(100%, var(--widest) - 40px) - 20px) * 0.587) minmax(0, 1fr);
   gap: 12px 20px;
-  max-width: max(62rem, 166dvh);
+  max-width: var(--widest);
   margin: 0 auto;
   padding: clamp(12px, 10dvh - 56px, 64px) 20px 12px;
 }
@@ -54,8 +56,8 @@ h3 { font: 600 1rem var(--font-sans); letter-spacing: 0 }
 .scenes, .bench { display: flex; flex-direction: column; gap: 12px }
 canvas { display: block; width: 100%; height: auto }
 
-/* Six horns need more room than four. */
-.game.ancient { grid-template-columns: minmax(0, 1fr) minmax(0, 1.08fr); max-width: max(62rem, 185dvh) }
+/* Six horns take more room than four, if the window has any to spare. */
+.game.ancient { max-width: calc(var(--widest) * 1.16) }
 
 @media (max-width: 52rem) {
   .game, .game.ancient { grid-template-columns: minmax(0, 1fr); gap: 8px; max-width: 36rem; padding: 8px 10px }

@@ -1,5 +1,5 @@
 .horns { display: grid; grid-template-columns: repeat(2, minmax(0, 1fr)); gap: 10px }
-.horns.six { grid-template-columns: repeat(3, minmax(0, 1fr)) }
+.horns.six { grid-template-columns: repeat(3, minmax(0, 1fr)); gap: 6px }
 
 .horn {
   position: relative;
@@ -11,7 +11,7 @@
   transition: border-color 0.15s, box-shadow 0.15s;
 }
 
-.six .horn { padding: 6px 0 22px }
+.six .horn { padding: clamp(0px, 10dvh - 64px, 16px) 0 clamp(22px, 10dvh - 44px, 34px) }
 .horn:hover { border-color: #8189cf }
 .horn[aria-pressed="true"] { border-color: var(--gold); box-shadow: 0 0 18px -4px var(--gold) }
 .horn canvas { max-width: 25dvh; margin: auto; filter: drop-shadow(0 6px 5px #0b0c1c) }
@@ -38,6 +38,11 @@ small {
   line-height: 1.2;
   text-align: center;
   color: #dfe2ff;
+}
+
+/* Beside the scenes in a tall window, there's more room below than across. */
+@media (width > 52rem) and (orientation: portrait) {
+  .horns.six { grid-template-columns: repeat(2, minmax(0, 1fr)) }
 }
 
 @media (max-width: 52rem) {

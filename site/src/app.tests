@@ -107,6 +107,17 @@ test "in no window does a harder level have a smaller cutaway, or any level an e
   }
 }
 
+fn is_above_fold(tab: BrowserTab, selector: Str, height: F64) -> Bool {
+  boxes = tab.bounding_boxes(css(selector))
+  not boxes.is_empty() and boxes.all(box => box.y >= 0.0 and box.y + box.height <= height)
+}
+
+test "at 768 by 1024, an ancient oak's turns are in sight without scrolling" {
+  tab = open_oak(level: "ancient")
+  tab.resize(768, 1024)
+  expect is_above_fold(tab, ".turns button", 1024.0)
+}
+
 test "nothing spills off a small phone, from the first hole to the results" {
   set_time_limit(120s)
   tab = open_oak()

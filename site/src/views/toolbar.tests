@@ -123,3 +123,26 @@ test "the keyboard can find out what a level's star means" {
   wait(1s)
   expect tab.has_text(css("body"), "Your best")
 }
+
+// The left and right ends of each row of the toolbar.
+fn rows(tab: BrowserTab) -> List<(F64, F64)> {
+  parts = tab.bounding_boxes(css("main > header > *"))
+  var found = List<(F64, F64)>()
+  for part in parts {
+    row = parts.filter(
+      other => (other.y + other.height / 2.0).is_near(part.y + part.height / 2.0, 2.0)
+    )
+    if row[0] != part { continue }
+    (some(left), some(right)) =
+      (row.map(it => it.x).min(), row.map(it => it.x + it.width).max()) else panic("an empty row")
+    found.push((left, right))
+  }
+
+  found
+}
+
+test "at 768 by 1024, the toolbar is one row" {
+  tab = open_oak()
+  tab.resize(768, 1024)
+  expect rows(tab).size == 1
+}

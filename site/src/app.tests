@@ -118,6 +118,21 @@ test "at 768 by 1024, an ancient oak's turns are in sight without scrolling" {
   expect is_above_fold(tab, ".turns button", 1024.0)
 }
 
+test "a tablet shows the whole game without scrolling, at every level, before a verdict and after" {
+  set_time_limit(120s)
+  tab = open_oak(level: each("sapling", "old", "ancient"))
+  for is_answered in [false, true] {
+    if is_answered { answer(tab, "C", "Clockwise") }
+    for (width, height) in [(744, 1024), (768, 1024), (820, 1180), (834, 1194), (1024, 1366)] {
+      tab.resize(width, height)
+      expect not spills(tab)
+      for part in [".meadow", "#cutaway", ".horn", ".panel"] {
+        expect is_above_fold(tab, part, F64(height))
+      }
+    }
+  }
+}
+
 test "nothing spills off a small phone, from the first hole to the results" {
   set_time_limit(120s)
   tab = open_oak()

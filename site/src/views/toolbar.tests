@@ -146,3 +146,19 @@ test "at 768 by 1024, the toolbar is one row" {
   tab.resize(768, 1024)
   expect rows(tab).size == 1
 }
+
+test "at every width, the toolbar has one row or two, and each reaches both of its edges" {
+  set_time_limit(120s)
+  tab = open_oak()
+  tab.store(:local, "bests", each("\{\}", `{"by_level":{"sapling":4,"old":3,"ancient":2}}`))
+  for width in 420..=1100 by 12 {
+    for height in [400, 1024] {
+      tab.resize(width, height)
+      (bar, found) = (tab.bounding_box(css("main > header")), rows(tab))
+      expect 1 <= found.size <= 2
+      for (left, right) in found {
+        expect left.is_near(bar.x, 1.0) and right.is_near(bar.x + bar.width, 1.0)
+      }
+    }
+  }
+}

@@ -31,7 +31,8 @@ S skips a trial. After the verdict, any horn can be tried in the hole. "How to p
   is kept, so the other asks before a reload.
 - A level's button asks first if this game has answers, and agreeing drops it. Any button that starts
   a game changes the address to name just its level, with no step for Back.
-- In a small window, the cutaway is scrolled into sight for each trial.
+- In a small window, the cutaway is scrolled into sight for each trial. On an upright tablet, the
+  meadow sits beside the turns until Humphrey's escape, so that nothing has to be scrolled to.
 
 It's a test of the eye. The controls have labels and keys, but the spirals aren't described in words
 until the verdict.

@@ -66,3 +66,17 @@ canvas { display: block; width: 100%; height: auto }
   h3 { font-size: 0.9rem }
   .panel { padding: 10px 12px }
 }
+
+/* An upright tablet has room for everything at once if the meadow sits beside the turns. It goes
+   back to the top for Humphrey's escape. */
+@media (44rem <= width <= 52rem) and (orientation: portrait) {
+  .game, .game.ancient { max-width: none }
+
+  .game:not(.escaping) {
+    grid-template-columns: repeat(2, minmax(0, 1fr));
+    .scenes, .bench { display: contents }
+    .scenes > *, .bench > * { grid-column: 1 / -1 }
+    .scenes > .meadow { grid-area: 5 / 1; align-self: start }
+    .bench > .panel { grid-area: 5 / 2 }
+  }
+}

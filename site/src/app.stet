@@ -21,6 +21,7 @@ view Page() {
   <main
     class="dark game"
     class.ancient={play.game.level == :ancient}
+    class.escaping={play.is_escaping}
     on.keydown={keys.press(event)}
   >
     <toolbar.Toolbar/>

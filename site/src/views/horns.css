@@ -51,3 +51,8 @@ small {
   .horn canvas { max-width: max(8rem, 16dvh) }
   small { position: static; display: block; font-size: 0.65rem }
 }
+
+@media (44rem <= width <= 52rem) and (orientation: portrait) {
+  .horns { grid-template-columns: repeat(4, minmax(0, 1fr)) }
+  .horns:not(.six) canvas { max-width: none }
+}

@@ -21,14 +21,12 @@ S skips a trial. After the verdict, any horn can be tried in the hole. "How to p
 - **One ridge of each horn is gold,** so ridges can be counted from one gold stripe to the next.
 - **A sapling** has four horns lying flat, and dots that trace the groove's near side. **An old oak**
   has four that lean, and no dots. **An ancient oak** has six that lean further.
-- An address such as `?oak=41&level=old` always gives the same holes. Your best scores and the sound
+- A link such as `?oak=41&level=old` always gives the same holes. Your best scores and the sound
   switch are kept in the browser.
 - **The browser keeps one game,** from its first answer until its results. Any address that names no
   other oak or level brings it back at the same hole, with that hole's verdict if it was answered.
   Another oak replaces it at that oak's first answer. The page asks before a reload only if the game
   isn't kept. A kept game that's unreadable or impossible is ignored.
-- Two tabs of the same game follow each other. Of two different games, the one that was answered last
-  is kept, so the other asks before a reload.
 - A level's button asks first if this game has answers, and agreeing drops it. Any button that starts
   a game changes the address to name just its level, with no step for Back.
 - In a small window, the cutaway is scrolled into sight for each trial. On an upright tablet, the
@@ -51,6 +49,13 @@ until the verdict.
 - Every horn's mirror image is in its group, and the hole is chosen after the horns.
 - A unicorn gets her horn back at the verdict only for a perfect answer. The others get theirs when
   Humphrey comes free, which he always does, however badly it went.
+- `?oak=41` names no level, so it brings back a kept oak 41 of any level, and is otherwise a sapling.
+  Nonsense in an address names nothing. A shared link always names both.
+- Before a game's first answer, a level's button doesn't ask, and leaves any kept game alone.
+- Two tabs of the same game follow each other. Of two different games, the one that was answered last
+  is kept, so the other asks before a reload.
+- A verdict that's brought back shows the end of its trial, in silence.
+- Every level has the same size of cutaway, so on a laptop an ancient oak's horns are smaller.
 
 ## The rules, and how they're kept
 
@@ -79,6 +84,9 @@ which values it passes in.
   tested.
 - **No hole is skipped or answered twice,** and each answer records its own hole and the horn that
   was picked.
+- **A game that's written down and played again is the same game,** with the same holes and answers,
+  at the same hole. A record is refused just when no game that has begun could have made it. Saving it
+  in the browser, and when it's kept, brought back or dropped, are only tested.
 - **An answer's trial has that answer's hole, horn and turn,** whenever it's replayed. Its stopping
   point is the one worked out for that horn in that hole. If the horn gets home, it comes out just
   when the turn is correct. Working out the stopping point is only tested, and so is which hole each
@@ -102,12 +110,19 @@ which values it passes in.
   and any style in our markup.
 - What the verdict says about twist never depends on shape, or the other way round, for any answer.
 - Every tip can come up, and a sapling's is never about horns that lean.
-- An address always gives the same holes. An oak at each level is written out in the tests, and one
+- A link always gives the same holes. An oak at each level is written out in the tests, and one
   shared link is followed.
 - The horns point in different directions, and neither position nor hand gives the answer away.
 - In three small windows, each kind of trial is in sight as it starts and ends. A result's tick or
   cross stays beside its word, at widths from 320 to 1400.
-- A reload and a level's button both ask first, at each stage of a game before its results.
+- **A reload changes nothing.** At each level, a game that's reloaded at every stage of every hole
+  shows what one that never is does. Also tested: which addresses bring a game back, spoiled saves,
+  full storage, two tabs, and the address after each button that starts a game.
+- A level's button asks first at each stage of a game before its results, and so does a reload if the
+  browser refused to keep the game.
+- Which unicorns have their horns and smiles, at every hole and in the ending.
+- Five upright tablets show the whole game at once. The toolbar's rows are full from 420 to 1100 wide,
+  and in 21 windows no harder level has a smaller cutaway.
 - Which sound is played when, with motion, with less motion and after a skip.
 - The page: picking, the trial, the results, the saved scores, the keys, and the fit on a laptop and
   a phone. After every event in these tests, claims in play.stet check that the stage agrees with the
@@ -124,7 +139,7 @@ only checked by eye.
 | render/ | A small renderer that turns a spiral into pixels. It runs as Wasm. |
 | paint/ | Everything that's drawn on a 2D canvas. |
 | views/ | The markup, and its styles. |
-| play, trying, tray, saved | The state of the game, the trial, the horns' poses and the saved scores. |
+| play, trying, tray, saved | The state of the game, the trial, the horns' poses, and what the browser keeps. |
 | sound, speaker | Which notes go with what happens, and the port that plays them. |
 | eye.tests, looking.tests, playing.tests | The tests' helpers, which read a picture, find one on the page and play a game. |
 

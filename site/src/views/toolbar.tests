@@ -1,6 +1,8 @@
 import test_tabs { BrowserTab, css, wait }
 import ../play { Stage }
-import ../playing { answer, answer_all, finish, open_oak, perfect_answers }
+import ../playing {
+  answer, answer_all, finish, open_at, open_oak, perfect_answers, sapling_41, written,
+}
 
 with test_tabs
 
@@ -34,9 +36,9 @@ test "changing level asks first, if there are answers to lose" {
 
 test "the best score for a level is kept, and a worse game in another tab doesn't replace it" {
   set_time_limit(240s)
-  (tab, other) = (open_oak(), open_oak())
+  (tab, other) = (open_oak(), open_at(sapling_41))
   finish(tab, perfect_answers)
-  finish(other, perfect_answers[..5] + [("B", "Clockwise")])
+  finish(other, written("D↺ C↺ C↺ A↺ D↻ A↺"))
   tab.reload()
   expect tab.texts(css(".segmented button")) == ["Sapling ★6", "Old oak", "Ancient oak"]
 }

@@ -35,6 +35,32 @@ S skips a trial. After the verdict, any horn can be tried in the hole. "How to p
 It's a test of the eye. The controls have labels and keys, but the spirals aren't described in words
 until the verdict.
 
+## Practising
+
+"Practice" in the toolbar offers four skills, and "Practise this" in the results opens the tip's.
+Either starts afresh without asking, and sets the address, with no step for Back.
+
+| Skill | Address | Horns | Any two differ in just | A pass is a tick for |
+|-|-|-|-|-|
+| Left and right | `?practice=twist` | 2 | hand | Twist |
+| Ridge count | `?practice=ridges` | 3 | ridge count | Shape |
+| Spacing | `?practice=spacing` | 3 | spacing | Shape |
+| Spacing and taper | `?practice=taper` | 3 | both | Shape |
+
+- Each horn is as likely as another to fit, and no group comes twice in a practice.
+- **Three steps** have the lean and dots of the three levels. Two passes running go up a step, and
+  three at step 3 master the skill. A miss goes down a step, never below 1. A miss or a change of step
+  restarts the run. A practice ends at mastery, or after 15 holes.
+- An answer counts at its verdict, and the lean and dots change with the next hole. The browser keeps
+  each skill's fewest holes to mastery, and shows it where the four are offered.
+- **The oak waits.** "Leave practice" returns to it, with its address, hole and answers, even if the
+  browser refused to keep it. An oak that had reached its results gives way to another of its level.
+  If none was left since the page opened, it does what a plain address does. A level's button leaves
+  too, and asks first just when that oak has answers. Practising never changes an oak or its stars.
+- **The browser keeps one practice,** as it does a game but apart from it, from its first answer until
+  its summary or until a button leaves it. Only its skill's address brings it back. That address
+  outranks any oak or level beside it, and an unknown skill names nothing.
+
 ## What was decided
 
 - The ridge count is how many ridges wind side by side, from two to four. The spacing is the gap from
@@ -46,7 +72,7 @@ until the verdict.
 - A mirror image binds before it can be turned out, so it's one mistake of twist, whichever turn came
   with it. Its verdict tells the hole's way out all the same.
 - A wrong horn may be as steep as the hole, since counting ridges is part of the game.
-- Every horn's mirror image is in its group, and the hole is chosen after the horns.
+- In an oak, every horn's mirror image is in its group. The hole is always chosen after the horns.
 - A unicorn gets her horn back at the verdict only for a perfect answer. The others get theirs when
   Humphrey comes free, which he always does, however badly it went.
 - `?oak=41` names no level, so it brings back a kept oak 41 of any level, and is otherwise a sapling.
@@ -56,6 +82,18 @@ until the verdict.
   is kept, so the other asks before a reload.
 - A verdict that's brought back shows the end of its trial, in silence.
 - Every level has the same size of cutaway, so on a laptop an ancient oak's horns are smaller.
+- The progress is on the picture, so that the toolbar has two rows at most from 360 wide up.
+
+About a practice:
+
+- The step and the run change at the verdict, while that hole's horns still lie as they were dealt.
+- The last hole has its verdict like any other, and a button then opens the summary. A best is kept
+  from that verdict on, as a star is.
+- A button drops only the practice that it leaves. One that's kept from another visit or tab stays
+  until the new one's first answer, as a kept game does. Until then, its address still brings it back.
+- An oak that's left in a trial, or in Humphrey's escape, comes back at that hole's verdict, as after
+  a reload. While it waits, it still follows another tab of the same game.
+- A reload asks first if the practice or the waiting oak has answers that aren't kept.
 
 ## The rules, and how they're kept
 

@@ -1,6 +1,9 @@
 .meadow { position: relative; container-type: inline-size; overflow: hidden; border-radius: 16px }
 .actors { position: absolute; inset: 0 }
 
+.progress { font-size: 0.9rem; font-variant-numeric: tabular-nums; color: #dfe2ff }
+.meadow > .progress { position: absolute; inset: 0 0 auto auto; padding: 0.3em 1em; border-radius: 0 0 0 1em; background: #14172bd9 }
+
 .speech {
   position: absolute;
   inset: auto 36% 56% auto;
@@ -25,5 +28,7 @@
 .free { inset: auto 46% 62% auto; max-width: 52% }
 
 @container (max-width: 30rem) {
+  .progress { font-size: 0.72rem }
+  .meadow > .progress { padding: 0 0.8em }
   .speech { max-width: 62%; padding: 0.4em 0.7em; font-size: 3.1cqw }
 }

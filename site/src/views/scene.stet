@@ -1,4 +1,4 @@
-// The meadow, and what the unicorn who's stuck has to say.
+// The meadow, with the progress, and what the unicorn who's stuck has to say.
 import browser
 import ../frames
 import ../paint/escape
@@ -6,6 +6,8 @@ import ../paint/landscape
 import ../paint/meadow
 import ../paint/pen { Stamp }
 import ../play
+import ../rules/game { hole_count }
+import ../rules/marking
 import ../words
 
 pub view Meadow() {
@@ -60,6 +62,9 @@ pub view Meadow() {
       on.mount={if landscape.pen_for(element) is some(pen) { landscape.draw(pen) }}
     ></canvas>
     <canvas class="actors" width="1440" height="680" on.mount={@canvas = element}></canvas>
+    <p class="progress">
+      "Hole {play.game.round + 1} of {hole_count} · {marking.score(play.marked)} perfect"
+    </p>
     match play.stage {
       :freeing => {}
       :finished => <p class="speech free">"Free! Now, who's for a run at that elm?"</p>

@@ -187,3 +187,13 @@ test "once he's free, Humphrey wears the horn that made his hole" {
   place = Place { canvas: ".actors", x: 840.2, y: 260.1, scale: 1.0, pose: Pose { heading: 73.9 } }
   expect look_at(tab, place)?.horn == horn
 }
+
+test "the progress is on the meadow, clear of what Humphrey says" {
+  tab = open_oak()
+  for width in [320, 360, 375, 540, 768, 900, 1280] {
+    tab.resize(width, 800)
+    progress = tab.bounding_box(css(".progress"))
+    expect progress.overlaps(tab.bounding_box(css(".meadow")))
+    expect not progress.overlaps(tab.bounding_box(css(".speech")))
+  }
+}

@@ -1,9 +1,8 @@
-// The bar along the top, which has the title, the progress and the choice of oak.
+// The bar along the top, which has the title and the choice of oak.
 import icons { Icon }
 import widgets/dialog
 import ../play
 import ../rules/game { hole_count }
-import ../rules/marking
 import ../rules/puzzle { Level }
 import ../saved
 import ../sound
@@ -14,9 +13,6 @@ pub view Toolbar() {
 
   <header>
     <h1>"Unscrew the Unicorn"</h1>
-    <p class="progress">
-      "Hole {play.game.round + 1} of {hole_count} · {marking.score(play.marked)} perfect"
-    </p>
     <div class="segmented" role="group" aria-label="Level">
       for level in Level.all {
         best = saved.best(level)

@@ -149,11 +149,11 @@ test "at 768 by 1024, the toolbar is one row" {
   expect rows(tab).size == 1
 }
 
-test "at every width, the toolbar has one row or two, and each reaches both of its edges" {
+test "from 360 wide up, the toolbar has one row or two, and each reaches both of its edges" {
   set_time_limit(120s)
   tab = open_oak()
   tab.store(:local, "bests", each("\{\}", `{"by_level":{"sapling":4,"old":3,"ancient":2}}`))
-  for width in 420..=1100 by 12 {
+  for width in [375] + List.filled_by(62, i => 360 + 12 * i) {
     for height in [400, 1024] {
       tab.resize(width, height)
       (bar, found) = (tab.bounding_box(css("main > header")), rows(tab))

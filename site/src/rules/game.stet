@@ -3,7 +3,7 @@ import json { Json }
 import random
 import ./horn { Turn }
 import ./marking { Answer }
-import ./puzzle { Level, Puzzle }
+import ./puzzle { Level, Puzzle, has_mirror_images }
 import ./trial { Trial }
 
 pub const hole_count = 6
@@ -21,6 +21,7 @@ pub type Game {
 }
   claim @puzzles.size == hole_count
   claim identical(@puzzles, deal(@level, @number))
+  claim every dealt in @puzzles { has_mirror_images(dealt) }
   // No hole is skipped, and none is answered twice.
   claim @round <= @answers.size <= @round + 1
   // Each answer is marked against its own hole, with the horn that was picked.
@@ -40,7 +41,7 @@ pub fn Game.new(level: Level, number: OakNumber) -> Game {
 fn deal(level: Level, number: OakNumber) -> List<Puzzle> {
   claim result.size == hole_count
   claim every puzzle in result {
-    puzzle.candidates.size == if level == :ancient { 6 } else { 4 }
+    puzzle.candidates.size == if level == :ancient { 6 } else { 4 } and has_mirror_images(puzzle)
   }
 
   var rng = random.stream(number, Int(level))

@@ -23,19 +23,39 @@ pub type Puzzle { pub readonly hole: Horn, pub readonly candidates: List<Candida
   claim every candidate in @candidates {
     if candidate.horn.taper != @hole.taper { candidate.horn.spacing != @hole.spacing }
   }
-  // Every horn's mirror image is there too, so the twist always has to be judged.
-  claim every candidate in @candidates {
-    @candidates.map(other => other.horn).has(candidate.horn.mirrored())
-  }
 
-// The hole is chosen last, from among the horns, so that the group gives no clue to the answer.
+pub fn Puzzle.horns(self) -> List<Horn> { @candidates.map(candidate => candidate.horn) }
+
+// Every horn's mirror image is there too, so the twist always has to be judged.
+pub spec fn has_mirror_images(puzzle: Puzzle) -> Bool {
+  every candidate in puzzle.candidates {
+    puzzle.candidates.map(other => other.horn).has(candidate.horn.mirrored())
+  }
+}
+
+// One of an oak's holes.
 pub fn Puzzle.new(level: Level, edit rng: Rng) -> Puzzle {
   claim result.candidates.size == if level == :ancient { 6 } else { 4 }
+  claim has_mirror_images(result)
 
-  var horns = lineup(level, edit rng)
+  horns = lineup(level, edit rng)
+  Puzzle.among(horns, level, edit rng)
+}
+
+// The hole is chosen last, from among the horns, so that the group gives no clue to the answer.
+pub fn Puzzle.among(take horns: List<Horn>, level: Level, edit rng: Rng) -> Puzzle {
+  proved require not horns.is_empty()
+  proved require every hole in horns { horns.count(horn => horn.matches(hole)) == 1 }
+  proved require every hole in horns {
+    every horn in horns {
+      if horn.spacing == hole.spacing { horn.taper == hole.taper }
+    }
+  }
+
+  claim is_permutation(result.horns(), old horns)
+
   hole = horns[rng.below(horns.size)]
   rng.shuffle(edit horns)
-  prove every horn in horns { horns.has(horn.mirrored()) }
   candidates = scatter(horns, level, edit rng)
 
   // Neither shuffling the horns nor giving them poses changes how many match.
@@ -78,7 +98,7 @@ fn lineup(level: Level, edit rng: Rng) -> List<Horn> {
   }
 }
 
-fn any_horn(edit rng: Rng) -> Horn {
+pub fn any_horn(edit rng: Rng) -> Horn {
   Horn {
     hand: :right,
     ridges: 2 + rng.below(3),

@@ -70,6 +70,18 @@ pub fn Puzzle.answer(self) -> Int {
   @candidates.find_where(candidate => candidate.horn.matches(@hole)) else panic("no horn matches")
 }
 
+// The same horns in the same places, with an ancient oak's lean brought down to this level's.
+pub fn Puzzle.eased_to(self, level: Level) -> Puzzle {
+  claim result.hole == @hole and result.horns() == @horns()
+
+  share = level.lean / Level.ancient.lean
+  candidates = @candidates.map(candidate => {
+    Candidate { ..candidate, pose: Pose { ..candidate.pose, tilt: share * candidate.pose.tilt } }
+  })
+
+  Puzzle { ..self, candidates }
+}
+
 // Each shape comes with its mirror image, so that the twist always has to be judged.
 fn lineup(level: Level, edit rng: Rng) -> List<Horn> {
   claim result.size == if level == :ancient { 6 } else { 4 }

@@ -110,7 +110,7 @@ fn lineup(level: Level, edit rng: Rng) -> List<Horn> {
   }
 }
 
-pub fn any_horn(edit rng: Rng) -> Horn {
+fn any_horn(edit rng: Rng) -> Horn {
   Horn {
     hand: :right,
     ridges: 2 + rng.below(3),

@@ -2,14 +2,14 @@
 import random { Rng }
 import ./horn { Hand, Horn, Spacing, Taper }
 import ./marking { Family, Mistake }
-import ./puzzle { Level, Puzzle, any_horn }
+import ./puzzle { Level, Puzzle }
 
 // An answer is a pass if it's right about the skill's `family`.
-pub table Skill | label: Str          | family: Family {
-  twist         | "Left and right"    | :twist
-  ridges        | "Ridge count"       | :shape
-  spacing       | "Spacing"           | :shape
-  taper         | "Spacing and taper" | :shape
+pub table Skill | label: Str          | family: Family | group_count: Int {
+  twist         | "Left and right"    | :twist         | 27
+  ridges        | "Ridge count"       | :shape         | 18
+  spacing       | "Spacing"           | :shape         | 18
+  taper         | "Spacing and taper" | :shape         | 36
 }
 
 pub table remedy(mistake: Mistake) -> Skill {
@@ -40,40 +40,89 @@ pub spec fn isolates(skill: Skill, horns: [Horn]) -> Bool {
 pub spec fn are_all_different(puzzles: [Puzzle]) -> Bool {
   every later in 0..puzzles.size {
     every earlier in 0..later {
-      any horn in puzzles[later].horns() { not puzzles[earlier].horns().has(horn) }
+      has_another_horn(puzzles[later].horns(), puzzles[earlier].horns())
     }
   }
 }
 
-// A group that has come already is drawn again. The skills with the fewest groups have 18.
+spec fn has_another_horn(horns: [Horn], others: [Horn]) -> Bool {
+  any horn in horns { not others.has(horn) }
+}
+
 pub fn Skill.deal(self, count: Size, level: Level, edit rng: Rng) -> List<Puzzle> {
-  require count <= 18
+  proved require count <= 18
 
   claim result.size == count and are_all_different(result)
   claim every puzzle in result { isolates(self, puzzle.horns()) }
 
+  numbers = rng.sample(List.filled_by(@group_count, number => number), count)
   var puzzles = List<Puzzle>()
-  while puzzles.size < count {
-    drawn = Puzzle.among(@lineup(edit rng), level, edit rng)
-    if puzzles.all(earlier => drawn.horns().any(horn => not earlier.horns().has(horn))) {
-      puzzles.push(drawn)
+  for number in numbers {
+    invariant every i, puzzle in puzzles { is_permutation(puzzle.horns(), @group(numbers[i])) }
+
+    puzzles.push(Puzzle.among(@group(number), level, edit rng))
+  }
+
+  prove every later in 0..puzzles.size {
+    every earlier in 0..later {
+      has_another_horn(puzzles[later].horns(), puzzles[earlier].horns())
     }
+  } by {
+    groups_differ(self, numbers[later], numbers[earlier])
+    order_is_no_difference(
+      @group(numbers[later]),
+      @group(numbers[earlier]),
+      puzzles[later].horns(),
+      puzzles[earlier].horns(),
+    )
   }
 
   puzzles
 }
 
-fn Skill.lineup(self, edit rng: Rng) -> List<Horn> {
+proof fn order_is_no_difference(
+  one: [Horn],
+  other: [Horn],
+  shuffled: [Horn],
+  other_shuffled: [Horn],
+) {
+  require has_another_horn(one, other)
+  require is_permutation(shuffled, one) and is_permutation(other_shuffled, other)
+
+  claim has_another_horn(shuffled, other_shuffled)
+}
+
+proof fn groups_differ(skill: Skill, one: Int, other: Int) {
+  require 0 <= one < skill.group_count and 0 <= other < skill.group_count and one != other
+
+  claim has_another_horn(skill.group(one), skill.group(other))
+
+  prove not skill.group(other).has(skill.group(one)[0])
+    or not skill.group(other).has(skill.group(one)[1])
+}
+
+// The number's digits, in base three, choose what the horns share. Where the tapers differ, they
+// also choose which goes with which spacing.
+fn Skill.group(self, number: Int) -> List<Horn> {
+  proved require 0 <= number < @group_count
+
   claim isolates(self, result)
 
-  base = Horn { ..any_horn(edit rng), hand: Hand.all[rng.below(2)] }
+  (a, b, c) = (number % 3, number / 3 % 3, number / 9)
   match self {
-    :twist => [base, base.mirrored()]
-    :ridges => List.filled_by(3, i => Horn { ..base, ridges: 2 + i })
-    :spacing => Spacing.all.map(spacing => Horn { ..base, spacing })
-    :taper => {
-      tapers = rng.sample(Taper.all, 3)
-      List.filled_by(3, i => Horn { ..base, spacing: Spacing.all[i], taper: tapers[i] })
-    }
+    :twist => [horn_at(0, a, b, c), horn_at(1, a, b, c)]
+    :ridges => List.filled_by(3, i => horn_at(c, i, a, b))
+    :spacing => List.filled_by(3, i => horn_at(c, a, i, b))
+    :taper =>
+      List.filled_by(3, i => horn_at(c % 2, a, i, (if c < 2 { b + i } else { b + 3 - i }) % 3))
+  }
+}
+
+fn horn_at(hand: Int, ridges: Int, spacing: Int, taper: Int) -> Horn {
+  Horn {
+    hand: Hand.all[hand],
+    ridges: 2 + ridges,
+    spacing: Spacing.all[spacing],
+    taper: Taper.all[taper],
   }
 }

@@ -1,4 +1,6 @@
-fn dealt(skill: Skill, seed: Int, count: Size = 15) -> List<Puzzle> {
+type Count = Int where 0 <= it <= 18
+
+fn dealt(skill: Skill, seed: Int, count: Count = 15) -> List<Puzzle> {
   var rng = random.new(seed)
   skill.deal(count, :ancient, edit rng)
 }

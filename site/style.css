@@ -68,11 +68,11 @@ canvas { display: block; width: 100%; height: auto }
 }
 
 /* An upright tablet has room for everything at once if the meadow sits beside the turns. It goes
-   back to the top for Humphrey's escape. */
+   back to the top for Humphrey's escape, and for a practice's summary. */
 @media (44rem <= width <= 52rem) and (orientation: portrait) {
   .game, .game.ancient { max-width: none }
 
-  .game:not(.escaping) {
+  .game:not(.ending) {
     grid-template-columns: repeat(2, minmax(0, 1fr));
     .scenes, .bench { display: contents }
     .scenes > *, .bench > * { grid-column: 1 / -1 }

@@ -3,6 +3,7 @@ import site
 import widgets/dialog
 import widgets/toasts
 import widgets/tooltips
+import ./dice { Dice, FairDice }
 import ./keys
 import ./play
 import ./speaker { Speaker, WebAudio }
@@ -15,19 +16,28 @@ import ./views/toolbar
 // The horns are drawn a pixel at a time in every frame, which is quicker as Wasm.
 const config = site.Config { base: "./", wasm: ["site/src/render/models"] }
 
-with Speaker = WebAudio {}
+with Dice = FairDice {}, Speaker = WebAudio {}
 
 view Page() {
   <main
     class="dark game"
-    class.ancient={play.game.level == :ancient}
-    class.escaping={play.is_escaping}
+    class.ancient={play.practice is none and play.game.level == :ancient}
+    class.ending={play.stage is :freeing | :finished}
     on.keydown={keys.press(event)}
   >
     <toolbar.Toolbar/>
-    <div class="scenes"><scene.Meadow/><hole.Cutaway/></div>
+    <div class="scenes">
+      if play.practice is some(practice) { <scene.Elm practice={practice}/> } else { <scene.Meadow/> }
+      <hole.Cutaway/>
+    </div>
     <div class="bench">
-      if play.stage == :finished { <results.Results/> } else { <questions.Questions/> }
+      if play.stage != :finished {
+        <questions.Questions/>
+      } else if play.practice is some(practice) {
+        <results.Summary practice={practice}/>
+      } else {
+        <results.Results/>
+      }
     </div>
     <dialog.ConfirmDialog/>
     <toasts.ToastList/>

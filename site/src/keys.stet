@@ -8,7 +8,7 @@ import ./words
 
 pub type Action = pick(Int) | turn(Turn) | flip | skip
 
-pub live commands: List<Command<Action>> = List.filled_by(play.game.puzzle().candidates.size, i => {
+pub live commands: List<Command<Action>> = List.filled_by(play.puzzle.candidates.size, i => {
   Command {
     id: Action.pick(i),
     label: "Horn {words.letters[i]}",

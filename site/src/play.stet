@@ -1,20 +1,29 @@
-// The state of the game that's being played.
+// The state of the oak or the practice that's being played.
 import router
+import ./dice { Dice }
 import ./frames
 import ./paint/escape
 import ./rules/game { Game, OakNumber, Round }
 import ./rules/horn { Turn }
 import ./rules/marking { Answer }
+import ./rules/practice { Practice }
 import ./rules/puzzle { Level }
+import ./rules/session { Session }
+import ./rules/skill { Skill }
 import ./rules/trial { Trial }
 import ./saved
 import ./tray
 import ./trying
 
+// A practice has no `freeing`, and its summary is `finished`.
 pub type Stage = choosing | trying | judged | freeing | finished
 
-pub var game = first_game()
+pub var session = Session { game: first_game(), practice: first_practice() }
 pub var stage = Stage.choosing
+
+pub live game = @session.game
+pub live practice = @session.practice
+pub live puzzle = @session.puzzle()
 
 // The position of the horn that's picked. It can be changed until a turn is chosen.
 pub var picked: Int? = none
@@ -24,31 +33,28 @@ pub var considered: Turn? = none
 
 // An answer isn't counted while its horn is still trying the hole, which would spoil the suspense.
 pub live marked: List<Answer> = if @stage == :trying {
-  @game.answers[..@game.round]
+  @session.answers()[..@session.round()].list()
 } else {
-  @game.answers[..]
+  @session.answers()
 }
 
-pub live verdict = if @stage is :judged | :freeing { @game.answers.last() } else { none }
+pub live verdict = if @stage is :judged | :freeing { @marked.last() } else { none }
 
-// Whether there are answers whose results haven't been shown yet.
-pub live is_under_way = not @game.answers.is_empty() and @stage != :finished
+pub live has_results = @practice is none and @stage == :finished
+
+// Whether the oak has answers whose results haven't been shown yet.
+pub live is_under_way = not @game.answers.is_empty() and not @has_results
 
 // A hole can be answered for just as long as its horns are offered.
-tested claim (@stage == :choosing) == not @game.is_answered()
-tested claim if @is_escaping { @game.is_complete() }
+tested claim (@stage == :choosing) == not @session.is_answered()
+tested claim if @stage is :freeing | :finished { @session.is_complete() }
 
 // The horn in the cutaway belongs with its hole, which is this round's until the results.
 tested claim if trying.shown is some(shown) {
-  puzzles = if @stage == :finished {
-    @game.puzzles[..]
-  } else {
-    @game.puzzles[@game.round..=@game.round]
-  }
-
-  puzzles.any(puzzle => {
-    puzzle.hole == shown.trial.hole
-      and puzzle.candidates.get(shown.position)?.horn == shown.trial.horn
+  puzzles = if @has_results { @game.puzzles } else { [@puzzle].list() }
+  puzzles.any(dealt => {
+    dealt.hole == shown.trial.hole
+      and dealt.candidates.get(shown.position)?.horn == shown.trial.horn
   })
 }
 
@@ -68,9 +74,21 @@ fn first_game() -> Game {
 
 fn any_oak() -> OakNumber { 1 + Random.below(999_999) }
 
+// An address such as /?practice=twist outranks any oak or level beside it.
+fn first_practice() -> Practice? {
+  skill = try Skill.from_name(try router.query("practice"))
+  Practice(skill, Dice.roll())
+}
+
+pub fn practise(skill: Skill) {
+  @session.practice = Practice(skill, Dice.roll())
+  router.replace("?practice={skill.name}")
+  start_choosing()
+}
+
 pub fn start(level: Level) {
   if @is_under_way { saved.drop(@game) }
-  @game = Game(level, any_oak())
+  @session = Session { game: Game(level, any_oak()) }
 
   // If the address still named another oak, a reload would open that one.
   router.replace("?level={level.name}")
@@ -89,20 +107,23 @@ fn catch_up() -> Bool {
   saved.read_again()
   kept = saved.game else return false
   if kept == @game or not kept.continues(@game) { return false }
-  @game = kept
-  start_choosing()
-  if @game.is_answered() {
-    position = @game.answers[@game.round].position
-    @picked = position
-    @stage = :trying
-    trying.show_missed(@game.trial_of(@game.round), position)
-  }
-
+  @session.game = kept
+  if @practice is not none { return false }
+  take_up_hole()
   true
 }
 
+// Shows the hole that the session is at, with its verdict if it has been answered.
+fn take_up_hole() {
+  start_choosing()
+  given = @session.answers().get(@session.round()) else return
+  @picked = given.position
+  @stage = :trying
+  trying.show_missed(@session.trial(), given.position)
+}
+
 task drop_finished_game {
-  run while @stage == :finished
+  run while @has_results
 
   saved.drop(@game)
 }
@@ -115,11 +136,10 @@ task guard_answers {
 
 // Once the verdict is in, any horn can be tried in the hole, and that isn't marked.
 pub fn pick(position: Int) {
-  puzzle = @game.puzzle()
-  candidate = puzzle.candidates.get(position) else return
+  candidate = @puzzle.candidates.get(position) else return
   match @stage {
     :choosing => @picked = position
-    :judged => trying.start(Trial(puzzle.hole, candidate, none), position)
+    :judged => trying.start(Trial(@puzzle.hole, candidate, none), position)
     else => return
   }
 }
@@ -128,13 +148,13 @@ pub fn consider(turn: Turn?) { @considered = turn }
 
 pub fn answer(turn: Turn) {
   position = @picked else return
-  if catch_up() or not @game.answer(position, turn) { return }
-  saved.keep(@game)
+  if catch_up() or not @session.answer(position, turn) { return }
+  if @practice is none { saved.keep(@game) }
   @stage = :trying
-  replay(@game.round)
+  trying.start(@session.trial(), position)
 }
 
-// Shows the trial of the answer that was given for a hole.
+// Shows the trial of the answer that was given for one of the oak's holes.
 pub fn replay(round: Round) {
   trying.start(@game.trial_of(round), @game.answers[round].position)
 }
@@ -142,24 +162,27 @@ pub fn replay(round: Round) {
 task await_verdict {
   run while @stage == :trying and trying.is_over
 
-  if @game.is_complete() { saved.record(@game.level, marking.score(@game.answers)) }
+  if @practice is none and @game.is_complete() {
+    saved.record(@game.level, marking.score(@game.answers))
+  }
+
   @stage = :judged
 }
 
 pub fn go_on() {
   if @stage != :judged or catch_up() { return }
-  if @game.is_complete() {
-    @stage = :freeing
+  if @session.is_complete() {
+    @stage = if @practice is none { :freeing } else { :finished }
   } else {
-    @game.advance()
-    if not saved.keeps_another(@game) { saved.keep(@game) }
+    @session.advance()
+    if @practice is none and not saved.keeps_another(@game) { saved.keep(@game) }
     start_choosing()
   }
 }
 
 // The seconds since the last unicorn began to be unscrewed.
 pub var escape_seconds = 0.0
-pub live is_escaping = @stage is :freeing | :finished
+pub live is_escaping = @practice is none and @stage is :freeing | :finished
 
 task free_unicorn {
   run while @is_escaping

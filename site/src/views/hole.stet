@@ -11,7 +11,8 @@ import ../words
 pub view Cutaway() {
   var oak: HTMLCanvasElement? = none
   var overlay: HTMLCanvasElement? = none
-  live hole = trying.shown?.trial.hole else play.game.puzzle().hole
+  live hole = trying.shown?.trial.hole else play.puzzle.hole
+  live level = play.session.level()
 
   // The oak has a canvas of its own, so that it needn't be drawn again as a horn moves.
   task paint_oak {
@@ -22,7 +23,7 @@ pub view Cutaway() {
   }
 
   task paint_overlay {
-    restart on @overlay, @hole, trying.shown, trying.seconds, play.game.level, play.considered
+    restart on @overlay, @hole, trying.shown, trying.seconds, @level, play.considered
 
     pen = cutaway.pen_for(@overlay else return) else return
     if trying.shown is some(shown) {
@@ -31,7 +32,7 @@ pub view Cutaway() {
     }
 
     cutaway.draw_viewpoint(pen)
-    if play.game.level.traces_groove { cutaway.trace_groove(pen, @hole) }
+    if @level.traces_groove { cutaway.trace_groove(pen, @hole) }
     if play.considered is some(turn) { attempt.draw_arrow(pen, turn, -22.0) }
   }
 
@@ -62,7 +63,7 @@ pub view Cutaway() {
     <figcaption>
       match trying.shown {
         none
-          if play.game.level.traces_groove => "You see the far wall. Dots trace the gold groove across the near side."
+          if @level.traces_groove => "You see the far wall. Dots trace the gold groove across the near side."
         none => "You see the far wall. The near half has been cut away."
         some(shown) if trying.is_over => "{words.outcome(shown.trial, shown.position)}"
         some(_) if trying.seconds > trial.rested => "Now it's turned your way…"

@@ -1,6 +1,8 @@
 import test_tabs { BrowserTab, TestColor, css, wait }
+import ../dice { Dice }
 import ../looking { in_cutaway, look_at }
 import ../playing { answer, answer_all, open_oak, perfect_answers }
+import ../practising { CountingDice, dealt, give, open_still }
 import ../rules/horn { Horn }
 
 with test_tabs
@@ -105,6 +107,19 @@ fn has_dots(tab: BrowserTab) -> Bool {
 test "only a sapling has dots before the answer" {
   level = each("sapling", "old", "ancient")
   expect has_dots(open_oak(level)) == (level == "sapling")
+}
+
+test "a practice has dots at step 1 alone, whatever oak its address names"
+    with Dice = CountingDice {} {
+  set_time_limit(120s)
+  tab = open_still("/?practice=spacing&level=old")
+  holes = dealt(:spacing)
+  for round, mark in "~~~~--~~".bytes {
+    expect has_dots(tab) == (round is 0 | 1 | 6 | 7)
+    expect caption(tab).contains("Dots") == (round is 0 | 1 | 6 | 7)
+    give(tab, holes[round], mark)
+    tab.click("Next hole")
+  }
 }
 
 test "the arrow for clockwise comes over the top toward the viewer, and the other from below" {

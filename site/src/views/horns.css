@@ -1,5 +1,7 @@
 .horns { display: grid; grid-template-columns: repeat(2, minmax(0, 1fr)); gap: 10px }
 .horns.six { grid-template-columns: repeat(3, minmax(0, 1fr)); gap: 6px }
+.horns.two { flex: 2 }
+.three .horn:last-child { grid-column: 1 / -1; justify-self: center; width: calc(50% - 5px) }
 
 .horn {
   position: relative;
@@ -15,6 +17,7 @@
 .horn:hover { border-color: #8189cf }
 .horn[aria-pressed="true"] { border-color: var(--gold); box-shadow: 0 0 18px -4px var(--gold) }
 .horn canvas { max-width: 25dvh; margin: auto; filter: drop-shadow(0 6px 5px #0b0c1c) }
+.two .horn canvas { max-width: none }
 
 .letter {
   position: absolute;
@@ -47,6 +50,7 @@ small {
 
 @media (max-width: 52rem) {
   .horns { gap: 6px }
+  .three .horn:last-child { width: calc(50% - 3px) }
   .horn, .six .horn { padding: 0 }
   .horn canvas { max-width: max(8rem, 16dvh) }
   small { position: static; display: block; font-size: 0.65rem }
@@ -54,5 +58,8 @@ small {
 
 @media (44rem <= width <= 52rem) and (orientation: portrait) {
   .horns { grid-template-columns: repeat(4, minmax(0, 1fr)) }
-  .horns:not(.six) canvas { max-width: none }
+  .horns.two { grid-template-columns: repeat(2, minmax(0, 1fr)) }
+  .horns.three { grid-template-columns: repeat(3, minmax(0, 1fr)) }
+  .three .horn:last-child { grid-column: auto; width: 100% }
+  .horns:not(.six) .horn canvas { max-width: 15rem }
 }

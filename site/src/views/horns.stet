@@ -10,13 +10,20 @@ import ../tray
 import ../words
 
 pub view Group() {
-  live candidates = play.game.puzzle().candidates
+  live candidates = play.puzzle.candidates
 
-  <div class="horns" class.six={@candidates.size > 4} role="group" aria-label="Horns">
+  <div
+    class="horns"
+    class.two={@candidates.size == 2}
+    class.three={@candidates.size == 3}
+    class.six={@candidates.size > 4}
+    role="group"
+    aria-label="Horns"
+  >
     for i, candidate in @candidates key i {
       <button
         class="plain horn"
-        class.fitting={play.verdict is not none and play.game.puzzle().answer() == i}
+        class.fitting={play.verdict is not none and play.puzzle.answer() == i}
         class.judged={play.verdict is not none}
         aria-label="Horn {words.letters[i]}"
         aria-describedby={if play.verdict is none { none } else { "description-{i}" }}

@@ -1,8 +1,11 @@
 import test_tabs { BrowserTab, css, wait }
+import ../dice { Dice }
 import ../looking { hole_on_screen, look_at, tile }
 import ../playing { answer, open_oak }
+import ../practising { CountingDice, give, open_still }
 import ../rules/game { Game }
 import ../rules/puzzle { Level }
+import ../rules/skill { Skill }
 
 with test_tabs
 
@@ -104,4 +107,22 @@ test "the horn that's picked rolls, and is still the same horn" {
   rolled = look_at(tab, place)
   expect still?.horn == dealt.horn and rolled?.horn == dealt.horn
   expect rolled?.spin != still?.spin
+}
+
+test "a practice shows its own hole and horns, which lean as at their step until the next hole"
+    with Dice = CountingDice {} {
+  set_time_limit(240s)
+  skill = Skill.all[each(0..4)]
+  tab = open_still("/?practice={skill.name}")
+  for round, puzzle in practising.dealt(skill)[..5] {
+    if round > 0 { tab.click("Next hole") }
+    if round == 4 { expect hole_on_screen(tab) == puzzle.hole }
+    give(tab, puzzle, '+')
+
+    // The second and fourth verdicts go up a step.
+    if round is 0 | 2 { continue }
+    share = [0.0, 0.7, 1.0][round / 2]
+    poses = puzzle.candidates.map(it => Pose { ..it.pose, tilt: share * it.pose.tilt })
+    expect horns_on_screen(tab, poses) == puzzle.horns().map(horn => some(horn))
+  }
 }

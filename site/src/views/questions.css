@@ -11,6 +11,7 @@ header { display: flex; align-items: center; justify-content: space-between; gap
 .finding strong { display: flex; align-items: center; gap: 4px; color: var(--bad) }
 .finding.right strong { color: var(--good) }
 
+.mark { color: var(--gold) }
 footer { display: flex; align-items: center; justify-content: space-between; gap: 12px; margin-top: auto }
 footer button { flex: none; margin-inline-start: auto }
 

@@ -4,6 +4,7 @@ import icons { Icon }
 import ../play
 import ../rules/horn { Turn, way_out }
 import ../rules/marking { Answer, Family }
+import ../rules/practice { is_pass }
 import ../tray
 import ../words
 import ./horns
@@ -12,7 +13,9 @@ pub view Questions() {
   <header>
     <h2 aria-live="polite">
       if play.verdict is some(answer) {
-        {words.headline(answer, play.game.puzzle().answer())}
+        {words.headline(answer, play.puzzle.answer())}
+      } else if play.practice is not none {
+        "Which horn made this hole?"
       } else {
         {words.question(play.game.round)}
       }
@@ -68,7 +71,13 @@ view Verdict(answer: Answer) {
       </p>
     }
     <footer>
-      <p class="muted">"Pick any horn to try it in the hole."</p>
+      <p class="muted">
+        if play.practice?.skill is some(skill) {
+          <b class="mark">if is_pass(skill, answer) { "That's a pass." } else { "That's a miss." }</b>
+          " "
+        }
+        "Pick any horn to try it in the hole."
+      </p>
       // With `autofocus`, a small window would scroll away from the horn just as it binds.
       <button
         class="primary"
@@ -76,10 +85,12 @@ view Verdict(answer: Answer) {
         on.mount={element.focus(prevent_scroll: true)}
         on.click={play.go_on()}
       >
-        if play.game.is_complete() {
-          "Unscrew Humphrey {way_out(answer.hole.hand).name}"
-        } else {
+        if not play.session.is_complete() {
           "Next hole"
+        } else if play.practice is not none {
+          "See the summary"
+        } else {
+          "Unscrew Humphrey {way_out(answer.hole.hand).name}"
         }
       </button>
     </footer>

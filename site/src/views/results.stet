@@ -1,10 +1,11 @@
-// The results, which keep mistakes about the twist apart from mistakes about the shape.
+// An oak's results and a practice's summary, which keep mistakes about the twist apart from mistakes about the shape.
 import browser
 import icons { Icon }
 import widgets/toasts
 import ../play
 import ../rules/game { hole_count }
 import ../rules/marking { Answer, Family, Mistake }
+import ../rules/practice { Practice }
 import ../rules/puzzle { Level }
 import ../words
 
@@ -30,6 +31,21 @@ pub view Results() {
     if @harder is some(level) {
       <button class="primary" on.click={play.start(level)}>"Next: {level.label}"</button>
     }
+  </footer>
+}
+
+pub view Summary(practice: Practice) {
+  <h2 tabindex="-1" autofocus>
+    if practice.mastered_in() is some(holes) { "Mastered in {holes} holes" } else { "Not mastered yet" }
+  </h2>
+  if practice.mastered_in() is none {
+    <p class="highest">"The highest that you played was step {practice.highest_step()}."</p>
+  }
+  <div class="families">
+    for family in Family.all { <Totals family={family} answers={practice.answers}/> }
+  </div>
+  <footer>
+    <button class="primary" on.click={play.practise(practice.skill)}>"Practise again"</button>
   </footer>
 }
 

@@ -4,6 +4,10 @@
 .progress { font-size: 0.9rem; font-variant-numeric: tabular-nums; color: #dfe2ff }
 .meadow > .progress { position: absolute; inset: 0 0 auto auto; padding: 0.3em 1em; border-radius: 0 0 0 1em; background: #14172bd9 }
 
+.elm { background: var(--panel) }
+footer { display: flex; align-items: center; justify-content: space-between; gap: 8px; padding: 6px 16px }
+footer h3 { color: var(--gold) }
+
 .speech {
   position: absolute;
   inset: auto 36% 56% auto;

@@ -8,6 +8,7 @@ import ../paint/pen { Stamp }
 import ../play
 import ../rules/game { hole_count }
 import ../rules/marking
+import ../rules/practice { Practice, climb_of, most_holes }
 import ../words
 
 pub view Meadow() {
@@ -70,5 +71,23 @@ pub view Meadow() {
       :finished => <p class="speech free">"Free! Now, who's for a run at that elm?"</p>
       else => <p class="speech">{words.remark(play.game.round, play.verdict)}</p>
     }
+  </div>
+}
+
+pub view Elm(practice: Practice) {
+  live climb = climb_of(practice.skill, play.marked)
+
+  <div class="meadow elm">
+    <footer>
+      <div>
+        <h3>{practice.skill.label}</h3>
+        <p class="progress">
+          "Hole {practice.round + 1} of {most_holes}"
+          if play.stage != :finished {
+            " · Step {@climb.step} of 3 · Run {@climb.run} of {@climb.goal()}"
+          }
+        </p>
+      </div>
+    </footer>
   </div>
 }

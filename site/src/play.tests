@@ -1,0 +1,107 @@
+// A practice, as it's played on the page.
+import test_tabs { BrowserTab, css, wait }
+import ./playing { open_at }
+import ./practising { CountingDice, complete, dealt, give, give_all, open_still, progress }
+
+with test_tabs, Dice = CountingDice {}
+
+fn heading(tab: BrowserTab) -> Text { tab.texts(css("h2")).join("") }
+fn levels(tab: BrowserTab) -> List<Text> { tab.texts(css(".segmented button")) }
+
+test "each skill's address opens it at hole 1, whatever oak or level is beside it" {
+  (name, label, horns) = each(
+    ("twist", "Left and right", 2),
+    ("ridges", "Ridge count", 3),
+    ("spacing", "Spacing", 3),
+    ("taper", "Spacing and taper", 3),
+  )
+
+  tab = open_at("/?oak=41&practice={name}&level=ancient")
+  expect tab.texts(css(".elm h3")) == [label] and tab.count(css(".horn")) == horns
+  expect progress(tab) == "Hole 1 of 15 · Step 1 of 3 · Run 0 of 2"
+  expect heading(tab) == "Which horn made this hole?"
+  expect tab.count(css(".segmented [aria-pressed=true]")) == 0
+}
+
+test "an unknown skill names nothing" {
+  expect open_at("/?practice=juggling").texts(css(".segmented [aria-pressed=true]")) == ["Sapling"]
+  expect open_at("/?practice=juggling&level=ancient").count(css(".horn")) == 6
+}
+
+test "an answer counts toward the step and the run only at its verdict" {
+  set_time_limit(120s)
+  tab = open_at("/?practice=twist")
+  holes = dealt(:twist)
+  var before = "Step 1 of 3 · Run 0 of 2"
+  for round, (mark, after) in [
+    ('+', "Step 1 of 3 · Run 1 of 2"),
+    ('+', "Step 2 of 3 · Run 0 of 2"),
+    ('+', "Step 2 of 3 · Run 1 of 2"),
+    ('-', "Step 1 of 3 · Run 0 of 2"),
+  ] {
+    give(tab, holes[round], u8(mark))
+    wait(1s)
+    expect progress(tab) == "Hole {round + 1} of 15 · {before}" and tab.count(css(".mark")) == 0
+    tab.click("Skip")
+    expect progress(tab) == "Hole {round + 1} of 15 · {after}"
+    expect tab.texts(css(".mark"))
+      == [if mark == '+' { "That's a pass." } else { "That's a miss." }]
+    tab.click("Next hole")
+    before = after
+  }
+}
+
+test "Spacing is mastered whatever the turns, which its summary still counts, and earns no star" {
+  set_time_limit(120s)
+  tab = open_still("/?practice=spacing")
+  expect complete(tab, :spacing, "~~~~~~~") == "1122333"
+  expect heading(tab) == "Mastered in 7 holes" and tab.count(css(".highest")) == 0
+  expect tab.texts(css(".twist .total")) == ["0 of 7 correct"]
+  expect tab.texts(css(".twist dl div")) == ["Mirror-image horn 0", "Turned the wrong way 7"]
+  expect tab.texts(css(".shape .total")) == ["7 of 7 correct"]
+  expect levels(tab) == ["Sapling", "Old oak", "Ancient oak"]
+}
+
+test "in Left and right, the fitting horn with the wrong turn is a miss" {
+  set_time_limit(120s)
+  tab = open_still("/?practice=twist")
+  expect give_all(tab, dealt(:twist), "~~~~~~~") == "1111111"
+  tab.click("Next hole")
+  expect progress(tab) == "Hole 8 of 15 · Step 1 of 3 · Run 0 of 2"
+}
+
+test "a miss goes down a step, and Practise again starts from nothing" {
+  set_time_limit(240s)
+  tab = open_still("/?practice=ridges")
+  expect complete(tab, :ridges, "++++++-+++++") == "112233322333"
+  expect heading(tab) == "Mastered in 12 holes"
+  expect tab.texts(css(".shape dl div"))
+    == ["Wrong spacing 0", "Wrong taper 0", "Wrong ridge count 1"]
+
+  tab.click("Practise again")
+  expect complete(tab, :ridges, "+-+++-+++++++") == "1111221122333"
+  expect heading(tab) == "Mastered in 13 holes"
+}
+
+test "a practice ends after 15 different groups, mastered or not" {
+  set_time_limit(240s)
+  (marks, steps, highest) = each(
+    ("--------+++++++", "111111111122333", none),
+    ("++++-++-++-++++", "112232232232233", some(3)),
+    ("-------------++", "111111111111111", some(1)),
+  )
+
+  tab = open_still("/?practice=ridges")
+  holes = dealt(:ridges)
+  var groups = Set<List<Text>>()
+  for round in 0..15 {
+    expect give_all(tab, holes[round..], marks[round..=round]) == steps[round..=round]
+    groups.add(tab.texts(css(".horn small")).sorted())
+    tab.click(if round < 14 { "Next hole" } else { "See the summary" })
+  }
+
+  expect groups.size == 15 and progress(tab) == "Hole 15 of 15"
+  expect heading(tab) == if highest is none { "Mastered in 15 holes" } else { "Not mastered yet" }
+  expect tab.texts(css(".highest")).first()
+    == highest.map(step => "The highest that you played was step {step}.")
+}

@@ -1,6 +1,8 @@
 // A practice is up to fifteen holes that try one skill, and that lean more as the player climbs.
+import json { Json }
 import random
 import ./climb { Climb, Step }
+import ./game { Choice }
 import ./horn { Horn, Turn }
 import ./marking { Answer }
 import ./puzzle { Level, Puzzle }
@@ -102,6 +104,18 @@ pub fn Practice.highest_step(self) -> Step {
   highest
 }
 
+// Whether this is the other practice, at the same point or a later one.
+pub fn Practice.continues(self, earlier: Practice) -> Bool {
+  claim if result {
+    every i, given in earlier.answers { @answers.get(i) == given }
+  }
+
+  (@skill, @seed) == (earlier.skill, earlier.seed)
+    and @round >= earlier.round
+    and @answers.size >= earlier.answers.size
+    and @answers[..earlier.answers.size] == earlier.answers
+}
+
 // Returns false if this hole has been answered already, or there's no such horn.
 pub fn Practice.answer(edit self, position: Int, turn: Turn) -> Bool {
   claim result == (old @answers.size == @round and 0 <= position < @puzzles[@round].candidates.size)
@@ -137,4 +151,47 @@ pub fn Practice.advance(edit self) {
   claim @round == if @is_complete() { @answers.size - 1 } else { @answers.size }
 
   if @is_answered() and not @is_complete() { @round += 1 }
+}
+
+// All that's needed to bring a practice back. Its step and its ending are worked out again.
+pub data Progress { skill: Skill, seed: u32, round: Int, choices: List<Choice> }
+pub Progress is Json { is_saved = true }
+
+pub fn Practice.progress(self) -> Progress {
+  choices = @answers.map(given => Choice { position: given.position, turn: given.turn })
+  Progress { skill: @skill, seed: @seed, round: @round, choices }
+}
+
+// Marks the choices again. The result is none unless a practice that has begun could have got
+// there.
+pub fn Practice.resume(progress: Progress) -> Practice? {
+  claim if result is some(resumed) { resumed.progress() == progress }
+
+  (skill, round, choices) = (progress.skill, progress.round, progress.choices)
+  if choices.is_empty() or round >= most_holes or not (round <= choices.size <= round + 1) {
+    return none
+  }
+
+  puzzles = deal(skill, progress.seed)
+  if not choices.all(choice => 0 <= choice.position < puzzles[0].candidates.size) { return none }
+  answers = List.filled_by(choices.size, i => {
+    (dealt, position) = (puzzles[i], choices[i].position)
+    Answer {
+      hole: dealt.hole,
+      position,
+      horn: dealt.candidates[position].horn,
+      turn: choices[i].turn,
+    }
+  })
+
+  if climb_of(skill, answers[..round]).is_mastered() { return none }
+  Practice { skill, seed: progress.seed, puzzles, round, answers }
+}
+
+// A practice that has begun comes back with the same holes and answers, at the same hole. So its
+// step and its ending are the same too.
+pub proof fn comes_back_unchanged(practice: Practice) {
+  require not practice.answers.is_empty()
+
+  claim Practice.resume(practice.progress()) is some(resumed) and identical(resumed, practice)
 }

@@ -65,3 +65,45 @@ test "every wrong horn binds, and the fitting one doesn't" (skill: Skill, seed: 
   expect give(edit practice, is_fitting)
   expect practice.trial().outcome() == if is_fitting { :comes_out } else { :binds }
 }
+
+test "a practice comes back from its progress at every step" (
+  skill: Skill,
+  seed: u32,
+  passes: List<Bool>,
+) {
+  var practice = Practice(skill, seed)
+  expect Practice.resume(practice.progress()) is none
+  for is_fitting in passes {
+    if practice.is_complete() { break }
+    expect give(edit practice, is_fitting)
+    expect Practice.resume(practice.progress()) == practice
+    practice.advance()
+    expect Practice.resume(practice.progress()) == practice
+  }
+}
+
+// The holes at which a practice could be, with these marks and then some more choices.
+fn possible_rounds(marks: Str, more: [Int] = []) -> List<Int> {
+  kept = played(:twist, marks).progress()
+  choices = kept.choices + more.map(position => Choice { position, turn: :clockwise })
+  rounds = [Int.min_value(), Int.max_value()] + List.filled_by(18, i => i - 1)
+  rounds.filter(round => Practice.resume(Progress { ..kept, round, choices }) is not none)
+}
+
+test "progress that no practice could have made is refused" {
+  expect possible_rounds("") == [] and possible_rounds("+-") == [1, 2]
+  expect possible_rounds("", more: [1]) == [0, 1] and possible_rounds("", more: [each(-1, 2)]) == []
+  expect possible_rounds("+++++++") == [6] and possible_rounds("+++++++", more: [0]) == []
+  expect possible_rounds("-".repeat(15)) == [14]
+  expect possible_rounds("-".repeat(15), more: [0]) == []
+}
+
+test "a practice continues itself and its own past, and nothing else" {
+  answered = played(:ridges, "+")
+  var gone_on = answered
+  gone_on.advance()
+
+  others = [played(:ridges, "-"), Practice(:ridges, 42), Practice(:spacing, 41)]
+  expect [Practice(:ridges, 41), answered, gone_on].all(earlier => gone_on.continues(earlier))
+  expect not answered.continues(gone_on) and not others.any(other => gone_on.continues(other))
+}

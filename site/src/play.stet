@@ -74,19 +74,27 @@ fn first_game() -> Game {
 
 fn any_oak() -> OakNumber { 1 + Random.below(999_999) }
 
-// An address such as /?practice=twist outranks any oak or level beside it.
+// An address such as /?practice=twist outranks any oak or level beside it. If the kept practice
+// is of that skill, it gives that practice's holes, for `catch_up` to go on with.
 fn first_practice() -> Practice? {
   skill = try Skill.from_name(try router.query("practice"))
+  if saved.practised is some(kept) and kept.skill == skill { return Practice(skill, kept.seed) }
   Practice(skill, Dice.roll())
 }
 
 pub fn practise(skill: Skill) {
+  drop_practice()
   @session.practice = Practice(skill, Dice.roll())
   router.replace("?practice={skill.name}")
   start_choosing()
 }
 
+fn drop_practice() {
+  if @practice is some(played) { saved.drop_practice(played) }
+}
+
 pub fn start(level: Level) {
+  drop_practice()
   if @is_under_way { saved.drop(@game) }
   @session = Session { game: Game(level, any_oak()) }
 
@@ -95,20 +103,17 @@ pub fn start(level: Level) {
   start_choosing()
 }
 
-task follow_kept_game {
-  restart on saved.game
+task follow_what_is_kept {
+  restart on saved.game, saved.practised
 
   _ = catch_up()
 }
 
-// Takes up the kept game, if it's this one at a later point, and returns whether it was. That's so
-// after a reload, and when another tab has played on.
+// Takes up what's kept, if it's what is being played at a later point, and returns whether it was.
+// That's so after a reload, and when another tab has played on.
 fn catch_up() -> Bool {
   saved.read_again()
-  kept = saved.game else return false
-  if kept == @game or not kept.continues(@game) { return false }
-  @session.game = kept
-  if @practice is not none { return false }
+  if not @session.catch_up(saved.game, saved.practised) { return false }
   take_up_hole()
   true
 }
@@ -122,16 +127,22 @@ fn take_up_hole() {
   trying.show_missed(@session.trial(), given.position)
 }
 
-task drop_finished_game {
-  run while @has_results
+task drop_finished {
+  run while @stage == :finished
 
-  saved.drop(@game)
+  if @has_results { saved.drop(@game) } else { drop_practice() }
 }
 
 task guard_answers {
   run while @is_under_way and saved.game != @game
 
   await router.ask_before_leaving("Leave this oak? Your answers so far will be lost.")
+}
+
+task guard_practice {
+  run while @practice is some(played) and not played.answers.is_empty() and @stage != :finished and saved.practised != played
+
+  await router.ask_before_leaving("Leave this practice? Your answers so far will be lost.")
 }
 
 // Once the verdict is in, any horn can be tried in the hole, and that isn't marked.
@@ -149,9 +160,18 @@ pub fn consider(turn: Turn?) { @considered = turn }
 pub fn answer(turn: Turn) {
   position = @picked else return
   if catch_up() or not @session.answer(position, turn) { return }
-  if @practice is none { saved.keep(@game) }
+  keep()
   @stage = :trying
   trying.start(@session.trial(), position)
+}
+
+fn keep() {
+  if @practice is some(played) { saved.keep_practice(played) } else { saved.keep(@game) }
+}
+
+// Only an answer may replace what another tab has begun.
+fn keeps_another() -> Bool {
+  if @practice is some(played) { saved.keeps_another_practice(played) } else { saved.keeps_another(@game) }
 }
 
 // Shows the trial of the answer that was given for one of the oak's holes.
@@ -175,7 +195,7 @@ pub fn go_on() {
     @stage = if @practice is none { :freeing } else { :finished }
   } else {
     @session.advance()
-    if @practice is none and not saved.keeps_another(@game) { saved.keep(@game) }
+    if not keeps_another() { keep() }
     start_choosing()
   }
 }

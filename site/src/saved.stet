@@ -2,6 +2,7 @@
 import json { Json }
 import storage
 import ./rules/game { Game, Progress, hole_count }
+import ./rules/practice { Practice }
 import ./rules/puzzle { Level }
 
 type Score = Int where 0 <= it <= hole_count
@@ -34,10 +35,24 @@ fn read_game() -> Game? {
   Game.resume(try json.try_decode<Progress>(text))
 }
 
-live other_tabs = storage.watch(game_key, on.outside_change: read_again())
+const practice_key = "practice"
+
+// The one practice that's kept, which is treated as a game is.
+pub var practised = read_practice()
+
+fn read_practice() -> Practice? {
+  text = try Storage.get(:local, practice_key)
+  Practice.resume(try json.try_decode<practice.Progress>(text))
+}
+
+live other_games = storage.watch(game_key, on.outside_change: read_again())
+live other_practices = storage.watch(practice_key, on.outside_change: read_again())
 
 // A tab that was asleep doesn't hear what the others saved meanwhile.
-pub fn read_again() { @game = read_game() }
+pub fn read_again() {
+  @game = read_game()
+  @practised = read_practice()
+}
 
 // Whether the kept game is some other game than this one, which only an answer may replace.
 pub fn keeps_another(played: Game) -> Bool {
@@ -52,5 +67,20 @@ pub fn drop(played: Game) {
 
 fn write_game(text: Str?) {
   _ = Storage.set(:local, game_key, text)
+  read_again()
+}
+
+pub fn keeps_another_practice(played: Practice) -> Bool {
+  read_practice() is some(kept) and not kept.continues(played) and not played.continues(kept)
+}
+
+pub fn keep_practice(played: Practice) { write_practice(json.encode(played.progress())) }
+
+pub fn drop_practice(played: Practice) {
+  if not keeps_another_practice(played) { write_practice(none) }
+}
+
+fn write_practice(text: Str?) {
+  _ = Storage.set(:local, practice_key, text)
   read_again()
 }

@@ -28,3 +28,21 @@ test "the guide explains the turns, and keeps the keys from the game while it's 
   tab.click("Back to the oak")
   expect tab.count(css("dialog")) == 0 and tab.is_disabled("Clockwise")
 }
+
+test "the Practice menu keeps the keys from the game while it's open" {
+  tab = open_oak()
+  tab.press("b")
+  tab.click("Practice")
+  for key in ["left", "right", "a", "t", "escape"] { tab.press(key) }
+  expect tab.texts(css(".horn[aria-pressed=true]")) == ["B"] and tab.is_enabled("Clockwise")
+  expect tab.attribute(css(".flip"), "aria-pressed") == "false"
+}
+
+test "a practice that's opened from the keyboard can be played from it" {
+  tab = open_oak()
+  tab.focus("Practice")
+  for key in ["enter", "enter", "b", "c"] { tab.press(key) }
+  expect tab.texts(css(".horn[aria-pressed=true]")) == ["B"] and tab.count(css(".horn")) == 2
+  for key in ["left", "s", "enter"] { tab.press(key) }
+  expect tab.has_text(css(".progress"), "Hole 2 of 15")
+}

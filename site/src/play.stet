@@ -21,6 +21,10 @@ pub type Stage = choosing | trying | judged | freeing | finished
 pub var session = Session { game: first_game(), practice: first_practice() }
 pub var stage = Stage.choosing
 
+// During a practice, the address of the oak that waits. It's none if no oak has been left since the
+// page opened, and the session's game then only stands in for one.
+var oak_address: Text? = none
+
 pub live game = @session.game
 pub live practice = @session.practice
 pub live puzzle = @session.puzzle()
@@ -42,8 +46,15 @@ pub live verdict = if @stage is :judged | :freeing { @marked.last() } else { non
 
 pub live has_results = @practice is none and @stage == :finished
 
-// Whether the oak has answers whose results haven't been shown yet.
-pub live is_under_way = not @game.answers.is_empty() and not @has_results
+// The oak that's being played or would be returned to, if it has answers whose results haven't been
+// shown yet.
+pub live oak_under_way: Game? = if @practice is not none and @oak_address is none {
+  saved.game
+} else if @game.answers.is_empty() or @has_results {
+  none
+} else {
+  @game
+}
 
 // A hole can be answered for just as long as its horns are offered.
 tested claim (@stage == :choosing) == not @session.is_answered()
@@ -58,11 +69,15 @@ tested claim if trying.shown is some(shown) {
   })
 }
 
-// An address such as /?oak=41&level=old gives everyone the same holes. One that names no other oak
-// or level than the kept game's gives that game's oak, for `catch_up` to go on with.
+// An address such as /?oak=41&level=old gives everyone the same holes.
 fn first_game() -> Game {
   level = Level.from_name(router.query("level") else "")
-  number = OakNumber.of((router.query("oak") else "").to_int() else 0)
+  game_named(level, OakNumber.of((router.query("oak") else "").to_int() else 0))
+}
+
+// An address that names no other oak or level than the kept game's gives that game's oak, for
+// `catch_up` to go on with.
+fn game_named(level: Level?, number: OakNumber?) -> Game {
   if saved.game is some(kept)
       and (level else kept.level) == kept.level
       and (number else kept.number) == kept.number {
@@ -83,10 +98,20 @@ fn first_practice() -> Practice? {
 }
 
 pub fn practise(skill: Skill) {
+  if @has_results { start(@game.level) }
+  if @practice is none { @oak_address = router.url }
   drop_practice()
   @session.practice = Practice(skill, Dice.roll())
   router.replace("?practice={skill.name}")
   start_choosing()
+}
+
+pub fn leave_practice() {
+  drop_practice()
+  @session = Session { game: if @oak_address is none { game_named(none, none) } else { @game } }
+  (plain_address, _) = router.url.cut('?')
+  router.replace(Href.on_this_site(@oak_address else plain_address) else "./")
+  if not catch_up() { take_up_hole() }
 }
 
 fn drop_practice() {
@@ -95,7 +120,7 @@ fn drop_practice() {
 
 pub fn start(level: Level) {
   drop_practice()
-  if @is_under_way { saved.drop(@game) }
+  if @oak_under_way is some(oak) { saved.drop(oak) }
   @session = Session { game: Game(level, any_oak()) }
 
   // If the address still named another oak, a reload would open that one.
@@ -134,7 +159,7 @@ task drop_finished {
 }
 
 task guard_answers {
-  run while @is_under_way and saved.game != @game
+  run while @oak_under_way is not none and @oak_under_way != saved.game
 
   await router.ask_before_leaving("Leave this oak? Your answers so far will be lost.")
 }

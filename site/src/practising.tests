@@ -60,3 +60,10 @@ pub fn complete(tab: BrowserTab, skill: Skill, marks: Str) -> Text {
   tab.click("See the summary")
   steps
 }
+
+pub fn practise(tab: BrowserTab, skill: Skill) {
+  tab.click("Practice")
+  tab.click(css("[role=menuitem]:nth-child({Int(skill) + 1})"))
+}
+
+pub fn level(tab: BrowserTab) -> Text { tab.texts(css(".segmented [aria-pressed=true]")).join("") }

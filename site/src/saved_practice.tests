@@ -3,7 +3,7 @@ import test_tabs { BrowserTab, css, wait }
 import ./dice { Dice }
 import ./looking { look_at, tile }
 import ./playing { open_at }
-import ./practising { CountingDice, complete, dealt, give, give_all, open_still, progress }
+import ./practising { CountingDice, complete, dealt, give, give_all, level, open_still, progress }
 import ./rules/horn { Horn }
 import ./rules/pose { Pose }
 import ./rules/puzzle { Puzzle }
@@ -52,9 +52,7 @@ test "a reload in a trial shows its verdict, and only the skill's address brings
   ] {
     tab.visit("/{query}")
     expect progress(tab) == opened
-    if opened.contains("perfect") {
-      expect tab.texts(css(".segmented [aria-pressed=true]")) == ["Sapling"]
-    }
+    if opened.contains("perfect") { expect level(tab) == "Sapling" }
   }
 
   expect tab.browser_messages() == []
@@ -148,7 +146,7 @@ test "going on or leaving doesn't lose the practice that another tab has begun" 
   give(first, dealt(:ridges)[0], '+')
   second = open_still("/?practice=twist")
   give(second, dealt(:twist)[0], '+')
-  first.click(each("Next hole", "Old oak"))
+  first.click(each("Next hole", "Old oak", "Leave practice"))
   reload_unchanged(second)
   expect second.browser_messages() == []
 }

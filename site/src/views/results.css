@@ -10,6 +10,8 @@ dl div { display: flex; justify-content: space-between; gap: 8px; padding-top: 6
 dt, dd { margin: 0; font-size: 0.95rem; font-weight: 400; color: inherit }
 .made, .marks .made { color: var(--bad) }
 
+.panel.tip { flex-direction: row; align-items: center; justify-content: space-between }
+.tip button { flex: none }
 .advice { font: italic 1.1rem/1.35 var(--font-heading) }
 
 ol { display: grid; grid-template-columns: repeat(3, 1fr); gap: 8px; margin: 0; padding: 0; list-style: none }

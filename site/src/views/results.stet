@@ -7,6 +7,7 @@ import ../rules/game { hole_count }
 import ../rules/marking { Answer, Family, Mistake }
 import ../rules/practice { Practice }
 import ../rules/puzzle { Level }
+import ../rules/skill { remedy }
 import ../words
 
 pub view Results() {
@@ -19,7 +20,12 @@ pub view Results() {
   <div class="families">
     for family in Family.all { <Totals family={family} answers={@answers}/> }
   </div>
-  <p class="panel advice">{words.advice(@answers)}</p>
+  <div class="panel tip">
+    <p class="advice">{words.advice(@answers)}</p>
+    if marking.commonest_mistake(@answers) is some(mistake) {
+      <button class="small" on.click={play.practise(remedy(mistake))}>"Practise this"</button>
+    }
+  </div>
   <ol aria-label="Holes">
     for round, answer in @answers key round { <Hole round={round} answer={answer}/> }
   </ol>

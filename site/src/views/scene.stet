@@ -88,6 +88,7 @@ pub view Elm(practice: Practice) {
           }
         </p>
       </div>
+      <button class="small" on.click={play.leave_practice()}>"Leave practice"</button>
     </footer>
   </div>
 }

@@ -4,12 +4,13 @@ small { color: var(--gold) }
 
 @container (max-width: 58rem) {
   h1 { font-size: 1.25rem }
-  .segmented button { padding-inline: 7px; font-size: 0.75rem }
+  .segmented button, .practice > :global(button) { padding-inline: 7px; font-size: 0.75rem }
 }
 
-/* Where one row is too short, the levels fill a second. They give way before the row can wrap. */
+/* Where one row is too short, the levels and Practice fill a second, which the levels keep from wrapping. */
 @container (max-width: 44rem) {
   header::after { content: ""; flex-basis: 100% }
+  .practice { order: 2; margin-inline-start: -6px }
   .segmented { order: 1; flex: 1; min-width: 0 }
   .segmented button { flex: auto; padding-inline: 0 }
 }

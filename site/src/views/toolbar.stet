@@ -1,9 +1,11 @@
-// The bar along the top, which has the title and the choice of oak.
+// The bar along the top, which has the title and the choice of oak or practice.
 import icons { Icon }
 import widgets/dialog
+import widgets/menus
 import ../play
 import ../rules/game { hole_count }
 import ../rules/puzzle { Level }
+import ../rules/skill { Skill }
 import ../saved
 import ../sound
 import ./guide
@@ -26,6 +28,7 @@ pub view Toolbar() {
         </button>
       }
     </div>
+    <PracticeMenu/>
     <button aria-label="How to play" on.click={@is_guide_open = true}>
       <Icon name={icons.book_open}/>
       <span class="wide-only">"How to play"</span>
@@ -35,13 +38,28 @@ pub view Toolbar() {
   if @is_guide_open { <guide.Guide on.close={@is_guide_open = false}/> }
 }
 
+view PracticeMenu() {
+  <div class="practice">
+    <menus.Menu popup_label="Skills">
+      view label() { "Practice" }
+      for skill in Skill.all {
+        <menus.MenuItem on.click={play.practise(skill)}>{skill.label}</menus.MenuItem>
+      }
+    </menus.Menu>
+  </div>
+}
+
 action change_level(level: Level) {
   skip if running
 
-  if play.is_under_way {
+  if play.oak_under_way is not none {
     is_sure = await dialog.confirm(
       "Leave this oak?",
-      detail: "Your answers so far will be lost.",
+      detail: if play.practice is none {
+        "Your answers so far will be lost."
+      } else {
+        "The answers in the oak that's waiting will be lost."
+      },
       accept: "Start a new oak",
       decline: "Keep playing",
     )

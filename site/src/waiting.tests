@@ -1,0 +1,198 @@
+// The buttons that start a practice and leave it, and the oak that waits meanwhile.
+import test_tabs { BrowserTab, css, wait }
+import ./dice { Dice }
+import ./playing { answer, answer_all, finish, open_at, sapling_41, written }
+import ./practising {
+  CountingDice, complete, dealt, give, give_all, level, open_still, practise, progress,
+}
+import ./rules/skill { Skill }
+
+with test_tabs, Dice = CountingDice {}
+
+const fresh = "Hole 1 of 15 · Step 1 of 3 · Run 0 of 2"
+const fresh_oak = "Hole 1 of 6 · 0 perfect"
+
+// With less motion, there's no trial to skip.
+fn guess(tab: BrowserTab, answers: Str) {
+  for i, (letter, turn) in written(answers) {
+    if i > 0 { tab.click("Next hole") }
+    tab.click("Horn {letter}")
+    tab.click(turn)
+  }
+}
+
+fn reach_results(address: Str, answers: Str) -> BrowserTab {
+  tab = open_still(address)
+  guess(tab, answers)
+  tab.click(css("button", showing: "Unscrew Humphrey"))
+  tab
+}
+
+test "Practise this opens the tip's skill, and leaving starts another oak of that level" {
+  set_time_limit(240s)
+  (address, answers, tip, skill, (name, label)) = each(
+    (sapling_41, "A↺ C↺ C↺ A↺ D↻ B↻", "Ridge counts", "ridges", ("sapling", "Sapling ★5")),
+    (sapling_41, "B↻ D↻ C↻ A↺ D↻ B↻", "Mirror images", "twist", ("sapling", "Sapling ★3")),
+    (sapling_41, "D↻ C↺ C↺ A↺ D↻ B↻", "The turn", "twist", ("sapling", "Sapling ★5")),
+    ("/?oak=41&level=old", "A↻ D↺ C↺ D↺ D↻ D↺", "Taper", "taper", ("old", "Old oak ★5")),
+    ("/?oak=1&level=old", "B↻ A↺ B↻ A↺ D↺ C↺", "Spacing", "spacing", ("old", "Old oak ★5")),
+  )
+
+  tab = reach_results(address, answers)
+  expect tab.has_text(css(".advice"), "{tip} caught you out.")
+  tab.click("Practise this")
+  expect tab.address() == "/?practice={skill}" and progress(tab) == fresh
+
+  // The verdict describes each horn as in "left-handed, 3 wide ridges, even".
+  guess(tab, "A↺")
+  horns = tab.texts(css(".horn small"))
+  variety = [0, 1, 2, 4].map(i => Set.of(horns.map(horn => Text(horn.split(' ').list()[i]))).size)
+  expect variety == match skill {
+    "twist" => [2, 1, 1, 1]
+    "ridges" => [1, 3, 1, 1]
+    "spacing" => [1, 1, 3, 1]
+    else => [1, 1, 3, 3]
+  }
+
+  tab.click("Leave practice")
+  expect tab.address() == "/?level={name}" and level(tab) == label and progress(tab) == fresh_oak
+}
+
+test "a perfect game has nothing to practise" {
+  set_time_limit(120s)
+  tab = reach_results(sapling_41, "D↺ C↺ C↺ A↺ D↻ B↻")
+  expect tab.has_text(css(".advice"), "Not one slip.") and not tab.is_visible("Practise this")
+}
+
+test "the oak comes back with its hole and answers, after a reload or with no room to keep it" {
+  set_time_limit(120s)
+  (is_reloaded, is_full) = each((false, false), (true, false), (false, true))
+  tab = open_still(sapling_41)
+  tab.set_storage_full(is_full)
+  guess(tab, "D↺ D↻")
+  tab.click("Next hole")
+  practise(tab, :spacing)
+  expect tab.address() == "/?practice=spacing" and tab.count(css("dialog")) == 0
+  _ = give_all(tab, dealt(:spacing), "+-+")
+  if is_reloaded { tab.reload() }
+
+  tab.click("Leave practice")
+  expect progress(tab) == "Hole 3 of 6 · 1 perfect"
+  expect tab.address() == if is_reloaded { "/" } else { sapling_41 }
+  guess(tab, "C↺")
+  expect progress(tab) == "Hole 3 of 6 · 2 perfect" and tab.browser_messages() == []
+  tab.visit("/?practice=spacing")
+  expect progress(tab) == fresh
+}
+
+test "whole practices change nothing in the oak that waits, wherever it was left" {
+  set_time_limit(240s)
+  (answers, buttons) = each(
+    ("", List<Text>()),
+    ("D↺", ["Next hole", "Horn D", "Clockwise"]),
+    ("D↺ C↺ C↺ A↻ D↻", ["Next hole", "Horn B", "Clockwise"]),
+    ("D↺ C↺ C↺ A↻ D↻ B↻", ["Unscrew Humphrey clockwise"]),
+  )
+
+  tab = open_at(sapling_41)
+  if not answers.is_empty() { answer_all(tab, written(answers)) }
+  for button in buttons { tab.click(button) }
+  kept = tab.stored(:local, "game")
+  practise(tab, :twist)
+  tab.set_reduced_motion(true)
+  wait(6s)
+  give(tab, dealt(:twist)[0], '+')
+  practise(tab, :ridges)
+  _ = complete(tab, :ridges, "+++++++")
+  expect tab.stored(:local, "game") == kept
+
+  // It's just as a reload would have shown it.
+  tab.click("Leave practice")
+  returned = tab.screen()
+  tab.reload()
+  expect tab.address() == sapling_41 and tab.screen() == returned
+  expect level(tab) == if written(answers).size >= 5 { "Sapling ★5" } else { "Sapling" }
+}
+
+test "with no oak left, leaving does what a plain address does" {
+  set_time_limit(120s)
+  has_kept_game = each(false, true)
+  tab = open_still("/?oak=41&level=old")
+  if has_kept_game { guess(tab, "D↻") }
+  tab.visit("/?practice=twist&oak=7&level=ancient")
+  tab.click("Leave practice")
+  expect tab.address() == "/" and level(tab) == if has_kept_game { "Old oak" } else { "Sapling" }
+  expect tab.is_visible("A perfect fit, and out it comes!") == has_kept_game
+}
+
+test "a level's button asks about the waiting oak, and agreeing drops it and the practice" {
+  set_time_limit(120s)
+  is_reloaded = each(false, true)
+  tab = open_still(sapling_41)
+  guess(tab, "D↺")
+  practise(tab, :ridges)
+  give(tab, dealt(:ridges)[0], '+')
+  if is_reloaded { tab.reload() }
+  (before, kept) = (tab.screen(), tab.stored(:local, "game"))
+  for button in ["Old oak", "Keep playing"] { tab.click(button) }
+  expect tab.screen() == before and tab.stored(:local, "game") == kept
+
+  for button in ["Old oak", "Start a new oak"] { tab.click(button) }
+  expect tab.address() == "/?level=old" and level(tab) == "Old oak" and progress(tab) == fresh_oak
+  tab.visit(sapling_41)
+  expect progress(tab) == fresh_oak
+  tab.visit("/?practice=ridges")
+  expect progress(tab) == fresh
+}
+
+test "a level's button doesn't ask about a practice, or drop a kept game that isn't the one waiting" {
+  set_time_limit(120s)
+  is_another_kept = each(false, true)
+  tab = open_still(if is_another_kept { sapling_41 } else { "/?practice=ridges" })
+  if is_another_kept {
+    guess(tab, "D↺")
+    tab.visit("/?oak=7")
+    practise(tab, :ridges)
+  }
+
+  give(tab, dealt(:ridges)[0], '+')
+  tab.click("Old oak")
+  expect level(tab) == "Old oak" and (tab.stored(:local, "game") is not none) == is_another_kept
+}
+
+test "a reload in a practice asks first if the waiting oak isn't kept" {
+  tab = open_still(sapling_41)
+  tab.set_storage_full(true)
+  guess(tab, "D↺")
+  practise(tab, :twist)
+  tab.reload()
+  expect tab.browser_messages() == ["Leave site?"]
+}
+
+test "the waiting oak follows another tab, and the practice is left alone" {
+  set_time_limit(120s)
+  tab = open_still(sapling_41)
+  practise(tab, :twist)
+  tab.click("Horn B")
+  guess(open_still(sapling_41), "D↺ C↺")
+  expect progress(tab) == fresh and tab.is_enabled("Clockwise")
+  for button in ["Old oak", "Keep playing", "Leave practice"] { tab.click(button) }
+  expect progress(tab) == "Hole 2 of 6 · 2 perfect"
+}
+
+test "a button starts a skill afresh, drops only the practice that it leaves, and adds no step for Back" {
+  set_time_limit(120s)
+  tab = open_still("/?practice=taper")
+  give(tab, dealt(:taper)[0], '+')
+  tab.visit(sapling_41)
+  practise(tab, :taper)
+  expect progress(tab) == fresh and tab.stored(:local, "practice") is not none
+
+  give(tab, dealt(:taper)[0], '-')
+  practise(tab, :taper)
+  expect progress(tab) == fresh and tab.stored(:local, "practice") is none
+  practise(tab, :twist)
+  tab.click("Leave practice")
+  tab.back()
+  expect tab.address() == "/?practice=taper"
+}

@@ -165,7 +165,10 @@ task guard_answers {
 }
 
 task guard_practice {
-  run while @practice is some(played) and not played.answers.is_empty() and @stage != :finished and saved.practised != played
+  run while @practice is some(played)
+    and not played.answers.is_empty()
+    and @stage != :finished
+    and saved.practised != played
 
   await router.ask_before_leaving("Leave this practice? Your answers so far will be lost.")
 }
@@ -196,7 +199,11 @@ fn keep() {
 
 // Only an answer may replace what another tab has begun.
 fn keeps_another() -> Bool {
-  if @practice is some(played) { saved.keeps_another_practice(played) } else { saved.keeps_another(@game) }
+  if @practice is some(played) {
+    saved.keeps_another_practice(played)
+  } else {
+    saved.keeps_another(@game)
+  }
 }
 
 // Shows the trial of the answer that was given for one of the oak's holes.
@@ -207,8 +214,11 @@ pub fn replay(round: Round) {
 task await_verdict {
   run while @stage == :trying and trying.is_over
 
-  if @practice is none and @game.is_complete() {
-    saved.record(@game.level, marking.score(@game.answers))
+  match @practice {
+    some(played) => if played.mastered_in() is some(holes) {
+      saved.record_mastery(played.skill, holes)
+    }
+    none => if @game.is_complete() { saved.record(@game.level, marking.score(@game.answers)) }
   }
 
   @stage = :judged

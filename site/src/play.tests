@@ -8,6 +8,18 @@ with test_tabs, Dice = CountingDice {}
 fn heading(tab: BrowserTab) -> Text { tab.texts(css("h2")).join("") }
 fn levels(tab: BrowserTab) -> List<Text> { tab.texts(css(".segmented button")) }
 
+fn offered(tab: BrowserTab) -> List<Text> {
+  tab.click("Practice")
+  items = tab.texts(css("[role=menuitem]"))
+  tab.press("escape")
+  items
+}
+
+fn offered_with(best: Int?) -> List<Text> {
+  ridges = if best is some(holes) { "Ridge count Best: {holes} holes" } else { "Ridge count" }
+  ["Left and right", ridges, "Spacing", "Spacing and taper"]
+}
+
 test "each skill's address opens it at hole 1, whatever oak or level is beside it" {
   (name, label, horns) = each(
     ("twist", "Left and right", 2),
@@ -70,7 +82,7 @@ test "in Left and right, the fitting horn with the wrong turn is a miss" {
   expect progress(tab) == "Hole 8 of 15 · Step 1 of 3 · Run 0 of 2"
 }
 
-test "a miss goes down a step, and Practise again starts from nothing" {
+test "a miss goes down a step, Practise again starts from nothing, and the fewest holes are kept" {
   set_time_limit(240s)
   tab = open_still("/?practice=ridges")
   expect complete(tab, :ridges, "++++++-+++++") == "112233322333"
@@ -80,7 +92,12 @@ test "a miss goes down a step, and Practise again starts from nothing" {
 
   tab.click("Practise again")
   expect complete(tab, :ridges, "+-+++-+++++++") == "1111221122333"
-  expect heading(tab) == "Mastered in 13 holes"
+  expect heading(tab) == "Mastered in 13 holes" and offered(tab) == offered_with(12)
+
+  tab.click("Practise again")
+  _ = complete(tab, :ridges, "+++++++")
+  tab.visit("/")
+  expect offered(tab) == offered_with(7)
 }
 
 test "a practice ends after 15 different groups, mastered or not" {
@@ -100,8 +117,23 @@ test "a practice ends after 15 different groups, mastered or not" {
     tab.click(if round < 14 { "Next hole" } else { "See the summary" })
   }
 
+  expect offered(tab) == offered_with(if highest is none { 15 } else { none })
   expect groups.size == 15 and progress(tab) == "Hole 15 of 15"
   expect heading(tab) == if highest is none { "Mastered in 15 holes" } else { "Not mastered yet" }
   expect tab.texts(css(".highest")).first()
     == highest.map(step => "The highest that you played was step {step}.")
+}
+
+test "a best is kept at the last verdict, even one that a reload brings, and not in its trial" {
+  set_time_limit(120s)
+  tab = open_still("/?practice=ridges")
+  holes = dealt(:ridges)
+  _ = give_all(tab, holes, "++++++")
+  tab.click("Next hole")
+  tab.set_frame_rate(4)
+  tab.set_reduced_motion(false)
+  give(tab, holes[6], '+')
+  expect tab.is_visible("Skip") and offered(tab) == offered_with(none)
+  tab.reload()
+  expect tab.is_visible("See the summary") and offered(tab) == offered_with(7)
 }

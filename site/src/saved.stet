@@ -2,8 +2,9 @@
 import json { Json }
 import storage
 import ./rules/game { Game, Progress, hole_count }
-import ./rules/practice { Practice }
+import ./rules/practice { Practice, most_holes }
 import ./rules/puzzle { Level }
+import ./rules/skill { Skill }
 
 type Score = Int where 0 <= it <= hole_count
 
@@ -11,7 +12,14 @@ type Score = Int where 0 <= it <= hole_count
 data Bests { by_level: Map<Text, Score> = Map() }
 Bests is Json
 
+type Holes = Int where 7 <= it <= most_holes
+
+// The fewest holes to mastery, by the name of its skill.
+data Masteries { by_skill: Map<Text, Holes> = Map() }
+Masteries is Json
+
 live bests = storage.slot("bests", Bests {})
+live masteries = storage.slot("masteries", Masteries {})
 live muted = storage.slot("muted", false)
 
 pub live is_muted = @muted.value
@@ -22,6 +30,12 @@ pub fn best(level: Level) -> Int? { @bests.value.by_level.get(level.name) }
 
 pub fn record(level: Level, score: Score) {
   @bests.change(it => it.by_level[level.name] = max(score, it.by_level.get(level.name) else 0))
+}
+
+pub fn fewest_holes(skill: Skill) -> Int? { @masteries.value.by_skill.get(skill.name) }
+
+pub fn record_mastery(skill: Skill, holes: Holes) {
+  @masteries.change(it => it.by_skill[skill.name] = min(holes, it.by_skill.get(skill.name) else holes))
 }
 
 const game_key = "game"

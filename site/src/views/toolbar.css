@@ -1,6 +1,7 @@
 header { container-type: inline-size; grid-column: 1 / -1; display: flex; flex-wrap: wrap; align-items: center; gap: 3px 12px }
 h1 { flex: 1; font-size: 1.8rem; font-style: italic; white-space: nowrap; color: var(--gold) }
 small { color: var(--gold) }
+.fewest { margin-inline-start: auto; padding-inline-start: 16px; white-space: nowrap }
 
 @container (max-width: 58rem) {
   h1 { font-size: 1.25rem }

@@ -43,7 +43,12 @@ view PracticeMenu() {
     <menus.Menu popup_label="Skills">
       view label() { "Practice" }
       for skill in Skill.all {
-        <menus.MenuItem on.click={play.practise(skill)}>{skill.label}</menus.MenuItem>
+        <menus.MenuItem on.click={play.practise(skill)}>
+          {skill.label}
+          if saved.fewest_holes(skill) is some(holes) {
+            <small class="fewest">" Best: {holes} holes"</small>
+          }
+        </menus.MenuItem>
       }
     </menus.Menu>
   </div>

@@ -143,6 +143,20 @@ fn rows(tab: BrowserTab) -> List<(F64, F64)> {
   found
 }
 
+const three_stars = `{"by_level":{"sapling":4,"old":3,"ancient":2}}`
+
+test "on a small phone, a practice's toolbar has two rows, and its stars and bests fit" {
+  tab = open_at("/?practice=taper")
+  tab.store(:local, "bests", three_stars)
+  tab.store(:local, "masteries", `{"by_skill":{"taper":15}}`)
+  tab.resize(360, 640)
+  expect rows(tab).size == 2
+  expect not tab.overflows_horizontally(css("html, .segmented, .segmented button"))
+  tab.click("Practice")
+  best = tab.bounding_box(css(".fewest"))
+  expect tab.texts(css(".fewest")) == ["Best: 15 holes"] and best.x + best.width <= 360.0
+}
+
 test "at 768 by 1024, the toolbar is one row" {
   tab = open_oak()
   tab.resize(768, 1024)
@@ -152,7 +166,7 @@ test "at 768 by 1024, the toolbar is one row" {
 test "from 360 wide up, the toolbar has one row or two, and each reaches both of its edges" {
   set_time_limit(120s)
   tab = open_oak()
-  tab.store(:local, "bests", each("\{\}", `{"by_level":{"sapling":4,"old":3,"ancient":2}}`))
+  tab.store(:local, "bests", each("\{\}", three_stars))
   for width in [375] + List.filled_by(62, i => 360 + 12 * i) {
     for height in [400, 1024] {
       tab.resize(width, height)

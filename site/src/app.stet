@@ -27,7 +27,11 @@ view Page() {
   >
     <toolbar.Toolbar/>
     <div class="scenes">
-      if play.practice is some(practice) { <scene.Elm practice={practice}/> } else { <scene.Meadow/> }
+      if play.practice is some(practice) {
+        <scene.Elm practice={practice}/>
+      } else {
+        <scene.Meadow/>
+      }
       <hole.Cutaway/>
     </div>
     <div class="bench">

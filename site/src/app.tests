@@ -1,5 +1,8 @@
 import test_tabs { BrowserTab, css, open_tab, wait }
+import ./dice { Dice }
 import ./playing { answer, answer_all, finish, open_oak, perfect_answers }
+import ./practising { CountingDice, dealt, give, open_still }
+import ./rules/skill { Skill }
 
 with test_tabs
 
@@ -158,6 +161,40 @@ test "on the narrowest phone, nothing spills out of the page or a panel, on any 
   tab.click(css("button", showing: "Unscrew Humphrey"))
   wait(5s)
   expect not spills(tab)
+}
+
+fn expect_practice_to_fit(tab: BrowserTab) {
+  for (width, height) in [(1366, 700), (744, 1024), (834, 1194), (320, 568)] {
+    tab.resize(width, height)
+    expect not spills(tab) and not tab.overflows_horizontally(css(".elm footer"))
+    expect tab.bounding_box(css(".speech")).y >= tab.bounding_box(css(".elm")).y
+  }
+}
+
+test "a practice fits a laptop, a tablet and a phone, at each step and in its summary"
+    with Dice = CountingDice {} {
+  set_time_limit(240s)
+  skill = each(Skill.twist, Skill.taper)
+  tab = open_still("/?practice={skill.name}")
+  for round, puzzle in dealt(skill)[..8] {
+    if round is 0 | 3 | 5 { expect_practice_to_fit(tab) }
+    give(tab, puzzle, if round == 0 { '-' } else { '+' })
+    if round == 0 {
+      for (width, height) in [(1366, 700), (744, 1024), (834, 1194)] {
+        tab.resize(width, height)
+        expect is_above_fold(tab, ".elm, #cutaway, .horn, .panel", F64(height))
+      }
+    }
+
+    tab.click(if round < 7 { "Next hole" } else { "See the summary" })
+  }
+
+  expect_practice_to_fit(tab)
+}
+
+test "random clicks and keys break nothing in a practice" {
+  set_time_limit(240s)
+  open_still("/?practice=ridges").run_random_steps(60)
 }
 
 test "random clicks and keys break nothing" {

@@ -35,7 +35,9 @@ pub fn record(level: Level, score: Score) {
 pub fn fewest_holes(skill: Skill) -> Int? { @masteries.value.by_skill.get(skill.name) }
 
 pub fn record_mastery(skill: Skill, holes: Holes) {
-  @masteries.change(it => it.by_skill[skill.name] = min(holes, it.by_skill.get(skill.name) else holes))
+  @masteries.change(
+    it => it.by_skill[skill.name] = min(holes, it.by_skill.get(skill.name) else holes)
+  )
 }
 
 const game_key = "game"

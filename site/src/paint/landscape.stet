@@ -24,6 +24,13 @@ pub fn draw(pen: Pen) {
   draw_flowers(pen)
 }
 
+// The same place with no oak in it.
+pub fn draw_field(pen: Pen) {
+  draw_sky(pen)
+  draw_hills(pen)
+  draw_flowers(pen)
+}
+
 fn draw_sky(pen: Pen) {
   blend(pen, (0.0, 0.0), (0.0, 230.0), ["#232a66", "#52428f", "#b566a0", "#ffb08a"])
   pen.fill_rect(0, 0, width, height)

@@ -56,6 +56,21 @@ pub fn draw_horn(pen: Pen, posture: Posture, horn: Stamp) {
   pen.restore()
 }
 
+// A knitted cover for the horn, whose ridges may be the answer to a waiting oak's last hole.
+pub fn draw_cosy(pen: Pen, posture: Posture) {
+  pen.save()
+  move_to_head(pen, posture)
+  pen.rotate(-horn_angle)
+  for band in 0..6 {
+    (x, half) = (20.0 + 10.0 * F64(band), 10.0 - 1.3 * F64(band))
+    wool = if band % 2 == 0 { "#e2485f" } else { "#fff3e0" }
+    shape(pen, wool, "M{x} {-half}l10.5 1.3V{half - 1.3}l-10.5 1.3Z")
+  }
+
+  oval(pen, "#e2485f", 83.0, 0.0, 7.0, 7.0)
+  pen.restore()
+}
+
 fn head_position(posture: Posture) -> (F64, F64) {
   (54.0 + 26.0 * posture.bow, -118.0 + 26.0 * posture.bow)
 }

@@ -16,7 +16,9 @@ pub view Guide(on.close) {
   <dialog.Dialog class="guide" aria-label="How to read a spiral" on.close={on.close()}>
     <header>
       <h2>"How to read a spiral"</h2>
-      <button class="primary" on.click={on.close()}>if play.practice is none { "Back to the oak" } else { "Back to the elm" }</button>
+      <button class="primary" on.click={on.close()}>
+        if play.practice is none { "Back to the oak" } else { "Back to the elm" }
+      </button>
     </header>
     <div class="lessons"><Twist/><FarWall/><Counting/></div>
     <shortcuts.Sheet class="keys" commands={keys.commands}/>

@@ -73,7 +73,9 @@ view Verdict(answer: Answer) {
     <footer>
       <p class="muted">
         if play.practice?.skill is some(skill) {
-          <b class="mark">if is_pass(skill, answer) { "That's a pass." } else { "That's a miss." }</b>
+          <b class="mark">
+            if is_pass(skill, answer) { "That's a pass." } else { "That's a miss." }
+          </b>
           " "
         }
         "Pick any horn to try it in the hole."

@@ -1,4 +1,5 @@
-// An oak's results and a practice's summary, which keep mistakes about the twist apart from mistakes about the shape.
+// An oak's results and a practice's summary, which keep mistakes about the twist apart from
+// mistakes about the shape.
 import browser
 import icons { Icon }
 import widgets/toasts
@@ -42,7 +43,11 @@ pub view Results() {
 
 pub view Summary(practice: Practice) {
   <h2 tabindex="-1" autofocus>
-    if practice.mastered_in() is some(holes) { "Mastered in {holes} holes" } else { "Not mastered yet" }
+    if practice.mastered_in() is some(holes) {
+      "Mastered in {holes} holes"
+    } else {
+      "Not mastered yet"
+    }
   </h2>
   if practice.mastered_in() is none {
     <p class="highest">"The highest that you played was step {practice.highest_step()}."</p>

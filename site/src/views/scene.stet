@@ -1,6 +1,8 @@
-// The meadow, with the progress, and what the unicorn who's stuck has to say.
+// An oak's meadow and a practice's elm, each with the progress and what Humphrey has to say.
 import browser
+import ../coaching
 import ../frames
+import ../paint/elm
 import ../paint/escape
 import ../paint/landscape
 import ../paint/meadow
@@ -11,21 +13,22 @@ import ../rules/marking
 import ../rules/practice { Practice, climb_of, most_holes }
 import ../words
 
+var seconds = 0.0
+
+task keep_time {
+  if frames.prefers_stillness() { return }
+  var clock = await frames.Ticker()
+  loop {
+    step = await clock.tick()
+    @seconds += step
+  }
+}
+
 pub view Meadow() {
   var canvas: HTMLCanvasElement? = none
-  var seconds = 0.0
   var horns = List<Stamp>()
   live holes = play.game.puzzles.map(puzzle => puzzle.hole)
   live marks = play.marked.map(answer => answer.is_perfect())
-
-  task keep_time {
-    if frames.prefers_stillness() { return }
-    var clock = await frames.Ticker()
-    loop {
-      step = await clock.tick()
-      @seconds += step
-    }
-  }
 
   // On a phone, the meadow may have been scrolled away.
   task show_escape {
@@ -75,9 +78,29 @@ pub view Meadow() {
 }
 
 pub view Elm(practice: Practice) {
+  var canvas: HTMLCanvasElement? = none
   live climb = climb_of(practice.skill, play.marked)
+  live remark = coaching.remark(practice, play.marked)
+
+  task paint {
+    restart on @canvas, @seconds, @climb
+
+    pen = elm.pen_for(@canvas else return) else return
+    elm.draw_climb(pen, @seconds, @climb.height())
+  }
 
   <div class="meadow elm">
+    <div class="picture">
+      <canvas
+        width="1440"
+        height="560"
+        role="img"
+        aria-label="Humphrey beside an elm, where a squirrel has climbed {@climb.height()} of 7 rungs"
+        on.mount={if elm.pen_for(element) is some(pen) { elm.draw_scenery(pen) }}
+      ></canvas>
+      <canvas class="actors" width="1440" height="560" on.mount={@canvas = element}></canvas>
+      <p class="speech">{@remark}</p>
+    </div>
     <footer>
       <div>
         <h3>{practice.skill.label}</h3>

@@ -1,7 +1,9 @@
 import test_tabs { BrowserTab, TestColor, css, wait }
+import ../dice { Dice }
 import ../eye { Sighting }
 import ../looking { Place, look_at }
 import ../playing { answer, answer_all, open_at, open_oak, sapling_41, written }
+import ../practising { CountingDice, dealt, give, open_still }
 import ../rules/horn { Horn, Turn }
 import ../rules/pose { Pose }
 
@@ -196,4 +198,51 @@ test "the progress is on the meadow, clear of what Humphrey says" {
     expect progress.overlaps(tab.bounding_box(css(".meadow")))
     expect not progress.overlaps(tab.bounding_box(css(".speech")))
   }
+}
+
+// The rungs of the elm's ladder that have a squirrel on them.
+fn perches(tab: BrowserTab) -> List<Int> {
+  List.filled_by(8, rung => rung).filter(rung => {
+    actors_color(tab, 593.0, 240.0 - 28.0 * F64(rung))
+      == TestColor { r: 232, g: 112, b: 42, a: 255 }
+  })
+}
+
+test "the squirrel climbs and falls with each verdict, and Humphrey says why"
+    with Dice = CountingDice {} {
+  set_time_limit(120s)
+  tab = open_still("/?practice=ridges")
+  holes = dealt(:ridges)
+  expect perches(tab) == [0] and tab.has_text(css(".speech"), "Count the ridges")
+  for round, (mark, rung, remark) in [
+    ("+", 1, "A pass!"),
+    ("-", 0, "A miss."),
+    ("~", 1, "That was the wrong turn, but"),
+    ("+", 2, "Up a step!"),
+    ("+", 3, "A pass!"),
+    ("+", 4, "Up a step!"),
+    ("+", 5, "A pass!"),
+    ("-", 2, "Down a step."),
+    ("+", 3, "A pass!"),
+    ("+", 4, "Up a step!"),
+    ("+", 5, "A pass!"),
+    ("+", 6, "A pass!"),
+    ("+", 7, "Mastered!"),
+  ] {
+    if round > 0 { tab.click("Next hole") }
+    give(tab, holes[round], mark[0])
+    expect perches(tab) == [rung] and tab.has_text(css(".speech"), remark)
+    expect tab.is_visible("Leave practice")
+    expect not words.unicorns[..5].any(name => tab.screen().contains(name))
+  }
+}
+
+test "neither the squirrel nor Humphrey gives a verdict away" with Dice = CountingDice {} {
+  tab = open_at("/?practice=twist")
+  hint = tab.texts(css(".speech"))
+  give(tab, dealt(:twist)[0], '+')
+  wait(1s)
+  expect perches(tab) == [0] and tab.texts(css(".speech")) == hint
+  tab.click("Skip")
+  expect perches(tab) == [1] and tab.texts(css(".speech")) != hint
 }

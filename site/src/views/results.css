@@ -1,6 +1,7 @@
 h2:focus { outline: none }
 
 .families { display: grid; grid-template-columns: 1fr 1fr; gap: 10px; flex: 2 }
+.families.brief { flex: none }
 .families .panel { justify-content: start; padding: 16px }
 .total { color: #b9bff2 }
 .total strong { font: 700 3rem/1 var(--font-heading); color: var(--gold) }

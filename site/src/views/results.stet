@@ -52,7 +52,7 @@ pub view Summary(practice: Practice) {
   if practice.mastered_in() is none {
     <p class="highest">"The highest that you played was step {practice.highest_step()}."</p>
   }
-  <div class="families">
+  <div class="families brief">
     for family in Family.all { <Totals family={family} answers={practice.answers}/> }
   </div>
   <footer>

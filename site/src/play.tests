@@ -1,7 +1,7 @@
 // A practice, as it's played on the page.
 import test_tabs { BrowserTab, css, wait }
-import ./playing { open_at }
-import ./practising { CountingDice, complete, dealt, give, give_all, open_still, progress }
+import ./playing { open_at, progress }
+import ./practising { CountingDice, complete, dealt, give, give_all, open_still }
 
 with test_tabs, Dice = CountingDice {}
 

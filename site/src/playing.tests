@@ -21,6 +21,9 @@ pub fn open_at(address: Str) -> BrowserTab {
   tab
 }
 
+pub fn progress(tab: BrowserTab) -> Text { tab.texts(css(".progress")).join("") }
+pub fn level(tab: BrowserTab) -> Text { tab.texts(css(".segmented [aria-pressed=true]")).join("") }
+
 // Reads answers that are written as in "D↺ B↻".
 pub fn written(answers: Str) -> List<(Text, Text)> {
   answers.split(' ').list().map(word => {

@@ -1,6 +1,7 @@
 // Helpers for the page tests of a practice.
 import test_tabs { BrowserTab, css, open_blank_tab }
 import ./dice { Dice }
+import ./playing { progress }
 import ./rules/horn { way_out }
 import ./rules/practice { Practice }
 import ./rules/puzzle { Puzzle }
@@ -28,8 +29,6 @@ pub fn open_still(address: Str, browser: Str = "tab") -> BrowserTab {
   tab.visit(address)
   tab
 }
-
-pub fn progress(tab: BrowserTab) -> Text { tab.texts(css(".progress")).join("") }
 
 // The mark is + for a perfect answer, - for a wrong horn, or ~ for the fitting horn and the wrong
 // turn.
@@ -65,5 +64,3 @@ pub fn practise(tab: BrowserTab, skill: Skill) {
   tab.click("Practice")
   tab.click(css("[role=menuitem]:nth-child({Int(skill) + 1})"))
 }
-
-pub fn level(tab: BrowserTab) -> Text { tab.texts(css(".segmented [aria-pressed=true]")).join("") }

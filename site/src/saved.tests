@@ -1,9 +1,7 @@
 import test_tabs { BrowserTab, css, open_blank_tab, open_tab, wait }
-import ./playing { answer, answer_all, finish, open_at, sapling_41, written }
+import ./playing { answer, answer_all, finish, level, open_at, progress, sapling_41, written }
 
 with test_tabs
-
-fn progress(tab: BrowserTab) -> Text { tab.texts(css(".progress")).join("") }
 
 test "a game comes back after a reload in a trial, and after its tab is closed" {
   set_time_limit(120s)
@@ -77,8 +75,6 @@ fn two_holes_in() -> BrowserTab {
   tab.click("Next hole")
   tab
 }
-
-fn level(tab: BrowserTab) -> Text { tab.texts(css(".segmented [aria-pressed=true]")).join("") }
 
 test "an address brings the game back unless it names another oak or level" {
   set_time_limit(120s)

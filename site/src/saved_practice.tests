@@ -2,8 +2,8 @@
 import test_tabs { BrowserTab, css, wait }
 import ./dice { Dice }
 import ./looking { look_at, tile }
-import ./playing { open_at }
-import ./practising { CountingDice, complete, dealt, give, give_all, level, open_still, progress }
+import ./playing { level, open_at, progress }
+import ./practising { CountingDice, complete, dealt, give, give_all, open_still }
 import ./rules/horn { Horn }
 import ./rules/pose { Pose }
 import ./rules/puzzle { Puzzle }

@@ -1,10 +1,8 @@
 // The buttons that start a practice and leave it, and the oak that waits meanwhile.
 import test_tabs { BrowserTab, css, wait }
 import ./dice { Dice }
-import ./playing { answer, answer_all, finish, open_at, sapling_41, written }
-import ./practising {
-  CountingDice, complete, dealt, give, give_all, level, open_still, practise, progress,
-}
+import ./playing { answer, answer_all, finish, level, open_at, progress, sapling_41, written }
+import ./practising { CountingDice, complete, dealt, give, give_all, open_still, practise }
 import ./rules/skill { Skill }
 
 with test_tabs, Dice = CountingDice {}

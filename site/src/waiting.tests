@@ -158,11 +158,15 @@ test "a level's button doesn't ask about a practice, or drop a kept game that is
   expect level(tab) == "Old oak" and (tab.stored(:local, "game") is not none) == is_another_kept
 }
 
-test "a reload in a practice asks first if the waiting oak isn't kept" {
+test "a reload asks first if the waiting oak isn't kept, in a practice and after it" {
+  set_time_limit(120s)
+  (is_answered, is_left) = (each(false, true), each(false, true))
   tab = open_still(sapling_41)
   tab.set_storage_full(true)
   guess(tab, "D↺")
   practise(tab, :twist)
+  if is_answered { guess(tab, "A↺") }
+  if is_left { tab.click("Leave practice") }
   tab.reload()
   expect tab.browser_messages() == ["Leave site?"]
 }

@@ -37,7 +37,7 @@ fn Climb.after(self, is_pass: Bool) -> Climb {
 
 // The step and the run, case by case. It's kept apart from `Climb.after`, so that a slip can't
 // change both.
-spec fn standing(passes: [Bool]) -> (Int, Int) {
+pub spec fn standing(passes: [Bool]) -> (Int, Int) {
   is_pass = passes.last() else return (1, 0)
   match (standing(passes[..passes.size - 1]), is_pass) {
     ((3, 3), _) => (3, 3)

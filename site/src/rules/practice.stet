@@ -1,7 +1,7 @@
 // A practice is up to fifteen holes that try one skill, and that lean more as the player climbs.
 import json { Json }
 import random
-import ./climb { Climb, Step }
+import ./climb { Climb, Step, standing }
 import ./game { Choice }
 import ./horn { Horn, Turn }
 import ./marking { Answer }
@@ -58,6 +58,9 @@ pub fn is_pass(skill: Skill, answer: Answer) -> Bool {
 }
 
 pub fn climb_of(skill: Skill, answers: [Answer]) -> Climb {
+  // Nothing about an answer counts but whether it was a pass.
+  claim (result.step, result.run) == standing(answers.map(answer => is_pass(skill, answer)))
+
   Climb.of(answers.map(answer => is_pass(skill, answer)))
 }
 

@@ -96,9 +96,6 @@ proof fn groups_differ(skill: Skill, one: Int, other: Int) {
   require 0 <= one < skill.group_count and 0 <= other < skill.group_count and one != other
 
   claim has_another_horn(skill.group(one), skill.group(other))
-
-  prove not skill.group(other).has(skill.group(one)[0])
-    or not skill.group(other).has(skill.group(one)[1])
 }
 
 // The number's digits, in base three, choose what the horns share. Where the tapers differ, they

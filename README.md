@@ -87,8 +87,10 @@ Either starts afresh without asking, and sets the address, with no step for Back
 About a practice:
 
 - The step and the run change at the verdict, while that hole's horns still lie as they were dealt.
+- A squirrel climbs a rung of the elm for each pass running. Humphrey wears a cosy on his horn, since
+  its ridges may be the answer to a waiting oak's last hole.
 - The last hole has its verdict like any other, and a button then opens the summary. A best is kept
-  from that verdict on, as a star is.
+  from that verdict on, as a star is. The summary leaves the step and the run out of the progress.
 - A button drops only the practice that it leaves. One that's kept from another visit or tab stays
   until the new one's first answer, as a kept game does. Until then, its address still brings it back.
 - An oak that's left in a trial, or in Humphrey's escape, comes back at that hole's verdict, as after
@@ -103,7 +105,7 @@ The proofs are about the values in site/src/rules and words.stet. None says what
 which values it passes in.
 
 - **Exactly one horn in a group matches the hole** in twist, ridge count and spacing. A wrong taper
-  always comes with a wrong spacing, and every horn's mirror image is in its group.
+  always comes with a wrong spacing. In an oak, every horn's mirror image is in its group.
 - **No pose is tilted to within 50° of end on,** even in the middle of a move. That's proved of the
   pose's angle. The direction that's worked out from it is checked on every call.
 - **No pose is a mirror image,** end for end or otherwise, so turning a horn can't change its hand.
@@ -129,6 +131,17 @@ which values it passes in.
   point is the one worked out for that horn in that hole. If the horn gets home, it comes out just
   when the turn is correct. Working out the stopping point is only tested, and so is which hole each
   replay button asks for.
+- **In a practice, exactly one horn fits, and any two differ in just the skill.** A group has two
+  horns or three, as the table says, and none comes twice. That each horn is as likely to fit is only
+  tested.
+- **A practice's step and ending follow from its passes and misses alone,** by the rules above. A pass
+  always gains ground and a miss never does, mastery takes at least seven passes, and no hole comes
+  after mastery or the fifteenth. The highest step is one at which a hole was dealt, and each hole's
+  level is its step's. How far that level makes its horns lean is only tested.
+- **A practice that's written down and read back is the same practice,** with the same holes and
+  answers, at the same hole. When it's kept, brought back or dropped is only tested.
+- **Answering or going on in a practice leaves the waiting oak as it was.** That starting and leaving
+  do too, and that the kept game and the stars don't change, is only tested.
 
 ### Only tested
 
@@ -159,28 +172,33 @@ which values it passes in.
 - A level's button asks first at each stage of a game before its results, and so does a reload if the
   browser refused to keep the game.
 - Which unicorns have their horns and smiles, at every hole and in the ending.
-- Five upright tablets show the whole game at once. The toolbar's rows are full from 420 to 1100 wide,
-  and in 21 windows no harder level has a smaller cutaway.
+- Five upright tablets show the whole game at once. The toolbar's rows are full from 360 to 1100 wide,
+  and there are two at most. In 21 windows, no harder level has a smaller cutaway.
+- **A practice on the page:** each tip's skill, the steps and their dots, the horns that the eye sees
+  at each step, the squirrel's rung, the summary and the bests. Also a reload at every hole, two tabs,
+  full storage, each way of leaving, and the fit on a laptop, two tablets and a phone.
 - Which sound is played when, with motion, with less motion and after a skip.
 - The page: picking, the trial, the results, the saved scores, the keys, and the fit on a laptop and
   a phone. After every event in these tests, claims in play.stet check that the stage agrees with the
   game, and that a horn in the cutaway was dealt for that hole.
 
-The tests see which notes are asked for, but nobody has listened to them. The meadow's artwork was
-only checked by eye.
+The tests see which notes are asked for, but nobody has listened to them. The artwork of the meadow
+and the elm was only checked by eye.
 
 ## The code
 
 | In site/src | What's there |
 |-|-|
-| rules/ | Horns, poses, puzzles, marking and fit. It has no vars or views. |
+| rules/ | Horns, poses, puzzles, marking, fit, oaks and practices. It has no vars or views. |
 | render/ | A small renderer that turns a spiral into pixels. It runs as Wasm. |
 | paint/ | Everything that's drawn on a 2D canvas. |
 | views/ | The markup, and its styles. |
 | play, trying, tray, saved | The state of the game, the trial, the horns' poses, and what the browser keeps. |
+| words, coaching | What the page and Humphrey say. |
+| dice | The port that chooses a practice's holes, so that the tests can know them. |
 | sound, speaker | Which notes go with what happens, and the port that plays them. |
-| eye.tests, looking.tests, playing.tests | The tests' helpers, which read a picture, find one on the page and play a game. |
+| eye.tests, looking.tests, playing.tests, practising.tests | The tests' helpers, which read a picture, find one on the page and play an oak or a practice. |
 
-It uses Stet's look, icons, dialog, toasts, tooltips and shortcuts. It leaves out extra/data_table,
-since the results are five counts and six replay buttons, with nothing to sort or filter. It leaves
-out tabs, since a level's button starts a new game and doesn't show a panel.
+It uses Stet's look, icons, dialog, menus, toasts, tooltips and shortcuts. It leaves out
+extra/data_table, since the results are five counts and six replay buttons, with nothing to sort or
+filter. It leaves out tabs, since a level's button starts a new game and doesn't show a panel.

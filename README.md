@@ -61,6 +61,27 @@ Either starts afresh without asking, and sets the address, with no step for Back
   its summary or until a button leaves it. Only its skill's address brings it back. That address
   outranks any oak or level beside it, and an unknown skill names nothing.
 
+### Turning the picked horn
+
+From picking a horn until answering, four buttons turn that horn alone. An oak has neither the
+buttons nor their keys.
+
+| Button | Key | The horn |
+|-|-|-|
+| Along the hole | H | lies flat, with its tip to the right |
+| Upright | U | lies flat, with its tip to the top |
+| Tip toward me | K | leans its tip 15° further toward you |
+| Tip away | I | leans its tip 15° further away |
+
+- **A lean stops at 40° from flat,** since the brief rules out views too near the tip or the base. From
+  flat, K gives 15°, 30° and 40°, and then does nothing. I then gives 25°.
+- Leaning keeps the horn's direction in the picture, and quick presses add up. It moves smoothly, or at
+  once with less motion. "End for end" turns every horn from where it lies.
+- Each horn stays as it was left through the verdict. The next hole and a reload show the horns as they
+  were dealt.
+- Turning never changes which horn fits, how an answer is marked, or the step.
+- At steps 1 and 2 of Left and right, Humphrey says to lay the horn along the hole first.
+
 ## What was decided
 
 - The ridge count is how many ridges wind side by side, from two to four. The spacing is the gap from
@@ -83,10 +104,12 @@ Either starts afresh without asking, and sets the address, with no step for Back
 - A verdict that's brought back shows the end of its trial, in silence.
 - Every level has the same size of cutaway, so on a laptop an ancient oak's horns are smaller.
 - The progress is on the picture, so that the toolbar has two rows at most from 360 wide up.
+- The two big totals of the results or a summary are level, even where only one heading wraps.
 
 About a practice:
 
-- The step and the run change at the verdict, while that hole's horns still lie as they were dealt.
+- The step and the run change at the verdict, while that hole's horns still lie as they were dealt, or
+  as you turned them.
 - A squirrel climbs a rung of the elm for each pass running. Humphrey wears a cosy on his horn, since
   its ridges may be the answer to a waiting oak's last hole.
 - The last hole has its verdict like any other, and a button then opens the summary. A best is kept
@@ -96,6 +119,10 @@ About a practice:
 - An oak that's left in a trial, or in Humphrey's escape, comes back at that hole's verdict, as after
   a reload. While it waits, it still follows another tab of the same game.
 - A reload asks first if the practice or the waiting oak has answers that aren't kept.
+- A press in the middle of a move, or of "End for end", counts from where the horn was going.
+- A trial's horn swings in from the pose in which it was dealt, however it has been turned.
+- The four buttons stay where they are through the verdict, disabled. At 40° they stay enabled, so
+  that the focus isn't lost.
 
 ## The rules, and how they're kept
 

@@ -1,8 +1,9 @@
 h2:focus { outline: none }
 
-.families { display: grid; grid-template-columns: 1fr 1fr; gap: 10px; flex: 2 }
+/* The two panels share their rows, so that the totals are level if only one heading wraps. */
+.families { display: grid; grid-template: auto auto 1fr / 1fr 1fr; gap: 8px 10px; flex: 2 }
 .families.brief { flex: none }
-.families .panel { justify-content: start; padding: 16px }
+.families .panel { display: grid; grid-row: span 3; grid-template: subgrid / 1fr; align-items: start; padding: 16px }
 .total { color: #b9bff2 }
 .total strong { font: 700 3rem/1 var(--font-heading); color: var(--gold) }
 

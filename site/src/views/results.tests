@@ -1,8 +1,10 @@
 import test_tabs { BrowserTab, css, open_tab, wait }
+import ../dice { Dice }
 import ../looking { hole_on_screen }
 import ../playing {
   answer, answer_all, finish, open_at, open_oak, perfect_answers, sapling_41, written,
 }
+import ../practising { CountingDice, complete, open_still }
 import ../rules/game { Game }
 
 with test_tabs
@@ -173,6 +175,28 @@ test "at every width, each mark is on one line with its word, inside its own hol
       expect button.x <= mark.x and mark.x + mark.width <= button.x + button.width
     }
   }
+}
+
+fn expect_level_totals(tab: BrowserTab) {
+  for width in [320, 360, 412, 768, 840, 900, 1024, 1180, 1366] {
+    tab.resize(width, 768)
+    totals = tab.bounding_boxes(css(".total strong"))
+    expect totals.size == 2 and totals[0].y == totals[1].y
+  }
+}
+
+test "the results' two totals are level, though one heading wraps" {
+  set_time_limit(120s)
+  tab = open_oak()
+  finish(tab, mixed_answers)
+  expect_level_totals(tab)
+}
+
+test "a summary's two totals are level, though one heading wraps" with Dice = CountingDice {} {
+  set_time_limit(120s)
+  tab = open_still("/?practice=twist")
+  _ = complete(tab, :twist, "+++++++")
+  expect_level_totals(tab)
 }
 
 // What a screen reader says of an element: its name, and then its description.

@@ -15,6 +15,11 @@ pub proof fn is_never_near_end_on(pose: Pose) { claim 90.0 - pose.tilt.abs() >= 
 
 pub fn Pose.end_for_end(self) -> Pose { Pose { heading: @heading + 180.0, tilt: -@tilt } }
 
+// The same pose, with the heading that takes the short way round to another.
+pub fn Pose.nearest_to(self, goal: Pose) -> Pose {
+  Pose { ..self, heading: goal.heading + (@heading - goal.heading + 180.0).floor_mod(360.0) - 180.0 }
+}
+
 // The pose that is a share of the way to another, from 0 to 1.
 pub fn Pose.toward(self, goal: Pose, share: F64) -> Pose {
   tilt = @tilt + (goal.tilt - @tilt) * share

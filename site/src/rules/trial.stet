@@ -40,12 +40,7 @@ pub data Stance {
 }
 
 pub fn Trial.new(hole: Horn, candidate: Candidate, turn: Turn?) -> Trial {
-  // A heading between -180 and 180 takes the short way round.
-  start = Pose {
-    ..candidate.pose,
-    heading: (candidate.pose.heading + 180.0).floor_mod(360.0) - 180.0,
-  }
-
+  start = candidate.pose.nearest_to(Pose {})
   Trial { hole, horn: candidate.horn, turn, start, stop: fit.stopping_point(candidate.horn, hole) }
 }
 

@@ -1,12 +1,13 @@
 // The keyboard's shortcuts.
 import widgets/shortcuts { Command }
 import ./play
+import ./rules/handling { Move }
 import ./rules/horn { Turn }
 import ./tray
 import ./trying
 import ./words
 
-pub type Action = pick(Int) | turn(Turn) | flip | skip
+pub type Action = pick(Int) | turn(Turn) | flip | skip | move(Move)
 
 pub live commands: List<Command<Action>> = List.filled_by(play.puzzle.candidates.size, i => {
   Command {
@@ -21,6 +22,11 @@ pub live commands: List<Command<Action>> = List.filled_by(play.puzzle.candidates
     Command { id: Action.flip, label: "End for end", keys: "t" },
     Command { id: Action.skip, label: "Skip the trial", keys: "s" },
   ]
+  + if play.practice is none { [] } else { moves() }
+
+fn moves() -> List<Command<Action>> {
+  Move.all.map(move => Command { id: Action.move(move), label: move.label, keys: move.key })
+}
 
 var listener = shortcuts.Listener()
 
@@ -31,5 +37,6 @@ pub fn press(event: KeyEvent) {
     :turn(turn) => play.answer(turn)
     :flip => tray.flip()
     :skip => trying.skip()
+    :move(move) => play.move_horn(move)
   }
 }

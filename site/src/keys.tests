@@ -46,3 +46,14 @@ test "a practice that's opened from the keyboard can be played from it" {
   for key in ["left", "s", "enter"] { tab.press(key) }
   expect tab.has_text(css(".progress"), "Hole 2 of 15")
 }
+
+test "the guide lists the keys that turn a horn in a practice, and not in an oak" {
+  tab = open_oak()
+  tab.click("How to play")
+  expect tab.texts(css(".keys dd")) == ["A", "B", "C", "D", "←", "→", "T", "S"]
+  tab.visit("/?practice=twist")
+  tab.click("How to play")
+  expect tab.texts(css(".keys dt"))[6..]
+    == ["Along the hole", "Upright", "Tip toward me", "Tip away"]
+  expect tab.texts(css(".keys dd"))[6..] == ["H", "U", "K", "I"]
+}

@@ -4,6 +4,7 @@ import ./dice { Dice }
 import ./frames
 import ./paint/escape
 import ./rules/game { Game, OakNumber, Round }
+import ./rules/handling { Move }
 import ./rules/horn { Turn }
 import ./rules/marking { Answer }
 import ./rules/practice { Practice }
@@ -32,6 +33,8 @@ pub live puzzle = @session.puzzle()
 // The position of the horn that's picked. It can be changed until a turn is chosen.
 pub var picked: Int? = none
 
+pub live can_move_horn = @practice is not none and @picked is not none and @stage == :choosing
+
 // The turn that the pointer or the focus is on, which the cutaway shows as an arrow.
 pub var considered: Turn? = none
 
@@ -59,6 +62,9 @@ pub live oak_under_way: Game? = if @practice is not none and @oak_address is non
 // A hole can be answered for just as long as its horns are offered.
 tested claim (@stage == :choosing) == not @session.is_answered()
 tested claim if @stage is :freeing | :finished { @session.is_complete() }
+
+// An oak's horns are never moved, and no hole begins with a horn that has been.
+tested claim if tray.has_moved { @practice is not none and @picked is not none }
 
 // The horn in the cutaway belongs with its hole, which is this round's until the results.
 tested claim if trying.shown is some(shown) {
@@ -181,6 +187,18 @@ pub fn pick(position: Int) {
     :judged => trying.start(Trial(@puzzle.hole, candidate, none), position)
     else => return
   }
+}
+
+pub fn move_horn(move: Move) {
+  // Which horn fits, the answers and the step are all in the session.
+  claim identical(@session, old @session) and @picked == old @picked and @stage == old @stage
+  // Only the picked horn moves, and only in a practice, before its answer.
+  claim before tray.move(position, _, _) {
+    @session.practice is not none and @picked == position and @stage == :choosing
+  }
+
+  position = @picked else return
+  if @can_move_horn { tray.move(position, @puzzle.candidates[position].pose, move) }
 }
 
 pub fn consider(turn: Turn?) { @considered = turn }

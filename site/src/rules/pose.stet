@@ -17,7 +17,10 @@ pub fn Pose.end_for_end(self) -> Pose { Pose { heading: @heading + 180.0, tilt: 
 
 // The same pose, with the heading that takes the short way round to another.
 pub fn Pose.nearest_to(self, goal: Pose) -> Pose {
-  Pose { ..self, heading: goal.heading + (@heading - goal.heading + 180.0).floor_mod(360.0) - 180.0 }
+  Pose {
+    ..self,
+    heading: goal.heading + (@heading - goal.heading + 180.0).floor_mod(360.0) - 180.0,
+  }
 }
 
 // The pose that is a share of the way to another, from 0 to 1.

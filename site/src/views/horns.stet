@@ -32,7 +32,7 @@ pub view Group() {
       >
         <Tile
           horn={candidate.horn}
-          pose={tray.pose_of(candidate.pose)}
+          pose={tray.pose_of(i, candidate.pose)}
           is_rolling={play.picked == i and play.stage == :choosing}
           pearl={horn_tile.pearls[i]}
         />

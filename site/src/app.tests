@@ -1,4 +1,4 @@
-import test_tabs { BrowserTab, css, open_tab, wait }
+import test_tabs { BrowserTab, css, open_blank_tab, open_tab, wait }
 import ./dice { Dice }
 import ./playing { answer, answer_all, finish, open_oak, perfect_answers }
 import ./practising { CountingDice, dealt, give, open_still }
@@ -190,6 +190,39 @@ test "a practice fits a laptop, a tablet and a phone, at each step and in its su
   }
 
   expect_practice_to_fit(tab)
+}
+
+test "at 1024 by 768, each skill's hole is all in sight, and on a phone nothing spills" {
+  set_time_limit(120s)
+  tab = open_still("/?practice={Skill.all[each(0..4)].name}")
+  tab.resize(1024, 768)
+  for part in ["#cutaway", ".horn", ".moves button", ".turns button"] {
+    expect is_above_fold(tab, part, 768.0)
+  }
+
+  for width in [320, 360] {
+    tab.resize(width, 740)
+    expect not spills(tab) and not tab.overflows_horizontally(css(".moves, .moves button"))
+  }
+}
+
+// Each of these windows held the practice, with little to spare, before it had the four buttons.
+test "the buttons that turn a horn don't push a practice out of a window" {
+  set_time_limit(120s)
+  (skill, has_touch, windows) = each(
+    ("twist", false, [(390, 845), (600, 1080), (704, 880), (840, 550), (1366, 650)]),
+    ("twist", true, [(360, 880), (412, 915), (768, 900), (1024, 645), (1280, 720)]),
+    ("taper", false, [(430, 1020), (704, 860), (832, 920), (1024, 700), (1366, 650)]),
+    ("taper", true, [(360, 1060), (768, 900), (768, 1024), (1024, 768), (1280, 720)]),
+  )
+
+  tab = open_blank_tab()
+  if has_touch { tab.add_touch_screen() }
+  tab.visit("/?practice={skill}")
+  for (width, height) in windows {
+    tab.resize(width, height)
+    expect is_above_fold(tab, "main", F64(height))
+  }
 }
 
 test "random clicks and keys break nothing in a practice" {

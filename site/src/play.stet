@@ -192,6 +192,7 @@ pub fn pick(position: Int) {
 pub fn move_horn(move: Move) {
   // Which horn fits, the answers and the step are all in the session.
   claim identical(@session, old @session) and @picked == old @picked and @stage == old @stage
+
   // Only the picked horn moves, and only in a practice, before its answer.
   claim before tray.move(position, _, _) {
     @session.practice is not none and @picked == position and @stage == :choosing

@@ -3,6 +3,7 @@ import test_tabs { BrowserTab, css, wait }
 import vectors { vec3 }
 import ./dice { Dice }
 import ./eye { Paint }
+import ./looking { hole_on_screen, look_at, tile }
 import ./paint/horn_tile { pearls }
 import ./playing { open_at, progress }
 import ./practising { CountingDice, dealt, give, give_all, open_still }
@@ -63,6 +64,60 @@ fn pick_without_rolling(tab: BrowserTab, key: Str) {
   tab.set_reduced_motion(true)
   tab.press(key)
   tab.set_reduced_motion(false)
+}
+
+const buttons = ["Along the hole", "Upright", "Tip toward me", "Tip away"]
+
+test "a horn is laid along the hole or stood upright, from its pick until the answer" {
+  set_time_limit(120s)
+  tab = open_still("/?practice=twist")
+  holes = dealt(:twist).map(hole => hole.eased_to(:sapling))
+  expect tab.texts(css(".moves button")) == buttons.map(label => Text(label))
+  expect buttons.all(label => tab.is_disabled(label))
+  press_all(tab, "h u k i i")
+  expect_poses(tab, holes[0], poses_of(holes[0]))
+
+  for button in ["Horn A", "Along the hole"] { tab.click(button) }
+  expect_poses(tab, holes[0], [along, poses_of(holes[0])[1]])
+  tab.click("Horn B")
+  tab.press("h")
+  expect_poses(tab, holes[0], [along, along])
+  hole = hole_on_screen(tab) else panic("the cutaway shows no hole")
+  for i in 0..2 {
+    seen = look_at(tab, tile(".horn:nth-child({i + 1}) canvas", along))
+    expect (seen?.horn.hand == hole.hand) == (i == holes[0].answer())
+  }
+
+  for button in ["Upright", "Horn A", "Upright"] { tab.click(button) }
+  for i, horn in holes[0].horns() {
+    expect look_at(tab, tile(".horn:nth-child({i + 1}) canvas", upright))?.horn == horn
+  }
+
+  give(tab, holes[0], '+')
+  expect tab.is_visible("That's a pass.") and progress(tab).ends_with("Run 1 of 2")
+  expect buttons.all(label => tab.is_disabled(label))
+  press_all(tab, "h u k i i h")
+  expect_poses(tab, holes[0], [upright, upright])
+  tab.click("Next hole")
+  expect_poses(tab, holes[1], poses_of(holes[1]))
+}
+
+test "the buttons lean a horn as their keys do, and neither does in a trial" {
+  set_time_limit(120s)
+  tab = open_at("/?practice=spacing")
+  hole = dealt(:spacing)[0].eased_to(:sapling)
+  [a, b, c] = poses_of(hole) else panic("there aren't three horns")
+  pick_without_rolling(tab, "a")
+  tab.double_click("Tip away")
+  tab.click("Tip toward me")
+  press_all(tab, "left h")
+  wait(1s)
+  expect tab.is_visible("Skip") and buttons.all(label => tab.is_disabled(label))
+  expect_poses(tab, hole, [Pose { ..a, tilt: -15.0 }, b, c])
+
+  // The button that had the focus is disabled now, and the keys are still heard.
+  tab.press("s")
+  expect tab.is_visible("Next hole")
 }
 
 test "quick presses add up, and lean the picked horn alone, in its own direction" {
@@ -177,6 +232,7 @@ test "an oak's horns can't be turned, and aren't by a practice that's opened and
   tab = open_still("/?oak=41&level=old")
   hole = Game(:old, 41).puzzle()
   tab.press("d")
+  expect not buttons.any(label => tab.is_visible(label))
   for key in ["h", "u", "k", "i"] {
     tab.press(key)
     expect lies(tab, hole, 3, poses_of(hole)[3])

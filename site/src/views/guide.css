@@ -10,6 +10,10 @@ figcaption { min-height: 2.6em; margin-top: 4px; font-size: 0.8rem; line-height:
 
 .keys { display: flex; flex-wrap: wrap; gap: 6px 20px; padding-top: 12px; border-top: 1px solid var(--edge) }
 
+/* A practice has four more keys, in no more height. */
+.packed { row-gap: 2px; margin-top: -6px; padding-top: 6px }
+.packed > :global(div) { padding-block: 0; border: 0 }
+
 @media (hover: none) {
   .keys { display: none }
 }

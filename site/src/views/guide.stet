@@ -21,7 +21,11 @@ pub view Guide(on.close) {
       </button>
     </header>
     <div class="lessons"><Twist/><FarWall/><Counting/></div>
-    <shortcuts.Sheet class="keys" commands={keys.commands}/>
+    <shortcuts.Sheet
+      class="keys"
+      class.packed={play.practice is not none}
+      commands={keys.commands}
+    />
   </dialog.Dialog>
 }
 

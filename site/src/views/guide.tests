@@ -1,6 +1,6 @@
 import test_tabs { BrowserTab, css }
 import ../looking { Place, hole_on_screen, look_at, tile }
-import ../playing { open_oak }
+import ../playing { open_at, open_oak }
 
 with test_tabs
 
@@ -46,5 +46,14 @@ test "the guide's horns have the ridges that their captions count" {
     horn = seen?.horn else panic("no horn is drawn")
     expect tab.texts(css(figure(3, number)))
       == ["{horn.ridges} ridges, {horn.spacing.name} spacing"]
+  }
+}
+
+test "a practice's four more keys make the guide no taller" {
+  tabs = [open_oak(), open_at("/?practice=taper")]
+  for tab in tabs { tab.click("How to play") }
+  for width in [768, 960, 1280] {
+    for tab in tabs { tab.resize(width, 1000) }
+    expect tabs[1].bounding_box(css("dialog")).height <= tabs[0].bounding_box(css("dialog")).height
   }
 }

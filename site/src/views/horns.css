@@ -1,7 +1,13 @@
 .horns { display: grid; grid-template-columns: repeat(2, minmax(0, 1fr)); gap: 10px }
 .horns.six { grid-template-columns: repeat(3, minmax(0, 1fr)); gap: 6px }
-.horns.two { flex: 2 }
-.three .horn:last-child { grid-column: 1 / -1; justify-self: center; width: calc(50% - 5px) }
+.horns.two { flex: 2; grid-template-rows: 1fr auto }
+
+/* The four buttons go under two horns, or in the empty place beside the third. */
+.moves { display: flex; gap: 4px }
+.moves button { flex: auto; height: 1.75rem; min-height: 0; padding-inline: 0; font-size: 0.75rem }
+.two .moves { grid-column: 1 / -1 }
+.three .moves { flex-direction: column; justify-content: center }
+.three .moves button { max-height: 2.25rem; font-size: 0.85rem }
 
 .horn {
   position: relative;
@@ -50,16 +56,26 @@ small {
 
 @media (max-width: 52rem) {
   .horns { gap: 6px }
-  .three .horn:last-child { width: calc(50% - 3px) }
   .horn, .six .horn { padding: 0 }
   .horn canvas { max-width: max(8rem, 16dvh) }
   small { position: static; display: block; font-size: 0.65rem }
+}
+
+/* Under one row of horns, the buttons take their height from the horns, in a window that might only
+   just hold the whole game. A shorter one scrolls anyway, and a taller one has room. */
+@media (width <= 52rem) and (46rem <= height < 72rem) {
+  .horns { --given-up: calc(1.75rem + 6px) }
+  .two .horn canvas { max-width: calc(100% - var(--given-up)) }
 }
 
 @media (44rem <= width <= 52rem) and (orientation: portrait) {
   .horns { grid-template-columns: repeat(4, minmax(0, 1fr)) }
   .horns.two { grid-template-columns: repeat(2, minmax(0, 1fr)) }
   .horns.three { grid-template-columns: repeat(3, minmax(0, 1fr)) }
-  .three .horn:last-child { grid-column: auto; width: 100% }
+  .three .moves { grid-column: 1 / -1; flex-direction: row }
   .horns:not(.six) .horn canvas { max-width: 15rem }
+
+  @media (height < 62rem) {
+    .horns:is(.two, .three) .horn canvas { max-width: calc(min(100%, 15rem) - var(--given-up, 0px)) }
+  }
 }

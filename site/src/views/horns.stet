@@ -4,6 +4,7 @@ import ../frames
 import ../paint/horn_tile
 import ../play
 import ../render/color { Color }
+import ../rules/handling { Move }
 import ../rules/horn { Horn }
 import ../rules/pose { Pose }
 import ../tray
@@ -40,6 +41,17 @@ pub view Group() {
         if play.verdict is not none {
           <small id="description-{i}">{words.describe(candidate.horn)}</small>
         }
+      </button>
+    }
+    if play.practice is not none { <Moves/> }
+  </div>
+}
+
+view Moves() {
+  <div class="moves" role="group" aria-label="Turn the picked horn">
+    for move in Move.all {
+      <button class="small" disabled={not play.can_move_horn} on.click={play.move_horn(move)}>
+        {move.label}
       </button>
     }
   </div>

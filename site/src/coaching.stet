@@ -20,8 +20,8 @@ pub fn remark(practice: Practice, marked: [Answer]) -> Text {
 }
 
 table hint(skill: Skill, step: Step) -> Str {
-  :twist   | 1 => "The fitting horn's gold leans the way that the dots do. Then mind the turn."
-  :twist   | 2 => "No dots now. The far wall's grooves lean the opposite way from the horn's stripes."
+  :twist   | 1 => "Lay the horn along the hole first. If it fits, its gold leans as the dots do. Then mind the turn."
+  :twist   | 2 => "Lay the horn along the hole first. If it fits, its stripes and the grooves lean opposite ways."
   :twist   | _ => "Stand a horn on end. If its stripes climb to the right, it comes out anticlockwise."
   :ridges  | 1 => "Count the ridges from one gold stripe to the next, in the hole and on each horn."
   :ridges  | 2 => "No dots now, but the gold is still in the hole. Count from gold to gold."

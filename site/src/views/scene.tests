@@ -246,3 +246,21 @@ test "neither the squirrel nor Humphrey gives a verdict away" with Dice = Counti
   tab.click("Skip")
   expect perches(tab) == [1] and tab.texts(css(".speech")) != hint
 }
+
+test "at steps 1 and 2 of left and right, Humphrey says to lay the horn along the hole first"
+    with Dice = CountingDice {} {
+  set_time_limit(120s)
+  tab = open_still("/?practice=twist")
+  for round, hole in dealt(:twist)[..5] {
+    expect tab.has_text(css(".speech"), "Lay the horn along the hole first.") == (round < 4)
+    if round is 0 | 2 {
+      for width in [320, 360, 500, 520, 704, 768, 840, 900, 1024, 1366] {
+        tab.resize(width, 900)
+        expect tab.bounding_box(css(".speech")).y >= tab.bounding_box(css(".elm")).y
+      }
+    }
+
+    give(tab, hole, '+')
+    tab.click("Next hole")
+  }
+}

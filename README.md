@@ -123,13 +123,15 @@ About a practice:
 - A trial's horn swings in from the pose in which it was dealt, however it has been turned.
 - The four buttons stay where they are through the verdict, disabled. At 40° they stay enabled, so
   that the focus isn't lost.
+- The buttons take the empty place beside a third horn, or else a row under the horns. On a phone or a
+  short tablet that might only just hold the game, that row's height comes out of the horns.
 
 ## The rules, and how they're kept
 
 ### Proved
 
-The proofs are about the values in site/src/rules and words.stet. None says what the page draws, or
-which values it passes in.
+The proofs are about the values in site/src/rules and words.stet, and the one function in play.stet
+that turns a horn. None says what the page draws, and no other says which values it passes in.
 
 - **Exactly one horn in a group matches the hole** in twist, ridge count and spacing. A wrong taper
   always comes with a wrong spacing. In an oak, every horn's mirror image is in its group.
@@ -169,6 +171,13 @@ which values it passes in.
   answers, at the same hole. When it's kept, brought back or dropped is only tested.
 - **Answering or going on in a practice leaves the waiting oak as it was.** That starting and leaving
   do too, and that the kept game and the stars don't change, is only tested.
+- **Turning a horn leaves the practice and the oak as they were,** with the same fitting horn, answers
+  and step, and the same horn picked. That an answer given afterward is marked the same is only tested.
+- **A press asks to move no horn but the picked one,** and only in a practice, before the answer. Moving
+  one horn disturbs no other. Passing that request on is only tested, and so are which move each button
+  and key makes, and that each horn is drawn in its own pose.
+- **Each move aims the horn as its table says,** up to 40° and end for end too, counting from where the
+  last one aimed it. That it gets there, and smoothly, is only tested.
 
 ### Only tested
 
@@ -204,10 +213,14 @@ which values it passes in.
 - **A practice on the page:** each tip's skill, the steps and their dots, the horns that the eye sees
   at each step, the squirrel's rung, the summary and the bests. Also a reload at every hole, two tabs,
   full storage, each way of leaving, and the fit on a laptop, two tablets and a phone.
+- **Turning on the page:** each horn's pixels are compared with a picture of the pose that it should
+  have, after quick presses, end for end, a verdict, the next hole, a reload and a return to the oak.
+  The practice still fits 20 windows that held it before, with a mouse or a touch screen.
+- The two totals are level at nine widths from 320 to 1366, in the results and in a summary.
 - Which sound is played when, with motion, with less motion and after a skip.
 - The page: picking, the trial, the results, the saved scores, the keys, and the fit on a laptop and
   a phone. After every event in these tests, claims in play.stet check that the stage agrees with the
-  game, and that a horn in the cutaway was dealt for that hole.
+  game, that a horn in the cutaway was dealt for that hole, and that no oak's horn has been turned.
 
 The tests see which notes are asked for, but nobody has listened to them. The artwork of the meadow
 and the elm was only checked by eye.
@@ -216,7 +229,7 @@ and the elm was only checked by eye.
 
 | In site/src | What's there |
 |-|-|
-| rules/ | Horns, poses, puzzles, marking, fit, oaks and practices. It has no vars or views. |
+| rules/ | Horns, poses, moves, puzzles, marking, fit, oaks and practices. It has no vars or views. |
 | render/ | A small renderer that turns a spiral into pixels. It runs as Wasm. |
 | paint/ | Everything that's drawn on a 2D canvas. |
 | views/ | The markup, and its styles. |

@@ -130,54 +130,66 @@ About a practice:
 
 ### Proved
 
-The proofs are about the values in site/src/rules and words.stet, and the one function in play.stet
-that turns a horn. None says what the page draws, and no other says which values it passes in.
+The proofs are about the game's rules, and not the page around them. For every rule below, these parts
+are **only tested:**
+
+- what the page draws, and the words of a verdict
+- getting a click or a key to the rule, with the horn, turn, move or replay that you chose
+- saving in the browser, when a game or a practice is kept, brought back or dropped, and following
+  another tab
+
+Horns and holes:
 
 - **Exactly one horn in a group matches the hole** in twist, ridge count and spacing. A wrong taper
   always comes with a wrong spacing. In an oak, every horn's mirror image is in its group.
-- **No pose is tilted to within 50° of end on,** even in the middle of a move. That's proved of the
-  pose's angle. The direction that's worked out from it is checked on every call.
-- **No pose is a mirror image,** end for end or otherwise, so turning a horn can't change its hand.
-  That's proved of the three directions that a pose gives, from a fact about sines that's checked on
-  every call. That the drawn horn keeps its hand is only tested.
-- **An answer's twist is marked without regard to its shape, and its shape without regard to its
-  twist.** It's perfect just when both the horn and the turn are correct. Each mistake that was made
-  is named once, and no other is.
+- **No horn leans more than 40° from flat,** even in the middle of a move, so none is seen nearly end
+  on. That's proved of its angle. The direction that's worked out from it is checked on every call.
+- **Turning a horn never mirrors it,** end for end or otherwise. The proof rests on a fact about sines
+  that's checked on every call. That the picture keeps the horn's hand is only tested.
+- **An answer's trial uses that answer's hole, horn and turn,** in a replay too. A horn that gets all
+  the way in comes out just when the turn is correct. That the matching horn gets all the way in, and
+  that every other binds, is only tested.
+
+Marks and results:
+
+- **Twist and shape are marked apart.** An answer is perfect just when both the horn and the turn are
+  correct. Each mistake that was made is counted once, and no other is.
 - **The results' totals count just what happened.** Someone who always got the twist right has no
   mistake of twist counted against them, and the same goes for the shape.
 - **An answer has at most one mistake of twist.** The two twist counts and the holes with a correct
   twist add up to the holes played.
-- **The advice is the tip for a mistake that was made most often,** or praise if there was none. Ties
-  go in this order: mirror image, turn, ridge count, taper, spacing. A tip about shape uses none of a
-  short list of words for twist, and the other way round. That a tip names its own mistake is only
-  tested.
-- **No hole is skipped or answered twice,** and each answer records its own hole and the horn that
-  was picked.
-- **A game that's written down and played again is the same game,** with the same holes and answers,
-  at the same hole. A record is refused just when no game that has begun could have made it. Saving it
-  in the browser, and when it's kept, brought back or dropped, are only tested.
-- **An answer's trial has that answer's hole, horn and turn,** whenever it's replayed. Its stopping
-  point is the one worked out for that horn in that hole. If the horn gets home, it comes out just
-  when the turn is correct. Working out the stopping point is only tested, and so is which hole each
-  replay button asks for.
-- **In a practice, exactly one horn fits, and any two differ in just the skill.** A group has two
-  horns or three, as the table says, and none comes twice. That each horn is as likely to fit is only
-  tested.
-- **A practice's step and ending follow from its passes and misses alone,** by the rules above. A pass
-  always gains ground and a miss never does, mastery takes at least seven passes, and no hole comes
-  after mastery or the fifteenth. The highest step is one at which a hole was dealt, and each hole's
-  level is its step's. How far that level makes its horns lean is only tested.
-- **A practice that's written down and read back is the same practice,** with the same holes and
-  answers, at the same hole. When it's kept, brought back or dropped is only tested.
-- **Answering or going on in a practice leaves the waiting oak as it was.** That starting and leaving
-  do too, and that the kept game and the stars don't change, is only tested.
-- **Turning a horn leaves the practice and the oak as they were,** with the same fitting horn, answers
-  and step, and the same horn picked. That an answer given afterward is marked the same is only tested.
-- **A press asks to move no horn but the picked one,** and only in a practice, before the answer. Moving
-  one horn disturbs no other. Passing that request on is only tested, and so are which move each button
-  and key makes, and that each horn is drawn in its own pose.
-- **Each move aims the horn as its table says,** up to 40° and end for end too, counting from where the
-  last one aimed it. That it gets there, and smoothly, is only tested.
+- **The advice is the tip for the commonest mistake,** or praise if there was none. Ties go in this
+  order: mirror image, turn, ridge count, taper, spacing. A tip about shape avoids a short list of
+  words for twist, and the other way round. That a tip describes its own mistake is only tested.
+
+An oak or a practice:
+
+- **No hole is skipped or answered twice,** and each answer is marked against its own hole. That this
+  holds across reloads and tabs is only tested.
+- **What's saved is enough to bring it back exactly,** with the same holes and answers, at the same
+  hole. A saved oak is refused just when it has no answers, or no game could have made it.
+
+A practice:
+
+- **Any two horns in a group differ in just the skill.** A group has two horns for Left and right, and
+  otherwise three. No group comes twice. That each horn is as likely to fit is only tested.
+- **The step and the ending follow from the passes and misses alone,** as "Practising" says. A pass
+  always gains ground and a miss never does. Mastery takes at least seven passes, and no hole comes
+  after mastery or the fifteenth. The summary's highest step is one that was played. That a hole has
+  its step's lean and dots is only tested.
+- **An answer, or going on to the next hole, doesn't change the waiting oak.** That starting and
+  leaving a practice don't, and that no star changes, is only tested.
+
+The four buttons that turn a horn:
+
+- **They change nothing in the practice or the oak:** not the fitting horn, the answers, the step or
+  which horn is picked. That an answer given afterward is marked the same is only tested, and so is
+  that "End for end" changes none of these.
+- **They move no horn but the picked one,** and only in a practice, before the answer. It's proved
+  that a press asks for no other horn, and that moving one disturbs no other. Passing the request from
+  the one part to the other is only tested.
+- **Each move aims the horn as "Turning the picked horn" says,** up to 40°, and after "End for end"
+  too. Quick presses add up. That the horn then gets there, and smoothly, is only tested.
 
 ### Only tested
 

@@ -1,7 +1,7 @@
 // Helpers for the page tests of a practice.
 import test_tabs { BrowserTab, css, open_blank_tab }
 import ./dice { Dice }
-import ./playing { progress }
+import ./playing { progress, written }
 import ./rules/horn { way_out }
 import ./rules/practice { Practice }
 import ./rules/puzzle { Puzzle }
@@ -28,6 +28,15 @@ pub fn open_still(address: Str, browser: Str = "tab") -> BrowserTab {
   tab.set_reduced_motion(true)
   tab.visit(address)
   tab
+}
+
+// With less motion, there's no trial to skip.
+pub fn guess(tab: BrowserTab, answers: Str) {
+  for i, (letter, turn) in written(answers) {
+    if i > 0 { tab.click("Next hole") }
+    tab.click("Horn {letter}")
+    tab.click(turn)
+  }
 }
 
 // The mark is + for a perfect answer, - for a wrong horn, or ~ for the fitting horn and the wrong

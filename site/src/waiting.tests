@@ -2,22 +2,13 @@
 import test_tabs { BrowserTab, css, wait }
 import ./dice { Dice }
 import ./playing { answer, answer_all, finish, level, open_at, progress, sapling_41, written }
-import ./practising { CountingDice, complete, dealt, give, give_all, open_still, practise }
+import ./practising { CountingDice, complete, dealt, give, give_all, guess, open_still, practise }
 import ./rules/skill { Skill }
 
 with test_tabs, Dice = CountingDice {}
 
 const fresh = "Hole 1 of 15 · Step 1 of 3 · Run 0 of 2"
 const fresh_oak = "Hole 1 of 6 · 0 perfect"
-
-// With less motion, there's no trial to skip.
-fn guess(tab: BrowserTab, answers: Str) {
-  for i, (letter, turn) in written(answers) {
-    if i > 0 { tab.click("Next hole") }
-    tab.click("Horn {letter}")
-    tab.click(turn)
-  }
-}
 
 fn reach_results(address: Str, answers: Str) -> BrowserTab {
   tab = open_still(address)

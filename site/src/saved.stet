@@ -75,28 +75,25 @@ pub fn keeps_another(played: Game) -> Bool {
   read_game() is some(kept) and not kept.continues(played) and not played.continues(kept)
 }
 
-pub fn keep(played: Game) { write_game(json.encode(played.progress())) }
+pub fn keep(played: Game) { write(game_key, json.encode(played.progress())) }
 
 pub fn drop(played: Game) {
-  if not keeps_another(played) { write_game(none) }
-}
-
-fn write_game(text: Str?) {
-  _ = Storage.set(:local, game_key, text)
-  read_again()
+  if not keeps_another(played) { write(game_key, none) }
 }
 
 pub fn keeps_another_practice(played: Practice) -> Bool {
   read_practice() is some(kept) and not kept.continues(played) and not played.continues(kept)
 }
 
-pub fn keep_practice(played: Practice) { write_practice(json.encode(played.progress())) }
+pub fn keep_practice(played: Practice) { write(practice_key, json.encode(played.progress())) }
 
 pub fn drop_practice(played: Practice) {
-  if not keeps_another_practice(played) { write_practice(none) }
+  if not keeps_another_practice(played) { write(practice_key, none) }
 }
 
-fn write_practice(text: Str?) {
-  _ = Storage.set(:local, practice_key, text)
+fn write(key: Str, text: Str?) {
+  proved require key.starts_with("unscrew-the-unicorn/")
+
+  _ = Storage.set(:local, key, text)
   read_again()
 }

@@ -27,6 +27,9 @@ S skips a trial. After the verdict, any horn can be tried in the hole. "How to p
   other oak or level brings it back at the same hole, with that hole's verdict if it was answered.
   Another oak replaces it at that oak's first answer. The page asks before a reload only if the game
   isn't kept. A kept game that's unreadable or impossible is ignored.
+- **Every save's name starts with `unscrew-the-unicorn/`,** since a site's pages share their storage.
+  An earlier version used `game`, `practice`, `bests`, `masteries` and `muted`. Whatever is readable
+  there is carried over at the first visit, or the first with room for it, and is never changed.
 - A level's button asks first if this game has answers, and agreeing drops it. Any button that starts
   a game changes the address to name just its level, with no step for Back.
 - In a small window, the cutaway is scrolled into sight for each trial. On an upright tablet, the
@@ -217,6 +220,8 @@ The four buttons that turn a horn:
 - **A reload changes nothing.** At each level, a game that's reloaded at every stage of every hole
   shows what one that never is does. Also tested: which addresses bring a game back, spoiled saves,
   full storage, two tabs, and the address after each button that starts a game.
+- Nothing changes under another page's names, whatever is pressed. An earlier version's saves carry
+  over once, together or apart, and show even in full storage.
 - A level's button asks first at each stage of a game before its results, and so does a reload if the
   browser refused to keep the game.
 - Which unicorns have their horns and smiles, at every hole and in the ending.

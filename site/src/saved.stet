@@ -18,9 +18,45 @@ type Holes = Int where 7 <= it <= most_holes
 data Masteries { by_skill: Map<Text, Holes> = Map() }
 Masteries is Json
 
-live bests = storage.slot("bests", Bests {})
-live masteries = storage.slot("masteries", Masteries {})
-live muted = storage.slot("muted", false)
+// All the pages of a site have the same storage, so each name says whose it is.
+const bests_key = "unscrew-the-unicorn/bests"
+const masteries_key = "unscrew-the-unicorn/masteries"
+const muted_key = "unscrew-the-unicorn/muted"
+const game_key = "unscrew-the-unicorn/game"
+const practice_key = "unscrew-the-unicorn/practice"
+const carried_key = "unscrew-the-unicorn/carried-over"
+
+// An earlier version saved under plain names, which may be another page's, and so are only read.
+// What's there stands in for our own saves until the browser has had room to carry it over.
+fn earlier<T: Json + Owned>(name: Str) -> T? {
+  if Storage.get(:local, carried_key) is not none { return none }
+  json.try_decode<T>(try Storage.get(:local, name))
+}
+
+var earlier_bests = earlier<Bests>("bests")
+var earlier_masteries = earlier<Masteries>("masteries")
+var earlier_muted = earlier<Bool>("muted")
+
+task carry_over {
+  _ = carry(bests_key, @earlier_bests)
+    and carry(masteries_key, @earlier_masteries)
+    and carry(muted_key, @earlier_muted)
+    and carry(game_key, earlier<Progress>("game"))
+    and carry(practice_key, earlier<practice.Progress>("practice"))
+    and carry(carried_key, some(true))
+}
+
+// Returns false if the browser refused. What's already ours is newer, so it stays.
+fn carry<T: Json>(key: Str, value: T?) -> Bool {
+  proved require key.starts_with("unscrew-the-unicorn/")
+
+  found = value else return true
+  Storage.get(:local, key) is not none or write(key, json.encode(found))
+}
+
+live bests = storage.slot(bests_key, @earlier_bests else Bests {})
+live masteries = storage.slot(masteries_key, @earlier_masteries else Masteries {})
+live muted = storage.slot(muted_key, @earlier_muted else false)
 
 pub live is_muted = @muted.value
 
@@ -40,24 +76,21 @@ pub fn record_mastery(skill: Skill, holes: Holes) {
   )
 }
 
-const game_key = "game"
-
 // The one game that's kept. It's read back after each save, since the browser may refuse one.
 pub var game = read_game()
 
 // A game that's unreadable or impossible counts as none.
 fn read_game() -> Game? {
-  text = try Storage.get(:local, game_key)
+  text = Storage.get(:local, game_key) else return Game.resume(try earlier<Progress>("game"))
   Game.resume(try json.try_decode<Progress>(text))
 }
-
-const practice_key = "practice"
 
 // The one practice that's kept, which is treated as a game is.
 pub var practised = read_practice()
 
 fn read_practice() -> Practice? {
-  text = try Storage.get(:local, practice_key)
+  text = Storage.get(:local, practice_key)
+    else return Practice.resume(try earlier<practice.Progress>("practice"))
   Practice.resume(try json.try_decode<practice.Progress>(text))
 }
 
@@ -91,9 +124,11 @@ pub fn drop_practice(played: Practice) {
   if not keeps_another_practice(played) { write(practice_key, none) }
 }
 
-fn write(key: Str, text: Str?) {
+// Returns false if the browser refused.
+fn write(key: Str, text: Str?) -> ignorable Bool {
   proved require key.starts_with("unscrew-the-unicorn/")
 
-  _ = Storage.set(:local, key, text)
+  is_saved = Storage.set(:local, key, text)
   read_again()
+  is_saved
 }

@@ -130,9 +130,9 @@ test "a reload in the last trial keeps the score, and the game is dropped at its
 // Opens a plain address in a browser that has this game, a best score and the sound turned off.
 fn open_with(kept: Str) -> BrowserTab {
   tab = open_blank_tab()
-  tab.store(:local, "bests", `{"by_level":{"sapling":4}}`)
-  tab.store(:local, "muted", "true")
-  tab.store(:local, "game", kept)
+  tab.store(:local, "unscrew-the-unicorn/bests", `{"by_level":{"sapling":4}}`)
+  tab.store(:local, "unscrew-the-unicorn/muted", "true")
+  tab.store(:local, "unscrew-the-unicorn/game", kept)
   tab.visit("/")
   tab
 }
@@ -245,13 +245,14 @@ test "two tabs of one game take turns, and neither can answer a hole again" {
 test "a tab that slept while another played on undoes none of its answers" {
   set_time_limit(120s)
   is_at_verdict = each(false, true)
-  further = two_holes_in().stored(:local, "game")
+  further = two_holes_in().stored(:local, "unscrew-the-unicorn/game")
   tab = open_tab(sapling_41, browser: "asleep")
   if is_at_verdict { answer(tab, "D", "Anticlockwise") } else { tab.click("Horn B") }
-  tab.store(:local, "game", further, is_heard: false)
+  tab.store(:local, "unscrew-the-unicorn/game", further, is_heard: false)
 
   tab.click(if is_at_verdict { "Next hole" } else { "Clockwise" })
-  expect progress(tab) == "Hole 3 of 6 · 2 perfect" and tab.stored(:local, "game") == further
+  expect progress(tab) == "Hole 3 of 6 · 2 perfect"
+    and tab.stored(:local, "unscrew-the-unicorn/game") == further
 }
 
 test "going on, finishing or leaving an oak doesn't lose the game that another tab has begun" {

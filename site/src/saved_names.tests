@@ -38,6 +38,78 @@ test "another page's saves outlast a practice, an oak and the sound switch, and 
   expect tab.attribute("Sound", "aria-pressed") == "false"
 }
 
+// Sapling 41 at hole 3, Left and right at hole 2, a sapling's ★4, a best of 9 and the sound off.
+const earlier_saves: List<Text> = [
+  `{"level":"sapling","number":41,"round":2,"choices":[`
+    + `{"position":3,"turn":"anticlockwise"},{"position":2,"turn":"anticlockwise"}]}`,
+  `{"skill":"twist","seed":41,"round":1,"choices":[{"position":1,"turn":"clockwise"}]}`,
+  `{"by_level":{"sapling":4}}`,
+  `{"by_skill":{"spacing":9}}`,
+  "true",
+]
+
+fn expect_earlier_saves_shown(tab: BrowserTab) {
+  tab.visit("/?practice=twist")
+  expect progress(tab).starts_with("Hole 2 of 15")
+  tab.visit("/")
+  expect level(tab) == "Sapling ★4" and progress(tab) == "Hole 3 of 6 · 2 perfect"
+  expect bests_offered(tab) == ["Spacing Best: 9 holes"]
+  expect tab.attribute("Sound", "aria-pressed") == "false"
+}
+
+test "an earlier version's saves carry over once, and stay as they were" {
+  set_time_limit(240s)
+  tab = open_with(earlier_saves, "/")
+  expect_earlier_saves_shown(tab)
+  guess(tab, "C↺ A↺ D↻ B↻")
+  for button in ["Unscrew Humphrey clockwise", "Sound"] { tab.click(button) }
+  tab.visit("/?practice=twist")
+  tab.click("Leave practice")
+
+  tab.visit("/?practice=twist")
+  expect progress(tab).starts_with("Hole 1 of 15")
+  tab.visit("/")
+  expect level(tab) == "Sapling ★6" and progress(tab) == "Hole 1 of 6 · 0 perfect"
+  expect tab.attribute("Sound", "aria-pressed") == "true"
+  for i, name in plain_names { expect tab.stored(:local, name) == earlier_saves[i] }
+}
+
+test "an earlier version's saves show in full storage, and carry over when there's room" {
+  set_time_limit(120s)
+  tab = open_blank_tab()
+  for i, name in plain_names { tab.store(:local, name, earlier_saves[i]) }
+  tab.set_storage_full(true)
+  expect_earlier_saves_shown(tab)
+  tab.set_storage_full(false)
+  tab.reload()
+  for name in plain_names { tab.store(:local, name, "theirs") }
+  expect_earlier_saves_shown(tab)
+}
+
+test "each readable save carries over, whichever other is another page's" {
+  set_time_limit(120s)
+  theirs = each(0..5)
+  tab = open_with(
+    List.filled_by(5, i => if i == theirs { "theirs" } else { earlier_saves[i] }),
+    "/",
+  )
+  tab.reload()
+  expect progress(tab).starts_with("Hole 3 of 6") == (theirs != 0)
+  expect (level(tab) == "Sapling ★4") == (theirs != 2)
+  expect bests_offered(tab).is_empty() == (theirs == 3)
+  expect (tab.attribute("Sound", "aria-pressed") == "false") == (theirs != 4)
+  tab.visit("/?practice=twist")
+  expect progress(tab).starts_with("Hole 2 of 15") == (theirs != 1)
+}
+
+test "what's saved under a plain name after the first visit isn't taken for ours" {
+  tab = open_with([], "/")
+  for i, name in plain_names { tab.store(:local, name, earlier_saves[i]) }
+  tab.reload()
+  expect level(tab) == "Sapling" and progress(tab) == "Hole 1 of 6 · 0 perfect"
+  expect bests_offered(tab) == [] and tab.attribute("Sound", "aria-pressed") == "true"
+}
+
 // Everything in the browser's storage but what's under this game's own names.
 fn not_ours(tab: BrowserTab) -> List<(Text, Text?)> {
   [TabStorageArea.local, :session].flat_map(area => {

@@ -108,7 +108,7 @@ test "a practice that this version kept still opens, and a spoiled one is ignore
   )
 
   tab = open_still("/")
-  tab.store(:local, "practice", kept.replace(sound, spoiled))
+  tab.store(:local, "unscrew-the-unicorn/practice", kept.replace(sound, spoiled))
   tab.visit("/?practice=twist")
   expect progress(tab).starts_with(if spoiled == kept { "Hole 2 of" } else { "Hole 1 of" })
 }
@@ -157,13 +157,18 @@ test "a tab that slept while another practised on undoes none of its answers" {
   holes = dealt(:ridges)
   give(awake, holes[0], '+')
   asleep = open_still("/", browser: "asleep")
-  asleep.store(:local, "practice", awake.stored(:local, "practice"))
+  asleep.store(
+    :local,
+    "unscrew-the-unicorn/practice",
+    awake.stored(:local, "unscrew-the-unicorn/practice"),
+  )
   asleep.visit("/?practice=ridges")
 
   awake.click("Next hole")
   give(awake, holes[1], '+')
-  further = awake.stored(:local, "practice")
-  asleep.store(:local, "practice", further, is_heard: false)
+  further = awake.stored(:local, "unscrew-the-unicorn/practice")
+  asleep.store(:local, "unscrew-the-unicorn/practice", further, is_heard: false)
   asleep.click("Next hole")
-  expect progress(asleep) == progress(awake) and asleep.stored(:local, "practice") == further
+  expect progress(asleep) == progress(awake)
+    and asleep.stored(:local, "unscrew-the-unicorn/practice") == further
 }

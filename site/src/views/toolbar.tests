@@ -119,7 +119,7 @@ test "nothing asks before the first answer" {
 
 test "the keyboard can find out what a level's star means" {
   tab = open_oak()
-  tab.store(:local, "bests", `{"by_level":{"sapling":4}}`)
+  tab.store(:local, "unscrew-the-unicorn/bests", `{"by_level":{"sapling":4}}`)
   tab.press("tab")
   expect tab.is_focused(css(".segmented button:first-child"))
   wait(1s)
@@ -147,8 +147,8 @@ const three_stars = `{"by_level":{"sapling":4,"old":3,"ancient":2}}`
 
 test "on a small phone, a practice's toolbar has two rows, and its stars and bests fit" {
   tab = open_at("/?practice=taper")
-  tab.store(:local, "bests", three_stars)
-  tab.store(:local, "masteries", `{"by_skill":{"taper":15}}`)
+  tab.store(:local, "unscrew-the-unicorn/bests", three_stars)
+  tab.store(:local, "unscrew-the-unicorn/masteries", `{"by_skill":{"taper":15}}`)
   tab.resize(360, 640)
   expect rows(tab).size == 2
   expect not tab.overflows_horizontally(css("html, .segmented, .segmented button"))
@@ -166,7 +166,7 @@ test "at 768 by 1024, the toolbar is one row" {
 test "from 360 wide up, the toolbar has one row or two, and each reaches both of its edges" {
   set_time_limit(120s)
   tab = open_oak()
-  tab.store(:local, "bests", each("\{\}", three_stars))
+  tab.store(:local, "unscrew-the-unicorn/bests", each("\{\}", three_stars))
   for width in [375] + List.filled_by(62, i => 360 + 12 * i) {
     for height in [400, 1024] {
       tab.resize(width, height)

@@ -1,0 +1,73 @@
+// A tab that slept while others played. It's in a browser of its own, and waking it hands over
+// whatever they have saved.
+import test_tabs { BrowserTab, css }
+import ./dice { Dice }
+import ./playing { level, progress, sapling_41 }
+import ./practising { CountingDice, dealt, give, give_all, guess, open_still }
+
+with test_tabs, Dice = CountingDice {}
+
+fn hand_over(from: BrowserTab, to: BrowserTab, is_heard: Bool = true) {
+  for name in Set.of(from.stored_keys(:local) + to.stored_keys(:local)) {
+    to.store(:local, name, from.stored(:local, name), is_heard: is_heard)
+  }
+}
+
+// Opens a tab that stays awake, with all that the sleeper had saved.
+fn open_beside(sleeper: BrowserTab, address: Str) -> BrowserTab {
+  tab = open_still("/?oak=7", browser: "awake")
+  hand_over(sleeper, tab)
+  tab.visit(address)
+  tab
+}
+
+fn sleep_at_second_hole() -> BrowserTab {
+  tab = open_still(sapling_41)
+  guess(tab, "D↺")
+  tab.click("Next hole")
+  tab
+}
+
+const unscrew = "Unscrew Humphrey clockwise"
+
+test "a woken tab catches up with a game that was finished or replaced, and leaves the newer one" {
+  set_time_limit(240s)
+  (answers, button, reached) = each(
+    ("A↺ A↺ B↺ A↻ A↻", unscrew, "Hole 6 of 6 · 1 perfect"),
+    ("A↺ A↺", "Next hole", "Hole 4 of 6 · 1 perfect"),
+  )
+
+  sleeper = sleep_at_second_hole()
+  other = open_beside(sleeper, "/")
+  guess(other, answers)
+  other.click(button)
+  other.visit("/?oak=41&level=old")
+  guess(other, "D↻ D↺ C↺")
+  other.click("Next hole")
+
+  hand_over(other, sleeper)
+  expect progress(sleeper) == reached and sleeper.is_visible("Clockwise") == (button != unscrew)
+  if button == unscrew {
+    sleeper.click(unscrew)
+    expect sleeper.texts(css("h2")) == ["Humphrey is free! 1 of 6 were perfect."]
+  }
+
+  sleeper.visit("/")
+  expect level(sleeper) == "Old oak" and progress(sleeper) == "Hole 4 of 6 · 3 perfect"
+}
+
+test "a woken tab catches up with a practice that has had its summary" {
+  set_time_limit(120s)
+  sleeper = open_still("/?practice=ridges")
+  holes = dealt(:ridges)
+  give(sleeper, holes[0], '+')
+  sleeper.click("Next hole")
+  other = open_beside(sleeper, "/?practice=ridges")
+  _ = give_all(other, holes[1..], "++++++")
+  other.click("See the summary")
+
+  hand_over(other, sleeper)
+  expect progress(sleeper).starts_with("Hole 7 of 15") and not sleeper.is_visible("Clockwise")
+  sleeper.click("See the summary")
+  expect sleeper.texts(css("h2")) == ["Mastered in 7 holes"]
+}

@@ -3,7 +3,7 @@
 import test_tabs { BrowserTab, css }
 import ./dice { Dice }
 import ./playing { level, progress, sapling_41 }
-import ./practising { CountingDice, dealt, give, give_all, guess, open_still }
+import ./practising { CountingDice, dealt, give, give_all, guess, open_still, practise }
 
 with test_tabs, Dice = CountingDice {}
 
@@ -70,4 +70,70 @@ test "a woken tab catches up with a practice that has had its summary" {
   expect progress(sleeper).starts_with("Hole 7 of 15") and not sleeper.is_visible("Clockwise")
   sleeper.click("See the summary")
   expect sleeper.texts(css("h2")) == ["Mastered in 7 holes"]
+}
+
+fn click_all(tab: BrowserTab, buttons: [Str]) {
+  for button in buttons { tab.click(button) }
+}
+
+// How another tab stops playing what the sleeper has open.
+type Ending = finishes | replaces | leaves
+
+test "however its oak ended, a woken tab shows what one that never slept does, and spares the next" {
+  set_time_limit(240s)
+  (holes_before, ending) = (each(0, 1), Ending.all[each(0..Ending.all.size)])
+  sleeper = open_still(sapling_41)
+  if holes_before == 1 { guess(sleeper, "D↺") }
+  (other, witness) = (open_beside(sleeper, sapling_41), open_still(sapling_41, browser: "awake"))
+  if holes_before == 0 { guess(other, "D↺") }
+  other.click("Next hole")
+  guess(other, if ending == :finishes { "A↺ A↺ B↺ A↻ A↻" } else { "A↺ A↺" })
+  match ending {
+    :finishes => other.click(unscrew)
+    :leaves => click_all(other, ["Old oak", "Start a new oak"])
+    :replaces => {
+      other.visit("/?oak=42")
+      guess(other, "A↺")
+    }
+  }
+
+  // This game begins as the last one did, and is another game all the same.
+  other.visit(sapling_41)
+  guess(other, "D↺")
+  newer = other.screen()
+
+  hand_over(other, sleeper)
+  expect sleeper.screen() == witness.screen() and not sleeper.is_visible("Clockwise")
+  sleeper.click(if ending == :finishes { unscrew } else { "Next hole" })
+  sleeper.visit(sapling_41)
+  expect sleeper.screen() == newer
+}
+
+test "however its practice ended, a woken tab shows what one that never slept does, and spares the next" {
+  set_time_limit(240s)
+  ending = Ending.all[each(0..Ending.all.size)]
+  sleeper = open_still("/?practice=ridges")
+  holes = dealt(:ridges)
+  give(sleeper, holes[0], '+')
+  other = open_beside(sleeper, "/?practice=ridges")
+  witness = open_still("/?practice=ridges", browser: "awake")
+  other.click("Next hole")
+  _ = give_all(other, holes[1..], if ending == :finishes { "++++++" } else { "-+" })
+  match ending {
+    :finishes => click_all(other, ["See the summary", "Practise again"])
+    :leaves => practise(other, :ridges)
+    :replaces => other.visit("/?practice=twist")
+  }
+
+  guess(other, "A↺")
+  newer = other.screen()
+
+  hand_over(other, sleeper)
+  expect sleeper.screen() == witness.screen() and not sleeper.is_visible("Clockwise")
+  click_all(sleeper, [
+    if ending == :finishes { "See the summary" } else { "Next hole" },
+    "Leave practice",
+  ])
+  sleeper.visit(other.address())
+  expect sleeper.screen() == newer
 }

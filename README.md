@@ -27,6 +27,11 @@ S skips a trial. After the verdict, any horn can be tried in the hole. "How to p
   other oak or level brings it back at the same hole, with that hole's verdict if it was answered.
   Another oak replaces it at that oak's first answer. The page asks before a reload only if the game
   isn't kept. A kept game that's unreadable or impossible is ignored.
+- **A page that comes back catches up,** by Back or from sleep, even if its game has since been
+  finished, dropped or replaced. It leaves any newer kept game alone. For that the browser remembers
+  **the last 100 games and the last 100 practices** that it has stopped keeping. One that's replaced
+  and then answered again counts again. It can't catch up with answers that the browser refused to
+  save. A finished oak's link, opened afresh, is a new game.
 - **Every save's name starts with `unscrew-the-unicorn/`,** since a site's pages share their storage.
   An earlier version used `game`, `practice`, `bests`, `masteries` and `muted`. Whatever is readable
   there is carried over at the first visit, or the first with room for it, and is never changed.
@@ -104,6 +109,7 @@ buttons nor their keys.
 - Before a game's first answer, a level's button doesn't ask, and leaves any kept game alone.
 - Two tabs of the same game follow each other. Of two different games, the one that was answered last
   is kept, so the other asks before a reload.
+- If the browser didn't hold the page, Back loads it afresh, and so does what a reload would.
 - A verdict that's brought back shows the end of its trial, in silence.
 - Every level has the same size of cutaway, so on a laptop an ancient oak's horns are smaller.
 - The progress is on the picture, so that the toolbar has two rows at most from 360 wide up.
@@ -171,6 +177,9 @@ An oak or a practice:
   holds across reloads and tabs is only tested.
 - **What's saved is enough to bring it back exactly,** with the same holes and answers, at the same
   hole. A saved oak is refused just when it has no answers, or no game could have made it.
+- **Catching up undoes no answer, and misses none** that's remembered from since the game was dealt.
+  Dropping a game leaves a newer one kept, unless that has all of its answers. That every save is
+  remembered, and that a page knows when its game was dealt, is only tested.
 
 A practice:
 
@@ -220,6 +229,9 @@ The four buttons that turn a horn:
 - **A reload changes nothing.** At each level, a game that's reloaded at every stage of every hole
   shows what one that never is does. Also tested: which addresses bring a game back, spoiled saves,
   full storage, two tabs, and the address after each button that starts a game.
+- **A tab that slept shows what one that never did shows,** however its oak or practice ended, and
+  whatever was begun next. The rule is also compared with a plain model, on random turns by three tabs.
+  test/coming_back.py has Chromium freeze a tab, and hold a page for Back.
 - Nothing changes under another page's names, whatever is pressed. An earlier version's saves carry
   over once, together or apart, and show even in full storage.
 - A level's button asks first at each stage of a game before its results, and so does a reload if the
@@ -246,7 +258,7 @@ and the elm was only checked by eye.
 
 | In site/src | What's there |
 |-|-|
-| rules/ | Horns, poses, moves, puzzles, marking, fit, oaks and practices. It has no vars or views. |
+| rules/ | Horns, poses, moves, puzzles, marking, fit, oaks, practices and the shelf that keeps them. It has no vars or views. |
 | render/ | A small renderer that turns a spiral into pixels. It runs as Wasm. |
 | paint/ | Everything that's drawn on a 2D canvas. |
 | views/ | The markup, and its styles. |

@@ -108,6 +108,7 @@ pub fn practise(skill: Skill) {
   if @practice is none { @oak_address = router.url }
   drop_practice()
   @session.practice = Practice(skill, Dice.roll())
+  saved.begin_practice()
   router.replace("?practice={skill.name}")
   start_choosing()
 }
@@ -115,6 +116,7 @@ pub fn practise(skill: Skill) {
 pub fn leave_practice() {
   drop_practice()
   @session = Session { game: if @oak_address is none { game_named(none, none) } else { @game } }
+  if @oak_address is none { saved.begin() }
   (plain_address, _) = router.url.cut('?')
   router.replace(Href.on_this_site(@oak_address else plain_address) else "./")
   if not catch_up() { take_up_hole() }
@@ -128,6 +130,7 @@ pub fn start(level: Level) {
   drop_practice()
   if @oak_under_way is some(oak) { saved.drop(oak) }
   @session = Session { game: Game(level, any_oak()) }
+  saved.begin()
 
   // If the address still named another oak, a reload would open that one.
   router.replace("?level={level.name}")
@@ -135,16 +138,18 @@ pub fn start(level: Level) {
 }
 
 task follow_what_is_kept {
-  restart on saved.game, saved.practised
+  restart on saved.games, saved.practices
 
   _ = catch_up()
 }
 
-// Takes up what's kept, if it's what is being played at a later point, and returns whether it was.
-// That's so after a reload, and when another tab has played on.
+// Takes up any later point of what's being played, and returns whether there was one. There is
+// after a reload, and when another page has played on, even if it has since finished or moved on.
 fn catch_up() -> Bool {
   saved.read_again()
-  if not @session.catch_up(saved.game, saved.practised) { return false }
+  latest_game = saved.caught_up(@game)
+  latest_practice = @practice.map(played => saved.caught_up_practice(played))
+  if not @session.catch_up(latest_game, latest_practice) { return false }
   take_up_hole()
   true
 }

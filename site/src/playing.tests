@@ -15,6 +15,13 @@ pub fn open_oak(level: Str = "sapling") -> BrowserTab { open_at("/?oak=3&level={
 // A perfect game of this one is D↺ C↺ C↺ A↺ D↻ B↻.
 pub const sapling_41 = "/?oak=41&level=sapling"
 
+pub const games_key = "unscrew-the-unicorn/games"
+pub const practices_key = "unscrew-the-unicorn/practices"
+
+pub fn keeps_one(tab: BrowserTab, key: Str) -> Bool {
+  tab.stored(:local, key) is some(text) and text.contains(`"kept"`)
+}
+
 pub fn open_at(address: Str) -> BrowserTab {
   tab = open_tab(address)
   tab.set_frame_rate(4)

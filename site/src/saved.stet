@@ -4,6 +4,7 @@ import storage
 import ./rules/game { Game, Progress, hole_count }
 import ./rules/practice { Practice, most_holes }
 import ./rules/puzzle { Level }
+import ./rules/shelf { Shelf }
 import ./rules/skill { Skill }
 
 type Score = Int where 0 <= it <= hole_count
@@ -22,8 +23,8 @@ Masteries is Json
 const bests_key = "unscrew-the-unicorn/bests"
 const masteries_key = "unscrew-the-unicorn/masteries"
 const muted_key = "unscrew-the-unicorn/muted"
-const game_key = "unscrew-the-unicorn/game"
-const practice_key = "unscrew-the-unicorn/practice"
+const games_key = "unscrew-the-unicorn/games"
+const practices_key = "unscrew-the-unicorn/practices"
 const carried_key = "unscrew-the-unicorn/carried-over"
 
 // An earlier version saved under plain names, which may be another page's, and so are only read.
@@ -33,6 +34,8 @@ fn earlier<T: Json + Owned>(name: Str) -> T? {
   json.try_decode<T>(try Storage.get(:local, name))
 }
 
+fn earlier_shelf<P: Json + Owned>(name: Str) -> Shelf<P>? { Shelf { kept: try earlier<P>(name) } }
+
 var earlier_bests = earlier<Bests>("bests")
 var earlier_masteries = earlier<Masteries>("masteries")
 var earlier_muted = earlier<Bool>("muted")
@@ -41,8 +44,8 @@ task carry_over {
   _ = carry(bests_key, @earlier_bests)
     and carry(masteries_key, @earlier_masteries)
     and carry(muted_key, @earlier_muted)
-    and carry(game_key, earlier<Progress>("game"))
-    and carry(practice_key, earlier<practice.Progress>("practice"))
+    and carry(games_key, earlier_shelf<Progress>("game"))
+    and carry(practices_key, earlier_shelf<practice.Progress>("practice"))
     and carry(carried_key, some(true))
 }
 
@@ -76,52 +79,89 @@ pub fn record_mastery(skill: Skill, holes: Holes) {
   )
 }
 
-// The one game that's kept. It's read back after each save, since the browser may refuse one.
-pub var game = read_game()
+// These are read back after each save, since the browser may refuse one.
+pub var games = read_games()
+pub var practices = read_practices()
 
-// A game that's unreadable or impossible counts as none.
-fn read_game() -> Game? {
-  text = Storage.get(:local, game_key) else return Game.resume(try earlier<Progress>("game"))
-  Game.resume(try json.try_decode<Progress>(text))
+pub live game = shelf.kept<Game>(@games)
+pub live practised = shelf.kept<Practice>(@practices)
+
+// The places of this page's own game and practice, which tell them from newer ones.
+var game_place = @games.place()
+var practice_place = @practices.place()
+
+// A shelf that's unreadable counts as empty.
+fn read_games() -> Shelf<Progress> {
+  text = Storage.get(:local, games_key) else return earlier_shelf<Progress>("game") else Shelf {}
+  json.try_decode<Shelf<Progress>>(text) else Shelf {}
 }
 
-// The one practice that's kept, which is treated as a game is.
-pub var practised = read_practice()
-
-fn read_practice() -> Practice? {
-  text = Storage.get(:local, practice_key)
-    else return Practice.resume(try earlier<practice.Progress>("practice"))
-  Practice.resume(try json.try_decode<practice.Progress>(text))
+fn read_practices() -> Shelf<practice.Progress> {
+  text = Storage.get(:local, practices_key)
+    else return earlier_shelf<practice.Progress>("practice") else Shelf {}
+  json.try_decode<Shelf<practice.Progress>>(text) else Shelf {}
 }
 
-live other_games = storage.watch(game_key, on.outside_change: read_again())
-live other_practices = storage.watch(practice_key, on.outside_change: read_again())
+live other_games = storage.watch(games_key, on.outside_change: read_again())
+live other_practices = storage.watch(practices_key, on.outside_change: read_again())
 
 // A tab that was asleep doesn't hear what the others saved meanwhile.
 pub fn read_again() {
-  @game = read_game()
-  @practised = read_practice()
+  @games = read_games()
+  @practices = read_practices()
 }
 
-// Whether the kept game is some other game than this one, which only an answer may replace.
+// A game that has just been dealt is none of those that came before it.
+pub fn begin() { @game_place = read_games().place() }
+
+pub fn caught_up(played: Game) -> Game {
+  (latest, place) = shelf.caught_up(@games, played, @game_place)
+  @game_place = place
+  latest
+}
+
 pub fn keeps_another(played: Game) -> Bool {
-  read_game() is some(kept) and not kept.continues(played) and not played.continues(kept)
+  shelf.keeps_another(read_games(), played, @game_place)
 }
 
-pub fn keep(played: Game) { write(game_key, json.encode(played.progress())) }
+pub fn keep(played: Game) {
+  var changed = read_games()
+  shelf.keep(edit changed, played, @game_place)
+  if write(games_key, json.encode(changed)) { @game_place = changed.place() }
+}
 
+// A browser that refuses to save anything can still forget the whole shelf.
 pub fn drop(played: Game) {
-  if not keeps_another(played) { write(game_key, none) }
+  var changed = read_games()
+  if shelf.drop(edit changed, played, @game_place) and not write(games_key, json.encode(changed)) {
+    write(games_key, none)
+  }
+}
+
+pub fn begin_practice() { @practice_place = read_practices().place() }
+
+pub fn caught_up_practice(played: Practice) -> Practice {
+  (latest, place) = shelf.caught_up(@practices, played, @practice_place)
+  @practice_place = place
+  latest
 }
 
 pub fn keeps_another_practice(played: Practice) -> Bool {
-  read_practice() is some(kept) and not kept.continues(played) and not played.continues(kept)
+  shelf.keeps_another(read_practices(), played, @practice_place)
 }
 
-pub fn keep_practice(played: Practice) { write(practice_key, json.encode(played.progress())) }
+pub fn keep_practice(played: Practice) {
+  var changed = read_practices()
+  shelf.keep(edit changed, played, @practice_place)
+  if write(practices_key, json.encode(changed)) { @practice_place = changed.place() }
+}
 
 pub fn drop_practice(played: Practice) {
-  if not keeps_another_practice(played) { write(practice_key, none) }
+  var changed = read_practices()
+  if shelf.drop(edit changed, played, @practice_place)
+      and not write(practices_key, json.encode(changed)) {
+    write(practices_key, none)
+  }
 }
 
 // Returns false if the browser refused.

@@ -132,7 +132,7 @@ fn open_with(kept: Str) -> BrowserTab {
   tab = open_blank_tab()
   tab.store(:local, "unscrew-the-unicorn/bests", `{"by_level":{"sapling":4}}`)
   tab.store(:local, "unscrew-the-unicorn/muted", "true")
-  tab.store(:local, "unscrew-the-unicorn/game", kept)
+  tab.store(:local, games_key, `{"kept":` + kept + "\}")
   tab.visit("/")
   tab
 }
@@ -245,14 +245,13 @@ test "two tabs of one game take turns, and neither can answer a hole again" {
 test "a tab that slept while another played on undoes none of its answers" {
   set_time_limit(120s)
   is_at_verdict = each(false, true)
-  further = two_holes_in().stored(:local, "unscrew-the-unicorn/game")
+  further = two_holes_in().stored(:local, games_key)
   tab = open_tab(sapling_41, browser: "asleep")
   if is_at_verdict { answer(tab, "D", "Anticlockwise") } else { tab.click("Horn B") }
-  tab.store(:local, "unscrew-the-unicorn/game", further, is_heard: false)
+  tab.store(:local, games_key, further, is_heard: false)
 
   tab.click(if is_at_verdict { "Next hole" } else { "Clockwise" })
-  expect progress(tab) == "Hole 3 of 6 · 2 perfect"
-    and tab.stored(:local, "unscrew-the-unicorn/game") == further
+  expect progress(tab) == "Hole 3 of 6 · 2 perfect" and tab.stored(:local, games_key) == further
 }
 
 test "going on, finishing or leaving an oak doesn't lose the game that another tab has begun" {
@@ -283,4 +282,13 @@ test "a game that another tab has replaced asks before a reload, until its next 
   expect first.browser_messages().is_empty() == answers_again
   expect progress(first)
     == if answers_again { "Hole 3 of 6 · 3 perfect" } else { "Hole 1 of 6 · 0 perfect" }
+}
+
+test "a game is dropped at its results even if the browser has stopped saving" {
+  set_time_limit(120s)
+  tab = two_holes_in()
+  tab.set_storage_full(true)
+  finish(tab, written("C↺ A↺ D↻ B↻"))
+  tab.reload()
+  expect progress(tab) == "Hole 1 of 6 · 0 perfect"
 }

@@ -2,7 +2,7 @@
 import test_tabs { BrowserTab, css, wait }
 import ./dice { Dice }
 import ./looking { look_at, tile }
-import ./playing { level, open_at, progress }
+import ./playing { level, open_at, practices_key, progress }
 import ./practising { CountingDice, complete, dealt, give, give_all, open_still }
 import ./rules/horn { Horn }
 import ./rules/pose { Pose }
@@ -108,7 +108,7 @@ test "a practice that this version kept still opens, and a spoiled one is ignore
   )
 
   tab = open_still("/")
-  tab.store(:local, "unscrew-the-unicorn/practice", kept.replace(sound, spoiled))
+  tab.store(:local, practices_key, `{"kept":` + kept.replace(sound, spoiled) + "\}")
   tab.visit("/?practice=twist")
   expect progress(tab).starts_with(if spoiled == kept { "Hole 2 of" } else { "Hole 1 of" })
 }
@@ -157,18 +157,13 @@ test "a tab that slept while another practised on undoes none of its answers" {
   holes = dealt(:ridges)
   give(awake, holes[0], '+')
   asleep = open_still("/", browser: "asleep")
-  asleep.store(
-    :local,
-    "unscrew-the-unicorn/practice",
-    awake.stored(:local, "unscrew-the-unicorn/practice"),
-  )
+  asleep.store(:local, practices_key, awake.stored(:local, practices_key))
   asleep.visit("/?practice=ridges")
 
   awake.click("Next hole")
   give(awake, holes[1], '+')
-  further = awake.stored(:local, "unscrew-the-unicorn/practice")
-  asleep.store(:local, "unscrew-the-unicorn/practice", further, is_heard: false)
+  further = awake.stored(:local, practices_key)
+  asleep.store(:local, practices_key, further, is_heard: false)
   asleep.click("Next hole")
-  expect progress(asleep) == progress(awake)
-    and asleep.stored(:local, "unscrew-the-unicorn/practice") == further
+  expect progress(asleep) == progress(awake) and asleep.stored(:local, practices_key) == further
 }

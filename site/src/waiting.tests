@@ -1,7 +1,10 @@
 // The buttons that start a practice and leave it, and the oak that waits meanwhile.
 import test_tabs { BrowserTab, css, wait }
 import ./dice { Dice }
-import ./playing { answer, answer_all, finish, level, open_at, progress, sapling_41, written }
+import ./playing {
+  answer, answer_all, finish, games_key, keeps_one, level, open_at, practices_key, progress,
+  sapling_41, written,
+}
 import ./practising { CountingDice, complete, dealt, give, give_all, guess, open_still, practise }
 import ./rules/skill { Skill }
 
@@ -86,14 +89,14 @@ test "whole practices change nothing in the oak that waits, wherever it was left
   tab = open_at(sapling_41)
   if not answers.is_empty() { answer_all(tab, written(answers)) }
   for button in buttons { tab.click(button) }
-  kept = tab.stored(:local, "unscrew-the-unicorn/game")
+  kept = tab.stored(:local, games_key)
   practise(tab, :twist)
   tab.set_reduced_motion(true)
   wait(6s)
   give(tab, dealt(:twist)[0], '+')
   practise(tab, :ridges)
   _ = complete(tab, :ridges, "+++++++")
-  expect tab.stored(:local, "unscrew-the-unicorn/game") == kept
+  expect tab.stored(:local, games_key) == kept
 
   // It's just as a reload would have shown it.
   tab.click("Leave practice")
@@ -122,9 +125,9 @@ test "a level's button asks about the waiting oak, and agreeing drops it and the
   practise(tab, :ridges)
   give(tab, dealt(:ridges)[0], '+')
   if is_reloaded { tab.reload() }
-  (before, kept) = (tab.screen(), tab.stored(:local, "unscrew-the-unicorn/game"))
+  (before, kept) = (tab.screen(), tab.stored(:local, games_key))
   for button in ["Old oak", "Keep playing"] { tab.click(button) }
-  expect tab.screen() == before and tab.stored(:local, "unscrew-the-unicorn/game") == kept
+  expect tab.screen() == before and tab.stored(:local, games_key) == kept
 
   for button in ["Old oak", "Start a new oak"] { tab.click(button) }
   expect tab.address() == "/?level=old" and level(tab) == "Old oak" and progress(tab) == fresh_oak
@@ -146,8 +149,7 @@ test "a level's button doesn't ask about a practice, or drop a kept game that is
 
   give(tab, dealt(:ridges)[0], '+')
   tab.click("Old oak")
-  expect level(tab) == "Old oak"
-    and (tab.stored(:local, "unscrew-the-unicorn/game") is not none) == is_another_kept
+  expect level(tab) == "Old oak" and keeps_one(tab, games_key) == is_another_kept
 }
 
 test "a reload asks first if the waiting oak isn't kept, in a practice and after it" {
@@ -180,11 +182,11 @@ test "a button starts a skill afresh, drops only the practice that it leaves, an
   give(tab, dealt(:taper)[0], '+')
   tab.visit(sapling_41)
   practise(tab, :taper)
-  expect progress(tab) == fresh and tab.stored(:local, "unscrew-the-unicorn/practice") is not none
+  expect progress(tab) == fresh and keeps_one(tab, practices_key)
 
   give(tab, dealt(:taper)[0], '-')
   practise(tab, :taper)
-  expect progress(tab) == fresh and tab.stored(:local, "unscrew-the-unicorn/practice") is none
+  expect progress(tab) == fresh and not keeps_one(tab, practices_key)
   practise(tab, :twist)
   tab.click("Leave practice")
   tab.back()

@@ -4,6 +4,7 @@ import random
 import ./horn { Turn }
 import ./marking { Answer }
 import ./puzzle { Level, Puzzle, has_mirror_images }
+import ./shelf { Played }
 import ./trial { Trial }
 
 pub const hole_count = 6
@@ -146,4 +147,11 @@ pub proof fn comes_back_unchanged(game: Game) {
   require not game.answers.is_empty()
 
   claim Game.resume(game.progress()) is some(resumed) and identical(resumed, game)
+}
+
+pub Game is Played {
+  Progress = Progress
+  fn progress(self) -> Progress { @progress() }
+  fn resume(progress: Progress) -> Game? { Game.resume(progress) }
+  fn continues(self, earlier: Game) -> Bool { @continues(earlier) }
 }

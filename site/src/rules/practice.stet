@@ -6,6 +6,7 @@ import ./game { Choice }
 import ./horn { Horn, Turn }
 import ./marking { Answer }
 import ./puzzle { Level, Puzzle }
+import ./shelf { Played }
 import ./skill { Skill, are_all_different, isolates }
 import ./trial { Trial }
 
@@ -197,4 +198,11 @@ pub proof fn comes_back_unchanged(practice: Practice) {
   require not practice.answers.is_empty()
 
   claim Practice.resume(practice.progress()) is some(resumed) and identical(resumed, practice)
+}
+
+pub Practice is Played {
+  Progress = Progress
+  fn progress(self) -> Progress { @progress() }
+  fn resume(progress: Progress) -> Practice? { Practice.resume(progress) }
+  fn continues(self, earlier: Practice) -> Bool { @continues(earlier) }
 }

@@ -34,14 +34,14 @@ pub fn Session.advance(edit self) {
   if edit @practice is some(practised) { practised.advance() } else { @game.advance() }
 }
 
-// Takes up each kept thing that's a later point of its own, and returns whether what's being played
+// Takes up each that's a later point of its own, and returns whether what's being played
 // has moved on. A waiting oak follows too, so that none of its holes is answered twice.
-pub fn Session.catch_up(edit self, kept_game: Game?, kept_practice: Practice?) -> Bool {
+pub fn Session.catch_up(edit self, latest_game: Game, latest_practice: Practice?) -> Bool {
   claim @game.continues(old @game) and (@practice is none) == (old @practice is none)
 
   before = copy self
-  if kept_game is some(kept) and kept.continues(@game) { @game = kept }
+  if latest_game.continues(@game) { @game = latest_game }
   played = before.practice else return @game != before.game
-  if kept_practice is some(kept) and kept.continues(played) { @practice = kept }
+  if latest_practice is some(latest) and latest.continues(played) { @practice = latest }
   @practice != before.practice
 }

@@ -62,6 +62,25 @@ def a_turned_horn(browser):
     assert tab.run("document.querySelector('.horn[aria-pressed=true]').ariaLabel") == "Horn B"
 
 
-for check in [a_hole_and_its_verdict, a_turned_horn]:
+def every_canvas_of_every_screen(browser):
+    """With less motion nothing is drawn again by chance, so every canvas has to be seen to."""
+    tab = browser.open_tab(SAPLING)
+    for answers, buttons in [
+        ("", ["How to play"]),
+        ("", ["Back to the oak", "End for end"]),
+        ("D↺", []),
+        ("", ["Horn A"]),
+        ("", ["Next hole"]),
+        ("C↺ C↺ A↺ D↻ A↺", ["Unscrew Humphrey"]),
+        ("", ["Replay"]),
+        ("", ["Practise this"]),
+        ("A↺", []),
+    ]:
+        tab.answer(answers)
+        tab.click(*buttons)
+        expect_same_after_reset(tab)
+
+
+for check in [a_hole_and_its_verdict, a_turned_horn, every_canvas_of_every_screen]:
     with open_browser(*GPU) as browser:
         check(browser)

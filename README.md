@@ -7,6 +7,7 @@ tries to screw in, and turns red where it binds. The sixth hole is Humphrey's.
     stet run --watch    # serves it at http://127.0.0.1:8080
     stet prove          # proves the claims
     stet test           # runs the tests, which need Chromium
+    stet test --scripts # also runs the scripts in test/, which need Python 3.10 or later
     stet release        # writes the site to site/dist
 
 It's written in Stet, whose pages are experimental. It has only been tried in Chromium.
@@ -37,6 +38,7 @@ S skips a trial. After the verdict, any horn can be tried in the hole. "How to p
   there is carried over at the first visit, or the first with room for it, and is never changed.
 - A level's button asks first if this game has answers, and agreeing drops it. Any button that starts
   a game changes the address to name just its level, with no step for Back.
+- If the browser resets its graphics, every picture is drawn again as soon as it can be.
 - In a small window, the cutaway is scrolled into sight for each trial. On an upright tablet, the
   meadow sits beside the turns until Humphrey's escape, so that nothing has to be scrolled to.
 
@@ -246,6 +248,8 @@ The four buttons that turn a horn:
   have, after quick presses, end for end, a verdict, the next hole, a reload and a return to the oak.
   The practice still fits 20 windows that held it before, with a mouse or a touch screen.
 - The two totals are level at nine widths from 320 to 1366, in the results and in a summary.
+- **Every canvas comes back as it was,** in silence, when test/graphics_reset.py restarts Chromium's
+  graphics process. How soon was only timed by hand, at under 1.5 seconds on a simulated GPU.
 - Which sound is played when, with motion, with less motion and after a skip.
 - The page: picking, the trial, the results, the saved scores, the keys, and the fit on a laptop and
   a phone. After every event in these tests, claims in play.stet check that the stage agrees with the

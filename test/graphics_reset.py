@@ -14,26 +14,35 @@ GPU = [
 
 
 def pictures(selector):
-    """A script that sums up each canvas. It reads a copy, since one that's read leaves the GPU."""
+    """A script that reads a copy of each canvas, since a canvas that's read leaves the GPU."""
     return f"""[...document.querySelectorAll({selector!r})].map(canvas => {{
         const {{ width, height }} = canvas
         const pen = new OffscreenCanvas(width, height).getContext('2d', {{ willReadFrequently: true }})
+        pen.fillRect(0, 0, width, height)
         pen.drawImage(canvas, 0, 0)
-        const pixels = new Int32Array(pen.getImageData(0, 0, width, height).data.buffer)
-        return pixels.reduce((sum, pixel) => (Math.imul(sum, 31) + pixel) | 0, 0)
+        return pen.getImageData(0, 0, width, height).data
     }})"""
 
 
 def expect_same_after_reset(tab, selector="canvas"):
     tab.run("new Promise(done => requestAnimationFrame(() => requestAnimationFrame(done)))")
-    before, words = tab.run(pictures(selector)), tab.run("document.body.innerText")
-    assert before and 0 not in before, before
+    words = tab.run("document.body.innerText")
+    is_painted = tab.run(f"""window.before = {pictures(selector)}
+        before.map(pixels => pixels.some((level, i) => i % 4 == 0 && level > 0))""")
+    assert is_painted and all(is_painted), is_painted
 
     tab.run("""window.restored = new Set()
         addEventListener('contextrestored', event => restored.add(event.target), true)""")
     tab.browser.call("Browser.crashGpuProcess")
     tab.wait_until("[...document.querySelectorAll('canvas')].every(it => restored.has(it))")
-    tab.wait_until(pictures(selector), before)
+
+    # The GPU doesn't smooth an edge in just the same way each time. Many levels are out by one in
+    # 255, and a few dozen by more, where a unicorn without her horn has over 800.
+    tab.wait_until(
+        f"""{pictures(selector)}.map((pixels, canvas) =>
+            pixels.filter((level, i) => Math.abs(level - before[canvas][i]) > 1).length < 100)""",
+        is_painted,
+    )
     assert tab.run("document.body.innerText") == words
 
 
@@ -63,22 +72,17 @@ def a_turned_horn(browser):
 
 
 def every_canvas_of_every_screen(browser):
-    """With less motion nothing is drawn again by chance, so every canvas has to be seen to."""
-    tab = browser.open_tab(SAPLING)
-    for answers, buttons in [
-        ("", ["How to play"]),
-        ("", ["Back to the oak", "End for end"]),
-        ("D↺", []),
-        ("", ["Horn A"]),
-        ("", ["Next hole"]),
-        ("C↺ C↺ A↺ D↻ A↺", ["Unscrew Humphrey"]),
-        ("", ["Replay"]),
-        ("", ["Practise this"]),
-        ("A↺", []),
+    """Each is in a new page, so that no earlier reset has spoiled what it's compared with."""
+    for address, answers, buttons in [
+        ("/?oak=41&level=old", "D↻", ["Horn A", "How to play"]),
+        (SAPLING, "D↺ C↺ C↺ A↺ D↻ A↺", ["Unscrew Humphrey", "Replay"]),
+        ("/?practice=twist", "A↺", []),
     ]:
+        tab = browser.open_tab(address)
         tab.answer(answers)
         tab.click(*buttons)
         expect_same_after_reset(tab)
+        tab.call("Page.close")
 
 
 for check in [a_hole_and_its_verdict, a_turned_horn, every_canvas_of_every_screen]:

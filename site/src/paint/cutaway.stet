@@ -5,6 +5,7 @@ import ../render/models
 import ../rules/horn { Horn }
 import ../rules/pose { Pose }
 import ../rules/surface { length }
+import ./easel { Easel }
 import ./pen { Pen, Stamp, blend, jitter, label, line, oval, shape, through }
 
 pub const width = 1440
@@ -15,9 +16,8 @@ const half_height = F64(height) / scale / 2.0
 pub const middle = F64(width) / scale / 2.0 - mouth
 const far_edge = F64(width) / scale - mouth
 
-pub fn pen_for(canvas: HTMLCanvasElement) -> Pen? {
-  pen = try canvas.get_context("2d")
-  pen.reset()
+pub fn pen_for(easel: Easel) -> Pen? {
+  pen = try easel.fresh_pen()
   pen.scale(scale, scale)
   pen.translate(mouth, half_height)
   pen

@@ -1,5 +1,6 @@
 // A practice's picture: Humphrey beside an elm, and a squirrel who climbs a rung for each pass.
 import browser
+import ./easel { Easel }
 import ./landscape
 import ./pen { Pen, blend, jitter, label, line, oval, shape, star }
 import ./unicorn { Posture }
@@ -9,10 +10,9 @@ const ladder_x = 590.0
 const top_rung = 7
 
 // The picture is the meadow's width, with less sky.
-pub fn pen_for(canvas: HTMLCanvasElement) -> Pen? {
-  pen = try canvas.get_context("2d")
-  pen.reset()
-  scale = F64(canvas.width) / landscape.width
+pub fn pen_for(easel: Easel) -> Pen? {
+  pen = try easel.fresh_pen()
+  scale = F64(easel.width()) / landscape.width
   pen.scale(scale, scale)
   pen
 }

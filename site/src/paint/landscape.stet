@@ -1,5 +1,6 @@
 // The parts of the meadow that never move: the dusk, the hills and the oak.
 import browser
+import ./easel { Easel }
 import ./pen { Pen, blend, jitter, line, oval, shape, star }
 
 pub const width = 720.0
@@ -8,10 +9,9 @@ pub const height = 340.0
 // The left side of the trunk, at the height where a unicorn runs into it.
 pub const trunk_edge = 520.0
 
-pub fn pen_for(canvas: HTMLCanvasElement) -> Pen? {
-  pen = try canvas.get_context("2d")
-  pen.reset()
-  pen.scale(F64(canvas.width) / width, F64(canvas.height) / height)
+pub fn pen_for(easel: Easel) -> Pen? {
+  pen = try easel.fresh_pen()
+  pen.scale(F64(easel.width()) / width, F64(easel.height()) / height)
   pen
 }
 

@@ -4,6 +4,7 @@ import widgets/dialog
 import widgets/shortcuts
 import ../keys
 import ../paint/cutaway
+import ../paint/easel { Easel }
 import ../paint/horn_tile { pearls }
 import ../play
 import ../rules/horn { Hand, Horn, way_out }
@@ -60,7 +61,7 @@ view FarWall() {
           class="hole"
           width={cutaway.width}
           height={cutaway.height}
-          on.mount={draw_hole(element)}
+          on.mount={await easel.watch(element, draw_hole)}
         ></canvas>
         <figcaption>"a right-handed hole"</figcaption>
       </figure>
@@ -99,7 +100,7 @@ view Counting() {
   </section>
 }
 
-fn draw_hole(canvas: HTMLCanvasElement) {
+fn draw_hole(canvas: Easel) {
   pen = cutaway.pen_for(canvas) else return
 
   // This brings the hole to the middle, where the styles crop the picture to a square.

@@ -2,6 +2,7 @@
 import browser
 import ../paint/attempt
 import ../paint/cutaway
+import ../paint/easel { Easel }
 import ../paint/horn_tile
 import ../play
 import ../rules/trial
@@ -9,8 +10,8 @@ import ../trying
 import ../words
 
 pub view Cutaway() {
-  var oak: HTMLCanvasElement? = none
-  var overlay: HTMLCanvasElement? = none
+  var oak: Easel? = none
+  var overlay: Easel? = none
   live hole = trying.shown?.trial.hole else play.puzzle.hole
   live level = play.session.level()
 
@@ -52,13 +53,13 @@ pub view Cutaway() {
       height={cutaway.height}
       role="img"
       aria-label="A cutaway of the hole"
-      on.mount={@oak = element}
+      on.mount={await easel.watch(element, empty => @oak = empty)}
     ></canvas>
     <canvas
       class="overlay"
       width={cutaway.width}
       height={cutaway.height}
-      on.mount={@overlay = element}
+      on.mount={await easel.watch(element, empty => @overlay = empty)}
     ></canvas>
     <figcaption>
       match trying.shown {

@@ -1,6 +1,7 @@
 // The group of horns to choose from.
 import browser
 import ../frames
+import ../paint/easel { Easel }
 import ../paint/horn_tile
 import ../play
 import ../render/color { Color }
@@ -59,7 +60,7 @@ view Moves() {
 
 // A horn that's rolling turns slowly about its axis, always the same way, to show all its sides.
 pub view Tile(horn: Horn, pose: Pose, pearl: Color, is_rolling: Bool = false) {
-  var canvas: HTMLCanvasElement? = none
+  var canvas: Easel? = none
   var spin = 0.0
 
   task roll {
@@ -79,5 +80,9 @@ pub view Tile(horn: Horn, pose: Pose, pearl: Color, is_rolling: Bool = false) {
     if @canvas is some(canvas) { horn_tile.draw(canvas, horn, pose, @spin, pearl) }
   }
 
-  <canvas width={horn_tile.size} height={horn_tile.size} on.mount={@canvas = element}></canvas>
+  <canvas
+    width={horn_tile.size}
+    height={horn_tile.size}
+    on.mount={await easel.watch(element, empty => @canvas = empty)}
+  ></canvas>
 }

@@ -2,6 +2,7 @@
 import browser
 import ../coaching
 import ../frames
+import ../paint/easel { Easel }
 import ../paint/elm
 import ../paint/escape
 import ../paint/landscape
@@ -25,7 +26,7 @@ task keep_time {
 }
 
 pub view Meadow() {
-  var canvas: HTMLCanvasElement? = none
+  var canvas: Easel? = none
   var horns = List<Stamp>()
   live holes = play.game.puzzles.map(puzzle => puzzle.hole)
   live marks = play.marked.map(answer => answer.is_perfect())
@@ -37,14 +38,21 @@ pub view Meadow() {
     Window.scroll_into_view("meadow")
   }
 
+  // A stamp is a canvas too, and is wiped along with the others.
   task cast_horns {
-    restart on @holes
+    restart on @holes, @canvas
 
     @horns = @holes.map(hole => meadow.horn_stamp(hole))
   }
 
   task paint {
-    restart on @canvas, @seconds, @marks, play.game.round, play.is_escaping, play.escape_seconds
+    restart on @canvas,
+      @horns,
+      @seconds,
+      @marks,
+      play.game.round,
+      play.is_escaping,
+      play.escape_seconds
 
     pen = landscape.pen_for(@canvas else return) else return
     if play.is_escaping { escape.draw_rainbow(pen, play.escape_seconds) }
@@ -63,9 +71,14 @@ pub view Meadow() {
       height="680"
       role="img"
       aria-label="An oak at dusk, with five holes in its trunk, and a herd of unicorns"
-      on.mount={if landscape.pen_for(element) is some(pen) { landscape.draw(pen) }}
+      on.mount={await easel.watch(element, draw_landscape)}
     ></canvas>
-    <canvas class="actors" width="1440" height="680" on.mount={@canvas = element}></canvas>
+    <canvas
+      class="actors"
+      width="1440"
+      height="680"
+      on.mount={await easel.watch(element, empty => @canvas = empty)}
+    ></canvas>
     <p class="progress">
       "Hole {play.game.round + 1} of {hole_count} · {marking.score(play.marked)} perfect"
     </p>
@@ -77,8 +90,10 @@ pub view Meadow() {
   </div>
 }
 
+fn draw_landscape(canvas: Easel) { landscape.draw(landscape.pen_for(canvas) else return) }
+
 pub view Elm(practice: Practice) {
-  var canvas: HTMLCanvasElement? = none
+  var canvas: Easel? = none
   live climb = climb_of(practice.skill, play.marked)
   live remark = coaching.remark(practice, play.marked)
 
@@ -96,9 +111,14 @@ pub view Elm(practice: Practice) {
         height="560"
         role="img"
         aria-label="Humphrey beside an elm, where a squirrel has climbed {@climb.height()} of 7 rungs"
-        on.mount={if elm.pen_for(element) is some(pen) { elm.draw_scenery(pen) }}
+        on.mount={await easel.watch(element, draw_elm)}
       ></canvas>
-      <canvas class="actors" width="1440" height="560" on.mount={@canvas = element}></canvas>
+      <canvas
+        class="actors"
+        width="1440"
+        height="560"
+        on.mount={await easel.watch(element, empty => @canvas = empty)}
+      ></canvas>
       <p class="speech">{@remark}</p>
     </div>
     <footer>
@@ -115,3 +135,5 @@ pub view Elm(practice: Practice) {
     </footer>
   </div>
 }
+
+fn draw_elm(canvas: Easel) { elm.draw_scenery(elm.pen_for(canvas) else return) }

@@ -124,16 +124,34 @@ test "a practice ends after 15 different groups, mastered or not" {
     == highest.map(step => "The highest that you played was step {step}.")
 }
 
-test "a best is kept at the last verdict, even one that a reload brings, and not in its trial" {
-  set_time_limit(120s)
-  tab = open_still("/?practice=ridges")
+// Gives six passes in Ridge count, and is left in the trial of the seventh answer.
+fn begin_last_trial(tab: BrowserTab, mark: u8) {
   holes = dealt(:ridges)
   _ = give_all(tab, holes, "++++++")
   tab.click("Next hole")
   tab.set_frame_rate(4)
   tab.set_reduced_motion(false)
-  give(tab, holes[6], '+')
-  expect tab.is_visible("Skip") and offered(tab) == offered_with(none)
-  tab.reload()
+  give(tab, holes[6], mark)
+  expect tab.is_visible("Skip")
+}
+
+test "a best is kept at the last verdict, even one that a reload brings, and not in its trial" {
+  set_time_limit(120s)
+  is_reloaded = each(false, true)
+  tab = open_still("/?practice=ridges")
+  begin_last_trial(tab, '+')
+  expect offered(tab) == offered_with(none)
+  if is_reloaded { tab.reload() } else { wait(8s) }
   expect tab.is_visible("See the summary") and offered(tab) == offered_with(7)
+}
+
+test "leaving in the last trial keeps the best without asking, unless that answer was a miss" {
+  set_time_limit(120s)
+  (mark, best) = each(('+', some(7)), ('-', none))
+  tab = open_still("/?practice=ridges")
+  begin_last_trial(tab, u8(mark))
+  tab.click("Leave practice")
+  expect tab.count(css("dialog")) == 0 and offered(tab) == offered_with(best)
+  tab.reload()
+  expect tab.browser_messages() == [] and offered(tab) == offered_with(best)
 }

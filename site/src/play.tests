@@ -1,7 +1,7 @@
 // A practice, as it's played on the page.
 import test_tabs { BrowserTab, css, wait }
-import ./playing { open_at, progress }
-import ./practising { CountingDice, complete, dealt, give, give_all, open_still }
+import ./playing { open_at, progress, sapling_41 }
+import ./practising { CountingDice, complete, dealt, give, give_all, guess, open_still }
 
 with test_tabs, Dice = CountingDice {}
 
@@ -154,4 +154,28 @@ test "leaving in the last trial keeps the best without asking, unless that answe
   expect tab.count(css("dialog")) == 0 and offered(tab) == offered_with(best)
   tab.reload()
   expect tab.browser_messages() == [] and offered(tab) == offered_with(best)
+}
+
+test "whichever button leaves in the last trial, the best is kept, and only a waiting oak asks" {
+  set_time_limit(240s)
+  (oak_answers, buttons) = each(
+    ("", ["Old oak"].list()),
+    ("", ["Practice", "Spacing"].list()),
+    ("", ["Practice", "Ridge count"].list()),
+    ("D↺", ["Leave practice"].list()),
+    ("D↺", ["Sapling", "Start a new oak"].list()),
+  )
+
+  tab = open_still(sapling_41)
+  if not oak_answers.is_empty() { guess(tab, oak_answers) }
+  practising.practise(tab, :ridges)
+  begin_last_trial(tab, '+')
+  for button in buttons {
+    expect not tab.is_visible("See the summary")
+    tab.click(button)
+  }
+
+  expect progress(tab).starts_with("Hole 1 of") and offered(tab) == offered_with(7)
+  tab.reload()
+  expect tab.browser_messages() == [] and offered(tab) == offered_with(7)
 }

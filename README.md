@@ -124,7 +124,9 @@ About a practice:
 - A squirrel climbs a rung of the elm for each pass running. Humphrey wears a cosy on his horn, since
   its ridges may be the answer to a waiting oak's last hole.
 - The last hole has its verdict like any other, and a button then opens the summary. A best is kept
-  from that verdict on, as a star is. The summary leaves the step and the run out of the progress.
+  from that verdict on, as a star is, or sooner if a button leaves the practice in its last trial. That
+  doesn't ask. An oak's last trial is different: a level's button asks, and agreeing earns no star.
+  The summary leaves the step and the run out of the progress.
 - A button drops only the practice that it leaves. One that's kept from another visit or tab stays
   until the new one's first answer, as a kept game does. Until then, its address still brings it back.
 - An oak that's left in a trial, or in Humphrey's escape, comes back at that hole's verdict, as after
@@ -191,6 +193,8 @@ A practice:
   always gains ground and a miss never does. Mastery takes at least seven passes, and no hole comes
   after mastery or the fifteenth. The summary's highest step is one that was played. That a hole has
   its step's lean and dots is only tested.
+- **Dropping a mastered practice asks for its best to be recorded.** That each button which leaves
+  does drop it, and that the best is then saved and shown, is only tested.
 - **An answer, or going on to the next hole, doesn't change the waiting oak.** That starting and
   leaving a practice don't, and that no star changes, is only tested.
 

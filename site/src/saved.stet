@@ -160,6 +160,7 @@ pub fn drop_practice(played: Practice) {
   // However a practice is left, a mastery that it earned is recorded.
   claim if played.mastered_in() is some(holes) { record_mastery(played.skill, holes) called }
 
+  if played.mastered_in() is some(holes) { record_mastery(played.skill, holes) }
   var changed = read_practices()
   if shelf.drop(edit changed, played, @practice_place)
       and not write(practices_key, json.encode(changed)) {

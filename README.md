@@ -16,6 +16,8 @@ It's written in Stet, whose pages are experimental. It has only been tried in Ch
 
 Click a horn, and then a turn. Or press A to F, and then ← or →. T turns the horns end for end, and
 S skips a trial. After the verdict, any horn can be tried in the hole. "How to play" has pictures.
+The letter keys need a Latin keyboard layout. A verdict, the results and a summary take the focus as
+they appear, unless the Practice menu is open.
 
 - **The cutaway shows the hole's far wall,** so its grooves lean the opposite way from the stripes on
   the matching horn.
@@ -254,6 +256,7 @@ The four buttons that turn a horn:
 - The two totals are level at nine widths from 320 to 1366, in the results and in a summary.
 - **Every canvas comes back as it was,** in silence, when test/graphics_reset.py restarts Chromium's
   graphics process. How soon was only timed by hand, at under 1.5 seconds on a simulated GPU.
+- Where the focus is after each kind of verdict and the results, with the menu open and closed.
 - Which sound is played when, with motion, with less motion and after a skip.
 - The page: picking, the trial, the results, the saved scores, the keys, and the fit on a laptop and
   a phone. After every event in these tests, claims in play.stet check that the stage agrees with the

@@ -8,6 +8,7 @@ import ../rules/practice { is_pass }
 import ../tray
 import ../words
 import ./horns
+import ./toolbar
 
 pub view Questions() {
   <header>
@@ -84,7 +85,7 @@ view Verdict(answer: Answer) {
       <button
         class="primary"
         disabled={play.stage != :judged}
-        on.mount={element.focus(prevent_scroll: true)}
+        on.mount={if not toolbar.is_menu_open() { element.focus(prevent_scroll: true) }}
         on.click={play.go_on()}
       >
         if not play.session.is_complete() {

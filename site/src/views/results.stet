@@ -10,14 +10,13 @@ import ../rules/practice { Practice }
 import ../rules/puzzle { Level }
 import ../rules/skill { remedy }
 import ../words
+import ./toolbar
 
 pub view Results() {
   live answers = play.game.answers
   live harder = Level.all.get(Int(play.game.level) + 1)
 
-  <h2 tabindex="-1" autofocus>
-    "Humphrey is free! {marking.score(@answers)} of {hole_count} were perfect."
-  </h2>
+  <Heading>"Humphrey is free! {marking.score(@answers)} of {hole_count} were perfect."</Heading>
   <div class="families">
     for family in Family.all { <Totals family={family} answers={@answers}/> }
   </div>
@@ -42,13 +41,13 @@ pub view Results() {
 }
 
 pub view Summary(practice: Practice) {
-  <h2 tabindex="-1" autofocus>
+  <Heading>
     if practice.mastered_in() is some(holes) {
       "Mastered in {holes} holes"
     } else {
       "Not mastered yet"
     }
-  </h2>
+  </Heading>
   if practice.mastered_in() is none {
     <p class="highest">"The highest that you played was step {practice.highest_step()}."</p>
   }
@@ -58,6 +57,13 @@ pub view Summary(practice: Practice) {
   <footer>
     <button class="primary" on.click={play.practise(practice.skill)}>"Practise again"</button>
   </footer>
+}
+
+view Heading(children: view()) {
+  // This is settled as it appears, or it would take the focus once the menu closed.
+  var takes_focus = not toolbar.is_menu_open()
+
+  <h2 tabindex="-1" autofocus={@takes_focus}>children()</h2>
 }
 
 action copy_link() {

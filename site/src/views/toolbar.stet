@@ -38,6 +38,9 @@ pub view Toolbar() {
   if @is_guide_open { <guide.Guide on.close={@is_guide_open = false}/> }
 }
 
+// While it is, the keyboard is in use there, so nothing that appears may take the focus.
+pub fn is_menu_open() -> Bool { not Window.find(".practice [aria-expanded=true]", "").is_empty() }
+
 view PracticeMenu() {
   <div class="practice">
     <menus.Menu popup_label="Skills">

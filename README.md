@@ -113,6 +113,8 @@ buttons nor their keys.
 - Before a game's first answer, a level's button doesn't ask, and leaves any kept game alone.
 - Two tabs of the same game follow each other. Of two different games, the one that was answered last
   is kept, so the other asks before a reload.
+- With a star, a best or the sound switch, Stet's own storage code notes which build saved it. That
+  one name is `stet:newest build` and then the address of this page's script, so it's no other page's.
 - If the browser didn't hold the page, Back loads it afresh, and so does what a reload would.
 - A verdict that's brought back shows the end of its trial, in silence.
 - Every level has the same size of cutaway, so on a laptop an ancient oak's horns are smaller.
@@ -183,9 +185,12 @@ An oak or a practice:
   holds across reloads and tabs is only tested.
 - **What's saved is enough to bring it back exactly,** with the same holes and answers, at the same
   hole. A saved oak is refused just when it has no answers, or no game could have made it.
-- **Catching up undoes no answer, and misses none** that's remembered from since the game was dealt.
-  Dropping a game leaves a newer one kept, unless that has all of its answers. That every save is
-  remembered, and that a page knows when its game was dealt, is only tested.
+- **Catching up undoes no answer, and misses no later point of the game that's remembered.**
+  Dropping a game leaves a newer one kept, unless that has all of its answers. These are only tested:
+  that games are remembered, which of them count as newer, that a fresh link takes up no older one,
+  and that going on to the next hole spares a newer one.
+- **It's saved and removed only under one of this game's own names.** That the stars, the bests and the
+  sound switch are too is only tested. No file but saved.stet may use the browser's storage.
 
 A practice:
 

@@ -34,8 +34,8 @@ pub fn Session.advance(edit self) {
   if edit @practice is some(practised) { practised.advance() } else { @game.advance() }
 }
 
-// Takes up each that's a later point of its own, and returns whether what's being played
-// has moved on. A waiting oak follows too, so that none of its holes is answered twice.
+// Takes up whichever is a later point of its own, and returns whether what's being played has moved
+// on. A waiting oak follows too, so that none of its holes is answered twice.
 pub fn Session.catch_up(edit self, latest_game: Game, latest_practice: Practice?) -> Bool {
   claim @game.continues(old @game) and (@practice is none) == (old @practice is none)
 

@@ -25,7 +25,7 @@ pub fn Shelf.place(self) -> Int { @forgotten + @past.size }
 
 // Where this game has got to, and its place. It goes as it would have in a page that saw each save.
 pub fn caught_up<T: Played>(shelf: Shelf<T.Progress>, played: T, place: Int) -> (T, Int) {
-  // No answer is undone, and none that was saved since this game was dealt is missed.
+  // No answer is undone, and nothing that's remembered from this game's place onward is missed.
   claim result.0.continues(played)
   claim every i, progress in shelf.past {
     if shelf.forgotten + i >= place { not is_ahead(T.resume(progress), result.0) }

@@ -39,7 +39,9 @@ pub view Toolbar() {
 }
 
 // While it is, the keyboard is in use there, so nothing that appears may take the focus.
-pub fn is_menu_open() -> Bool { not Window.find(".practice [aria-expanded=true]", "").is_empty() }
+pub fn is_menu_open() -> Bool {
+  not Window.find(".practice [aria-expanded=true]", "").is_empty()
+}
 
 view PracticeMenu() {
   <div class="practice">

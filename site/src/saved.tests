@@ -166,6 +166,37 @@ test "a kept game that's unreadable or impossible is ignored, and nothing else i
   expect tab.is_visible("Next hole") and level(tab) == "Sapling ★4"
 }
 
+test "a shelf that this version saved still opens, and a link doesn't take up a game that's past" {
+  tab = open_blank_tab()
+  past =
+    `{"level":"sapling","number":41,"round":0,"choices":[{"position":3,"turn":"anticlockwise"}]}`
+  tab.store(:local, games_key, `{"forgotten":3,"past":[` + past + `],"kept":` + old_oak + "\}")
+  tab.visit("/")
+  expect level(tab) == "Old oak" and progress(tab) == "Hole 2 of 6 · 1 perfect"
+  tab.visit(sapling_41)
+  expect progress(tab) == "Hole 1 of 6 · 0 perfect"
+
+  answer(tab, "D", "Anticlockwise")
+  verdict = tab.texts(css(".bench"))
+  tab.visit("/")
+  expect tab.texts(css(".bench")) == verdict and tab.is_visible("A perfect fit, and out it comes!")
+}
+
+test "a shelf that's unreadable counts as empty, and the next answer replaces it" {
+  tab = open_blank_tab()
+  tab.store(:local, games_key, `{"past":7}`)
+  tab.store(:local, "unscrew-the-unicorn/bests", `{"by_level":{"sapling":4}}`)
+  tab.visit("/")
+  expect level(tab) == "Sapling ★4" and progress(tab) == "Hole 1 of 6 · 0 perfect"
+
+  tab.visit(sapling_41)
+  answer(tab, "D", "Anticlockwise")
+  verdict = tab.texts(css(".bench"))
+  tab.visit("/")
+  expect tab.texts(css(".bench")) == verdict and tab.is_visible("A perfect fit, and out it comes!")
+  expect level(tab) == "Sapling ★4"
+}
+
 test "a reload asks first only while the browser is refusing to keep the game" {
   set_time_limit(120s)
   has_room_again = each(false, true)

@@ -137,6 +137,21 @@ test "a level's button asks about the waiting oak, and agreeing drops it and the
   expect progress(tab) == fresh
 }
 
+test "a practice keeps its picked horn through the guide, and a question about the waiting oak" {
+  set_time_limit(120s)
+  tab = open_still(sapling_41)
+  guess(tab, "D↺")
+  practise(tab, :spacing)
+  expect tab.texts(css(".speech"))
+    == ["Only the gaps between the ridges differ. Are the hole's close, medium or wide?"]
+  for button in ["Horn B", "How to play", "Back to the elm", "Old oak"] { tab.click(button) }
+  expect tab.is_visible("The answers in the oak that's waiting will be lost.")
+
+  tab.click("Keep playing")
+  expect tab.count(css("dialog")) == 0 and progress(tab) == fresh
+  expect tab.texts(css(".horn[aria-pressed=true]")) == ["B"]
+}
+
 test "a level's button doesn't ask about a practice, or drop a kept game that isn't the one waiting" {
   set_time_limit(120s)
   is_another_kept = each(false, true)

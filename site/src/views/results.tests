@@ -2,7 +2,7 @@ import test_tabs { BrowserTab, css, open_tab, wait }
 import ../dice { Dice }
 import ../looking { hole_on_screen }
 import ../playing {
-  answer, answer_all, finish, open_at, open_oak, perfect_answers, sapling_41, written,
+  answer, answer_all, finish, level, open_at, open_oak, perfect_answers, sapling_41, written,
 }
 import ../practising { CountingDice, complete, open_still }
 import ../rules/game { Game }
@@ -120,6 +120,21 @@ test "a finished oak can be shared, and the next one starts from nothing" {
   expect tab.texts(css(".progress")) == ["Hole 1 of 6 · 0 perfect"]
   expect tab.texts(css(".segmented [aria-pressed=true]")) == ["Old oak"]
   expect tab.is_visible("Which horn made Clover's hole?")
+}
+
+test "the results' main button is the next level's, and after an ancient oak it's Play again" {
+  set_time_limit(120s)
+  (name, answers, score, starred, next) = each(
+    ("old", "D↻ D↺ C↺ D↺ D↻ D↺", 6, "Old oak ★6", [Text("Next: Ancient oak")].list()),
+    ("ancient", "A↺ A↺ A↺ A↺ A↺ A↺", 0, "Ancient oak ★0", List<Text>()),
+  )
+
+  tab = open_at("/?oak=41&level={name}")
+  finish(tab, written(answers))
+  expect tab.texts(css("h2")) == ["Humphrey is free! {score} of 6 were perfect."]
+  expect level(tab) == starred
+  expect tab.texts(css(".bench footer button")) == ["Share this oak", "Play again"] + next
+  expect tab.texts(css(".bench .primary")) == [next.first() else "Play again"]
 }
 
 // Guesses its way through an oak, and returns the hole that each verdict names.

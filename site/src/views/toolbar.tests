@@ -1,7 +1,8 @@
 import test_tabs { BrowserTab, css, wait }
 import ../play { Stage }
 import ../playing {
-  answer, answer_all, finish, open_at, open_oak, perfect_answers, sapling_41, written,
+  answer, answer_all, finish, level, open_at, open_oak, perfect_answers, progress, sapling_41,
+  written,
 }
 
 with test_tabs
@@ -75,6 +76,24 @@ test "changing level asks first while Humphrey is being unscrewed" {
   tab.click("Unscrew Humphrey anticlockwise")
   tab.click("Old oak")
   expect tab.is_visible("Leave this oak?")
+}
+
+test "leaving in an oak's last trial asks first, and only playing on earns the star" {
+  set_time_limit(120s)
+  is_left = each(true, false)
+  tab = open_at(sapling_41)
+  answer_all(tab, written("D↺ C↺ C↺ A↺ D↻"))
+  for button in ["Next hole", "Horn B", "Clockwise", "Old oak"] { tab.click(button) }
+  expect tab.is_visible("Leave this oak?") and tab.is_visible("Your answers so far will be lost.")
+
+  tab.click(if is_left { "Start a new oak" } else { "Keep playing" })
+  wait(8s)
+  expect tab.is_visible("A perfect fit, and out it comes!") == not is_left
+  expect tab.texts(css(".segmented button"))[0] == if is_left { "Sapling" } else { "Sapling ★6" }
+  if is_left {
+    tab.visit(sapling_41)
+    expect progress(tab) == "Hole 1 of 6 · 0 perfect" and level(tab) == "Sapling"
+  }
 }
 
 // Plays until the game is at this stage of its last hole.

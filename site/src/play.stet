@@ -52,7 +52,7 @@ pub live has_results = @practice is none and @stage == :finished
 // The oak that's being played or would be returned to, if it has answers whose results haven't been
 // shown yet.
 pub live oak_under_way: Game? = if @practice is not none and @oak_address is none {
-  saved.game
+  saved.kept_game
 } else if @game.answers.is_empty() or @has_results {
   none
 } else {
@@ -84,7 +84,7 @@ fn first_game() -> Game {
 // An address that names no other oak or level than the kept game's gives that game's oak, for
 // `catch_up` to go on with.
 fn game_named(level: Level?, number: OakNumber?) -> Game {
-  if saved.game is some(kept)
+  if saved.kept_game is some(kept)
       and (level else kept.level) == kept.level
       and (number else kept.number) == kept.number {
     return Game(kept.level, kept.number)
@@ -99,7 +99,7 @@ fn any_oak() -> OakNumber { 1 + Random.below(999_999) }
 // is of that skill, it gives that practice's holes, for `catch_up` to go on with.
 fn first_practice() -> Practice? {
   skill = try Skill.from_name(try router.query("practice"))
-  if saved.practised is some(kept) and kept.skill == skill { return Practice(skill, kept.seed) }
+  if saved.kept_practice is some(kept) and kept.skill == skill { return Practice(skill, kept.seed) }
   Practice(skill, Dice.roll())
 }
 
@@ -108,7 +108,7 @@ pub fn practise(skill: Skill) {
   if @practice is none { @oak_address = router.url }
   drop_practice()
   @session.practice = Practice(skill, Dice.roll())
-  saved.begin_practice()
+  saved.update(@session, :dealt)
   router.replace("?practice={skill.name}")
   start_choosing()
 }
@@ -116,21 +116,21 @@ pub fn practise(skill: Skill) {
 pub fn leave_practice() {
   drop_practice()
   @session = Session { game: if @oak_address is none { game_named(none, none) } else { @game } }
-  if @oak_address is none { saved.begin() }
+  if @oak_address is none { saved.update(@session, :dealt) }
   (plain_address, _) = router.url.cut('?')
   router.replace(Href.on_this_site(@oak_address else plain_address) else "./")
   if not catch_up() { take_up_hole() }
 }
 
 fn drop_practice() {
-  if @practice is some(played) { saved.drop_practice(played) }
+  if @practice is some(played) { saved.update_practice(played, :ended) }
 }
 
 pub fn start(level: Level) {
   drop_practice()
-  if @oak_under_way is some(oak) { saved.drop(oak) }
+  if @oak_under_way is some(oak) { saved.update_oak(oak, :ended) }
   @session = Session { game: Game(level, any_oak()) }
-  saved.begin()
+  saved.update(@session, :dealt)
 
   // If the address still named another oak, a reload would open that one.
   router.replace("?level={level.name}")
@@ -138,7 +138,7 @@ pub fn start(level: Level) {
 }
 
 task follow_what_is_kept {
-  restart on saved.games, saved.practices
+  restart on saved.shelves
 
   _ = catch_up()
 }
@@ -146,10 +146,7 @@ task follow_what_is_kept {
 // Takes up any later point of what's being played, and returns whether there was one. There is
 // after a reload, and when another page has played on, even if it has since finished or moved on.
 fn catch_up() -> Bool {
-  saved.read_again()
-  latest_game = saved.caught_up(@game)
-  latest_practice = @practice.map(played => saved.caught_up_practice(played))
-  if not @session.catch_up(latest_game, latest_practice) { return false }
+  if not saved.catch_up(edit @session) { return false }
   take_up_hole()
   true
 }
@@ -166,11 +163,11 @@ fn take_up_hole() {
 task drop_finished {
   run while @stage == :finished
 
-  if @has_results { saved.drop(@game) } else { drop_practice() }
+  saved.update(@session, :ended)
 }
 
 task guard_answers {
-  run while @oak_under_way is not none and @oak_under_way != saved.game
+  run while @oak_under_way is not none and @oak_under_way != saved.kept_game
 
   await router.ask_before_leaving("Leave this oak? Your answers so far will be lost.")
 }
@@ -179,7 +176,7 @@ task guard_practice {
   run while @practice is some(played)
     and not played.answers.is_empty()
     and @stage != :finished
-    and saved.practised != played
+    and saved.kept_practice != played
 
   await router.ask_before_leaving("Leave this practice? Your answers so far will be lost.")
 }
@@ -212,22 +209,9 @@ pub fn consider(turn: Turn?) { @considered = turn }
 pub fn answer(turn: Turn) {
   position = @picked else return
   if catch_up() or not @session.answer(position, turn) { return }
-  keep()
+  saved.update(@session, :answered)
   @stage = :trying
   trying.start(@session.trial(), position)
-}
-
-fn keep() {
-  if @practice is some(played) { saved.keep_practice(played) } else { saved.keep(@game) }
-}
-
-// Only an answer may replace what another tab has begun.
-fn keeps_another() -> Bool {
-  if @practice is some(played) {
-    saved.keeps_another_practice(played)
-  } else {
-    saved.keeps_another(@game)
-  }
 }
 
 // Shows the trial of the answer that was given for one of the oak's holes.
@@ -238,13 +222,7 @@ pub fn replay(round: Round) {
 task await_verdict {
   run while @stage == :trying and trying.is_over
 
-  match @practice {
-    some(played) => if played.mastered_in() is some(holes) {
-      saved.record_mastery(played.skill, holes)
-    }
-    none => if @game.is_complete() { saved.record(@game.level, marking.score(@game.answers)) }
-  }
-
+  saved.update(@session, :judged)
   @stage = :judged
 }
 
@@ -254,7 +232,7 @@ pub fn go_on() {
     @stage = if @practice is none { :freeing } else { :finished }
   } else {
     @session.advance()
-    if not keeps_another() { keep() }
+    saved.update(@session, :gone_on)
     start_choosing()
   }
 }

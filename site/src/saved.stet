@@ -1,65 +1,41 @@
-// What the browser remembers between visits.
+// What the browser remembers between visits: the stars, the bests, the sound switch, a shelf of
+// games and a shelf of practices.
 import json { Json }
 import storage
+import ./earlier_saves
 import ./rules/game { Game, Progress, hole_count }
+import ./rules/marking
 import ./rules/practice { Practice, most_holes }
 import ./rules/puzzle { Level }
-import ./rules/shelf { Shelf }
+import ./rules/session { Session }
+import ./rules/shelf { Played, Shelf }
 import ./rules/skill { Skill }
 
 type Score = Int where 0 <= it <= hole_count
 
 // The most perfect answers in one game, by the name of its level.
-data Bests { by_level: Map<Text, Score> = Map() }
+pub data Bests { by_level: Map<Text, Score> = Map() }
 Bests is Json
 
 type Holes = Int where 7 <= it <= most_holes
 
 // The fewest holes to mastery, by the name of its skill.
-data Masteries { by_skill: Map<Text, Holes> = Map() }
+pub data Masteries { by_skill: Map<Text, Holes> = Map() }
 Masteries is Json
 
 // All the pages of a site have the same storage, so each name says whose it is.
-const bests_key = "unscrew-the-unicorn/bests"
-const masteries_key = "unscrew-the-unicorn/masteries"
-const muted_key = "unscrew-the-unicorn/muted"
-const games_key = "unscrew-the-unicorn/games"
-const practices_key = "unscrew-the-unicorn/practices"
-const carried_key = "unscrew-the-unicorn/carried-over"
+pub const bests_key = "unscrew-the-unicorn/bests"
+pub const masteries_key = "unscrew-the-unicorn/masteries"
+pub const muted_key = "unscrew-the-unicorn/muted"
 
-// An earlier version saved under plain names, which may be another page's, and so are only read.
-// What's there stands in for our own saves until the browser has had room to carry it over.
-fn earlier<T: Json + Owned>(name: Str) -> T? {
-  if Storage.get(:local, carried_key) is not none { return none }
-  json.try_decode<T>(try Storage.get(:local, name))
+pub table ShelfName | key: Str {
+  games             | "unscrew-the-unicorn/games"
+  practices         | "unscrew-the-unicorn/practices"
 }
 
-fn earlier_shelf<P: Json + Owned>(name: Str) -> Shelf<P>? { Shelf { kept: try earlier<P>(name) } }
-
-var earlier_bests = earlier<Bests>("bests")
-var earlier_masteries = earlier<Masteries>("masteries")
-var earlier_muted = earlier<Bool>("muted")
-
-task carry_over {
-  _ = carry(bests_key, @earlier_bests)
-    and carry(masteries_key, @earlier_masteries)
-    and carry(muted_key, @earlier_muted)
-    and carry(games_key, earlier_shelf<Progress>("game"))
-    and carry(practices_key, earlier_shelf<practice.Progress>("practice"))
-    and carry(carried_key, some(true))
-}
-
-// Returns false if the browser refused. What's already ours is newer, so it stays.
-fn carry<T: Json>(key: Str, value: T?) -> Bool {
-  proved require key.starts_with("unscrew-the-unicorn/")
-
-  found = value else return true
-  Storage.get(:local, key) is not none or write(key, json.encode(found))
-}
-
-live bests = storage.slot(bests_key, @earlier_bests else Bests {})
-live masteries = storage.slot(masteries_key, @earlier_masteries else Masteries {})
-live muted = storage.slot(muted_key, @earlier_muted else false)
+live bests = storage.slot(bests_key, earlier_saves.bests else Bests {})
+live masteries = storage.slot(masteries_key, earlier_saves.masteries else Masteries {})
+live muted = storage.slot(muted_key, earlier_saves.muted else false)
 
 pub live is_muted = @muted.value
 
@@ -67,112 +43,143 @@ pub fn toggle_sound() { @muted.set(not @is_muted) }
 
 pub fn best(level: Level) -> Int? { @bests.value.by_level.get(level.name) }
 
-pub fn record(level: Level, score: Score) {
+fn record_star(level: Level, score: Score) {
   @bests.change(it => it.by_level[level.name] = max(score, it.by_level.get(level.name) else 0))
 }
 
 pub fn fewest_holes(skill: Skill) -> Int? { @masteries.value.by_skill.get(skill.name) }
 
-pub fn record_mastery(skill: Skill, holes: Holes) {
+fn record_mastery(skill: Skill, holes: Holes) {
   @masteries.change(
     it => it.by_skill[skill.name] = min(holes, it.by_skill.get(skill.name) else holes)
   )
 }
 
-// These are read back after each save, since the browser may refuse one.
-pub var games = read_games()
-pub var practices = read_practices()
+var games = Keeper<Game>(:games, json.try_decode<Shelf<Progress>>)
+var practices = Keeper<Practice>(:practices, json.try_decode<Shelf<practice.Progress>>)
 
-pub live game = shelf.kept<Game>(@games)
-pub live practised = shelf.kept<Practice>(@practices)
+pub live shelves = (@games.shelf, @practices.shelf)
+pub live kept_game = shelf.kept<Game>(@games.shelf)
+pub live kept_practice = shelf.kept<Practice>(@practices.shelf)
 
-// The places of this page's own game and practice, which tell them from newer ones.
-var game_place = @games.place()
-var practice_place = @practices.place()
+live other_tabs = storage.watch("unscrew-the-unicorn/", on.outside_change: read_again())
+
+// This follows each save too, since the browser may have refused it.
+fn read_again() {
+  @games.read_again()
+  @practices.read_again()
+}
+
+// Takes up any later point that's saved, and returns whether what's being played has moved on.
+pub fn catch_up(edit session: Session) -> Bool {
+  // A tab that was asleep doesn't hear what the others saved meanwhile.
+  read_again()
+  latest_game = @games.caught_up(session.game)
+  latest_practice = session.practice.map(played => @practices.caught_up(played))
+  session.catch_up(latest_game, latest_practice)
+}
+
+// What has just happened to an oak or a practice. It has `ended` at its results or its summary, or
+// when a button leaves it for good.
+pub type Milestone = dealt | answered | judged | gone_on | ended
+
+pub fn update(session: Session, milestone: Milestone) {
+  match session.practice {
+    some(played) => update_practice(played, milestone)
+    none => update_oak(session.game, milestone)
+  }
+}
+
+// An oak earns its star only at its last verdict.
+pub fn update_oak(played: Game, milestone: Milestone) {
+  if milestone == :judged and played.is_complete() {
+    record_star(played.level, marking.score(played.answers))
+  }
+
+  @games.update(played, milestone)
+  read_again()
+}
+
+pub fn update_practice(played: Practice, milestone: Milestone) {
+  // However a practice is left, a mastery that it earned is recorded.
+  claim if milestone is :judged | :ended and played.mastered_in() is some(holes) {
+    record_mastery(played.skill, holes) called
+  }
+
+  if milestone is :judged | :ended and played.mastered_in() is some(holes) {
+    record_mastery(played.skill, holes)
+  }
+
+  @practices.update(played, milestone)
+  read_again()
+}
+
+// Keeps a shelf of games or of practices in the browser.
+type Keeper<T: Played> {
+  name: ShelfName,
+  // This is passed in, since Stet can't prove its decoder safe for a Shelf that's still generic.
+  parse: fn(Str) -> Shelf<T.Progress>?,
+  // The shelf as it was last read.
+  shelf: Shelf<T.Progress> = Shelf {},
+  // The place of this page's own game or practice, which tells it from newer ones.
+  place: Int = 0,
+}
+
+fn Keeper.new<T: Played of Json>(
+  name: ShelfName,
+  take parse: fn(Str) -> Shelf<T.Progress>?,
+) -> Keeper<T> {
+  var keeper = Keeper<T> { name, parse }
+  keeper.read_again()
+  keeper.place = keeper.shelf.place()
+  keeper
+}
 
 // A shelf that's unreadable counts as empty.
-fn read_games() -> Shelf<Progress> {
-  text = Storage.get(:local, games_key) else return earlier_shelf<Progress>("game") else Shelf {}
-  json.try_decode<Shelf<Progress>>(text) else Shelf {}
+fn Keeper.read<T: Played of Json>(self) -> Shelf<T.Progress> {
+  text = read(@name.key) else return earlier_saves.shelf_for<T.Progress>(@name) else Shelf {}
+  @parse(text) else Shelf {}
 }
 
-fn read_practices() -> Shelf<practice.Progress> {
-  text = Storage.get(:local, practices_key)
-    else return earlier_shelf<practice.Progress>("practice") else Shelf {}
-  json.try_decode<Shelf<practice.Progress>>(text) else Shelf {}
-}
+fn Keeper.read_again<T: Played of Json>(edit self) { @shelf = @read() }
 
-live other_games = storage.watch(games_key, on.outside_change: read_again())
-live other_practices = storage.watch(practices_key, on.outside_change: read_again())
-
-// A tab that was asleep doesn't hear what the others saved meanwhile.
-pub fn read_again() {
-  @games = read_games()
-  @practices = read_practices()
-}
-
-// A game that has just been dealt is none of those that came before it.
-pub fn begin() { @game_place = read_games().place() }
-
-pub fn caught_up(played: Game) -> Game {
-  (latest, place) = shelf.caught_up(@games, played, @game_place)
-  @game_place = place
+fn Keeper.caught_up(edit self, played: T) -> T {
+  (latest, place) = shelf.caught_up(@shelf, played, @place)
+  @place = place
   latest
 }
 
-pub fn keeps_another(played: Game) -> Bool {
-  shelf.keeps_another(read_games(), played, @game_place)
+fn Keeper.update<T: Played of Json>(edit self, played: T, milestone: Milestone) {
+  match milestone {
+    // What has just been dealt is none of those that came before it.
+    :dealt => @place = @read().place()
+    :answered => @keep(played)
+    :judged => {}
+    // Only an answer may replace what another tab has begun.
+    :gone_on => if not shelf.keeps_another(@read(), played, @place) { @keep(played) }
+    :ended => @drop(played)
+  }
 }
 
-pub fn keep(played: Game) {
-  var changed = read_games()
-  shelf.keep(edit changed, played, @game_place)
-  if write(games_key, json.encode(changed)) { @game_place = changed.place() }
+fn Keeper.keep<T: Played of Json>(edit self, played: T) {
+  var changed = @read()
+  shelf.keep(edit changed, played, @place)
+  if write(@name.key, json.encode(changed)) { @place = changed.place() }
 }
 
 // A browser that refuses to save anything can still forget the whole shelf.
-pub fn drop(played: Game) {
-  var changed = read_games()
-  if shelf.drop(edit changed, played, @game_place) and not write(games_key, json.encode(changed)) {
-    write(games_key, none)
+fn Keeper.drop<T: Played of Json>(self, played: T) {
+  var changed = @read()
+  if shelf.drop(edit changed, played, @place) and not write(@name.key, json.encode(changed)) {
+    write(@name.key, none)
   }
 }
 
-pub fn begin_practice() { @practice_place = read_practices().place() }
-
-pub fn caught_up_practice(played: Practice) -> Practice {
-  (latest, place) = shelf.caught_up(@practices, played, @practice_place)
-  @practice_place = place
-  latest
-}
-
-pub fn keeps_another_practice(played: Practice) -> Bool {
-  shelf.keeps_another(read_practices(), played, @practice_place)
-}
-
-pub fn keep_practice(played: Practice) {
-  var changed = read_practices()
-  shelf.keep(edit changed, played, @practice_place)
-  if write(practices_key, json.encode(changed)) { @practice_place = changed.place() }
-}
-
-pub fn drop_practice(played: Practice) {
-  // However a practice is left, a mastery that it earned is recorded.
-  claim if played.mastered_in() is some(holes) { record_mastery(played.skill, holes) called }
-
-  if played.mastered_in() is some(holes) { record_mastery(played.skill, holes) }
-  var changed = read_practices()
-  if shelf.drop(edit changed, played, @practice_place)
-      and not write(practices_key, json.encode(changed)) {
-    write(practices_key, none)
-  }
-}
+pub fn read(key: Str) -> Text? { Storage.get(:local, key) }
 
 // Returns false if the browser refused.
-fn write(key: Str, text: Str?) -> ignorable Bool {
+pub fn write(key: Str, text: Str?) -> ignorable Bool {
   proved require key.starts_with("unscrew-the-unicorn/")
 
-  is_saved = Storage.set(:local, key, text)
-  read_again()
-  is_saved
+  Storage.set(:local, key, text)
 }

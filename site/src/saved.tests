@@ -1,5 +1,7 @@
 import test_tabs { BrowserTab, css, open_blank_tab, open_tab, wait }
-import ./playing { answer, answer_all, finish, level, open_at, progress, sapling_41, written }
+import ./playing {
+  answer, answer_all, finish, games_key, level, open_at, progress, sapling_41, written,
+}
 
 with test_tabs
 

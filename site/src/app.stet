@@ -6,6 +6,7 @@ import widgets/tooltips
 import ./dice { Dice, FairDice }
 import ./keys
 import ./play
+import ./rules/puzzle { Level }
 import ./speaker { Speaker, WebAudio }
 import ./views/hole
 import ./views/questions
@@ -21,26 +22,23 @@ with Dice = FairDice {}, Speaker = WebAudio {}
 view Page() {
   <main
     class="dark game"
-    class.ancient={play.practice is none and play.game.level == :ancient}
+    class.ancient={play.game?.level == Level.ancient}
     class.ending={play.stage is :freeing | :finished}
     on.keydown={keys.press(event)}
   >
     <toolbar.Toolbar/>
     <div class="scenes">
-      if play.practice is some(practice) {
-        <scene.Elm practice={practice}/>
-      } else {
-        <scene.Meadow/>
+      match play.session {
+        :playing(game) => <scene.Meadow game={game}/>
+        :practising(practice, _) => <scene.Elm practice={practice}/>
       }
       <hole.Cutaway/>
     </div>
     <div class="bench">
-      if play.stage != :finished {
-        <questions.Questions/>
-      } else if play.practice is some(practice) {
-        <results.Summary practice={practice}/>
-      } else {
-        <results.Results/>
+      match play.session {
+        _ if play.stage != :finished => <questions.Questions/>
+        :playing(game) => <results.Results game={game}/>
+        :practising(practice, _) => <results.Summary practice={practice}/>
       }
     </div>
     <dialog.ConfirmDialog/>

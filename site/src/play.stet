@@ -1,15 +1,15 @@
 // The state of the oak or the practice that's being played.
 import router
-import ./dice { Dice }
+import ./address
+import ./dice { Dice, any_oak }
 import ./frames
 import ./paint/escape
-import ./rules/game { Game, OakNumber, Round }
+import ./rules/game { Game, Round }
 import ./rules/handling { Move }
 import ./rules/horn { Turn }
 import ./rules/marking { Answer }
 import ./rules/practice { Practice }
 import ./rules/puzzle { Level }
-import ./rules/session { Session }
 import ./rules/skill { Skill }
 import ./rules/trial { Trial }
 import ./saved
@@ -19,15 +19,13 @@ import ./trying
 // A practice has no `freeing`, and its summary is `finished`.
 pub type Stage = choosing | trying | judged | freeing | finished
 
-pub var session = Session { game: first_game(), practice: first_practice() }
+pub var session = address.named_session()
 pub var stage = Stage.choosing
 
-// During a practice, the address of the oak that waits. It's none if no oak has been left since the
-// page opened, and the session's game then only stands in for one.
-var oak_address: Text? = none
+// Just one of these is being played.
+pub live game: Game? = if @session is :playing(game) { game } else { none }
+pub live practice = @session.practice()
 
-pub live game = @session.game
-pub live practice = @session.practice
 pub live puzzle = @session.puzzle()
 
 // The position of the horn that's picked. It can be changed until a turn is chosen.
@@ -51,12 +49,10 @@ pub live has_results = @practice is none and @stage == :finished
 
 // The oak that's being played or would be returned to, if it has answers whose results haven't been
 // shown yet.
-pub live oak_under_way: Game? = if @practice is not none and @oak_address is none {
-  saved.kept_game
-} else if @game.answers.is_empty() or @has_results {
-  none
-} else {
-  @game
+pub live oak_under_way: Game? = match @session.oak() {
+  none => saved.kept_game
+  some(oak) if oak.answers.is_empty() or @has_results => none
+  some(oak) => oak
 }
 
 // A hole can be answered for just as long as its horns are offered.
@@ -68,57 +64,33 @@ tested claim if tray.has_moved { @practice is not none and @picked is not none }
 
 // The horn in the cutaway belongs with its hole, which is this round's until the results.
 tested claim if trying.shown is some(shown) {
-  puzzles = if @has_results { @game.puzzles } else { [@puzzle].list() }
+  puzzles = if @has_results and @game is some(game) { game.puzzles } else { [@puzzle].list() }
   puzzles.any(dealt => {
     dealt.hole == shown.trial.hole
       and dealt.candidates.get(shown.position)?.horn == shown.trial.horn
   })
 }
 
-// An address such as /?oak=41&level=old gives everyone the same holes.
-fn first_game() -> Game {
-  level = Level.from_name(router.query("level") else "")
-  game_named(level, OakNumber.of((router.query("oak") else "").to_int() else 0))
-}
-
-// An address that names no other oak or level than the kept game's gives that game's oak, for
-// `catch_up` to go on with.
-fn game_named(level: Level?, number: OakNumber?) -> Game {
-  if saved.kept_game is some(kept)
-      and (level else kept.level) == kept.level
-      and (number else kept.number) == kept.number {
-    return Game(kept.level, kept.number)
-  }
-
-  Game(level else Level.sapling, number else any_oak())
-}
-
-fn any_oak() -> OakNumber { 1 + Random.below(999_999) }
-
-// An address such as /?practice=twist outranks any oak or level beside it. If the kept practice
-// is of that skill, it gives that practice's holes, for `catch_up` to go on with.
-fn first_practice() -> Practice? {
-  skill = try Skill.from_name(try router.query("practice"))
-  if saved.kept_practice is some(kept) and kept.skill == skill { return Practice(skill, kept.seed) }
-  Practice(skill, Dice.roll())
-}
-
 pub fn practise(skill: Skill) {
-  if @has_results { start(@game.level) }
-  if @practice is none { @oak_address = router.url }
+  if @has_results { start(@session.level()) }
+  if @practice is none { address.mark_way_back() }
   drop_practice()
-  @session.practice = Practice(skill, Dice.roll())
+  @session = :practising(Practice(skill, Dice.roll()), @session.oak())
   saved.update(@session, :dealt)
-  router.replace("?practice={skill.name}")
+  address.name_skill(skill)
   start_choosing()
 }
 
 pub fn leave_practice() {
   drop_practice()
-  @session = Session { game: if @oak_address is none { game_named(none, none) } else { @game } }
-  if @oak_address is none { saved.update(@session, :dealt) }
-  (plain_address, _) = router.url.cut('?')
-  router.replace(Href.on_this_site(@oak_address else plain_address) else "./")
+  if @session.oak() is some(waiting) {
+    @session = :playing(waiting)
+  } else {
+    @session = :playing(address.plain_game())
+    saved.update(@session, :dealt)
+  }
+
+  address.go_back()
   if not catch_up() { take_up_hole() }
 }
 
@@ -129,11 +101,11 @@ fn drop_practice() {
 pub fn start(level: Level) {
   drop_practice()
   if @oak_under_way is some(oak) { saved.update_oak(oak, :ended) }
-  @session = Session { game: Game(level, any_oak()) }
+  @session = :playing(Game(level, any_oak()))
   saved.update(@session, :dealt)
 
   // If the address still named another oak, a reload would open that one.
-  router.replace("?level={level.name}")
+  address.name_level(level)
   start_choosing()
 }
 
@@ -197,7 +169,7 @@ pub fn move_horn(move: Move) {
 
   // Only the picked horn moves, and only in a practice, before its answer.
   claim before tray.move(position, _, _) {
-    @session.practice is not none and @picked == position and @stage == :choosing
+    @session.practice() is not none and @picked == position and @stage == :choosing
   }
 
   position = @picked else return
@@ -215,8 +187,8 @@ pub fn answer(turn: Turn) {
 }
 
 // Shows the trial of the answer that was given for one of the oak's holes.
-pub fn replay(round: Round) {
-  trying.start(@game.trial_of(round), @game.answers[round].position)
+pub fn replay(game: Game, round: Round) {
+  trying.start(game.trial_of(round), game.answers[round].position)
 }
 
 task await_verdict {

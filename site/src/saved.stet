@@ -74,8 +74,8 @@ fn read_again() {
 pub fn catch_up(edit session: Session) -> Bool {
   // A tab that was asleep doesn't hear what the others saved meanwhile.
   read_again()
-  latest_game = @games.caught_up(session.game)
-  latest_practice = session.practice.map(played => @practices.caught_up(played))
+  latest_game = session.oak().map(played => @games.caught_up(played))
+  latest_practice = session.practice().map(played => @practices.caught_up(played))
   session.catch_up(latest_game, latest_practice)
 }
 
@@ -84,9 +84,9 @@ pub fn catch_up(edit session: Session) -> Bool {
 pub type Milestone = dealt | answered | judged | gone_on | ended
 
 pub fn update(session: Session, milestone: Milestone) {
-  match session.practice {
-    some(played) => update_practice(played, milestone)
-    none => update_oak(session.game, milestone)
+  match session {
+    :playing(game) => update_oak(game, milestone)
+    :practising(practice, _) => update_practice(practice, milestone)
   }
 }
 

@@ -1,47 +1,112 @@
-// What's being played: an oak, or a practice while the oak waits.
+// What's being played: an oak, or a practice while an oak waits.
 import ./game { Game }
 import ./horn { Turn }
 import ./marking { Answer }
 import ./practice { Practice }
 import ./puzzle { Level, Puzzle }
+import ./shelf { Played }
 import ./trial { Trial }
 
-pub data Session { game: Game, practice: Practice? = none }
+// No oak is waiting if the page opened with a practice.
+pub type Session = playing(Game) | practising(Practice, waiting: Game?)
 
-pub fn Session.puzzle(self) -> Puzzle { @practice?.puzzle() else @game.puzzle() }
-pub fn Session.round(self) -> Int { @practice?.round else @game.round }
-pub fn Session.answers(self) -> List<Answer> { @practice?.answers else @game.answers }
+// The oak that's being played, or is waiting.
+pub fn Session.oak(self) -> Game? {
+  match self {
+    :playing(game) => game
+    :practising(_, waiting) => waiting
+  }
+}
+
+pub fn Session.practice(self) -> Practice? {
+  if self is :practising(practice, _) { practice } else { none }
+}
+
+pub fn Session.puzzle(self) -> Puzzle {
+  match self {
+    :playing(game) => game.puzzle()
+    :practising(practice, _) => practice.puzzle()
+  }
+}
+
+pub fn Session.round(self) -> Int {
+  match self {
+    :playing(game) => game.round
+    :practising(practice, _) => practice.round
+  }
+}
+
+pub fn Session.answers(self) -> List<Answer> {
+  match self {
+    :playing(game) => game.answers
+    :practising(practice, _) => practice.answers
+  }
+}
+
 pub fn Session.is_answered(self) -> Bool { @answers().size > @round() }
-pub fn Session.is_complete(self) -> Bool { @practice?.is_complete() else @game.is_complete() }
+
+pub fn Session.is_complete(self) -> Bool {
+  match self {
+    :playing(game) => game.is_complete()
+    :practising(practice, _) => practice.is_complete()
+  }
+}
 
 // The level whose lean and dots this hole has.
-pub fn Session.level(self) -> Level { @practice?.level() else @game.level }
+pub fn Session.level(self) -> Level {
+  match self {
+    :playing(game) => game.level
+    :practising(practice, _) => practice.level()
+  }
+}
 
 // The trial of this hole's answer.
-pub fn Session.trial(self) -> Trial { @practice?.trial() else @game.trial_of(@game.round) }
+pub fn Session.trial(self) -> Trial {
+  match self {
+    :playing(game) => game.trial_of(game.round)
+    :practising(practice, _) => practice.trial()
+  }
+}
 
 pub fn Session.answer(edit self, position: Int, turn: Turn) -> Bool {
   // Practising never changes an oak's holes or answers.
-  claim if old @practice is not none { identical(@game, old @game) }
+  claim if old @practice() is not none { identical(@oak(), old @oak()) }
 
-  if edit @practice is some(practised) { return practised.answer(position, turn) }
-  @game.answer(position, turn)
+  match edit self {
+    :playing(game) => game.answer(position, turn)
+    :practising(practice, _) => practice.answer(position, turn)
+  }
 }
 
 pub fn Session.advance(edit self) {
-  claim if old @practice is not none { identical(@game, old @game) }
+  claim if old @practice() is not none { identical(@oak(), old @oak()) }
 
-  if edit @practice is some(practised) { practised.advance() } else { @game.advance() }
+  match edit self {
+    :playing(game) => game.advance()
+    :practising(practice, _) => practice.advance()
+  }
 }
 
 // Takes up whichever is a later point of its own, and returns whether what's being played has moved
 // on. A waiting oak follows too, so that none of its holes is answered twice.
-pub fn Session.catch_up(edit self, latest_game: Game, latest_practice: Practice?) -> Bool {
-  claim @game.continues(old @game) and (@practice is none) == (old @practice is none)
+pub fn Session.catch_up(edit self, latest_game: Game?, latest_practice: Practice?) -> Bool {
+  claim (@oak() is none) == (old @oak() is none)
+    and (@practice() is none) == (old @practice() is none)
+  claim if old @oak() is some(before) and @oak() is some(now) { now.continues(before) }
 
-  before = copy self
-  if latest_game.continues(@game) { @game = latest_game }
-  played = before.practice else return @game != before.game
-  if latest_practice is some(latest) and latest.continues(played) { @practice = latest }
-  @practice != before.practice
+  match edit self {
+    :playing(game) => take_up(edit game, latest_game)
+    :practising(practice, waiting) => {
+      if edit waiting is some(game) { _ = take_up(edit game, latest_game) }
+      take_up(edit practice, latest_practice)
+    }
+  }
+}
+
+// Returns whether it has moved on.
+fn take_up<T: Played + Equal>(edit played: T, latest: T?) -> Bool {
+  found = latest else return false
+  if found == played or not found.continues(played) { return false }
+  played = found
+  true
 }

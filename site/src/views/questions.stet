@@ -15,10 +15,10 @@ pub view Questions() {
     <h2 aria-live="polite">
       if play.verdict is some(answer) {
         {words.headline(answer, play.puzzle.answer())}
-      } else if play.practice is not none {
-        "Which horn made this hole?"
+      } else if play.game is some(game) {
+        {words.question(game.round)}
       } else {
-        {words.question(play.game.round)}
+        "Which horn made this hole?"
       }
     </h2>
     if play.verdict is none {

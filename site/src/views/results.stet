@@ -4,7 +4,7 @@ import browser
 import icons { Icon }
 import widgets/toasts
 import ../play
-import ../rules/game { hole_count }
+import ../rules/game { Game, hole_count }
 import ../rules/marking { Answer, Family, Mistake }
 import ../rules/practice { Practice }
 import ../rules/puzzle { Level }
@@ -12,9 +12,9 @@ import ../rules/skill { remedy }
 import ../words
 import ./toolbar
 
-pub view Results() {
-  live answers = play.game.answers
-  live harder = Level.all.get(Int(play.game.level) + 1)
+pub view Results(game: Game) {
+  live answers = game.answers
+  live harder = Level.all.get(Int(game.level) + 1)
 
   <Heading>"Humphrey is free! {marking.score(@answers)} of {hole_count} were perfect."</Heading>
   <div class="families">
@@ -27,13 +27,15 @@ pub view Results() {
     }
   </div>
   <ol aria-label="Holes">
-    for round, answer in @answers key round { <Hole round={round} answer={answer}/> }
+    for round, answer in @answers key round {
+      <Hole round={round} answer={answer} on.replay={play.replay(game, round)}/>
+    }
   </ol>
   <footer>
-    <button class="ghost" on.click={copy_link()}><Icon name={icons.link}/>"Share this oak"</button>
-    <button class.primary={@harder is none} on.click={play.start(play.game.level)}>
-      "Play again"
+    <button class="ghost" on.click={copy_link(game)}>
+      <Icon name={icons.link}/>"Share this oak"
     </button>
+    <button class.primary={@harder is none} on.click={play.start(game.level)}>"Play again"</button>
     if @harder is some(level) {
       <button class="primary" on.click={play.start(level)}>"Next: {level.label}"</button>
     }
@@ -66,11 +68,11 @@ view Heading(children: view()) {
   <h2 tabindex="-1" autofocus={@takes_focus}>children()</h2>
 }
 
-action copy_link() {
+action copy_link(game: Game) {
   skip if running
 
   here = "{window.location.origin}{window.location.pathname}"
-  link = "{here}?oak={play.game.number}&level={play.game.level.name}"
+  link = "{here}?oak={game.number}&level={game.level.name}"
   if await Clipboard.write(link) {
     toasts.show("Link copied. It opens these same six holes.", kind: :success)
   } else {
@@ -95,13 +97,13 @@ view Totals(family: Family, answers: List<Answer>) {
   </section>
 }
 
-view Hole(round: Int, answer: Answer) {
+view Hole(round: Int, answer: Answer, on.replay) {
   <li>
     <button
       class="plain"
       aria-label="Replay {words.unicorns[round]}'s hole"
       aria-describedby="marks-{round}"
-      on.click={play.replay(round)}
+      on.click={on.replay()}
     >
       <b><Icon name={icons.play}/>{words.unicorns[round]}</b>
       <span id="marks-{round}" class="marks">

@@ -9,7 +9,7 @@ import ../paint/landscape
 import ../paint/meadow
 import ../paint/pen { Stamp }
 import ../play
-import ../rules/game { hole_count }
+import ../rules/game { Game, hole_count }
 import ../rules/marking
 import ../rules/practice { Practice, climb_of, most_holes }
 import ../words
@@ -25,10 +25,10 @@ task keep_time {
   }
 }
 
-pub view Meadow() {
+pub view Meadow(game: Game) {
   var canvas: Easel? = none
   var horns = List<Stamp>()
-  live holes = play.game.puzzles.map(puzzle => puzzle.hole)
+  live holes = game.puzzles.map(puzzle => puzzle.hole)
   live marks = play.marked.map(answer => answer.is_perfect())
 
   // On a phone, the meadow may have been scrolled away.
@@ -46,20 +46,14 @@ pub view Meadow() {
   }
 
   task paint {
-    restart on @canvas,
-      @horns,
-      @seconds,
-      @marks,
-      play.game.round,
-      play.is_escaping,
-      play.escape_seconds
+    restart on @canvas, @horns, @seconds, @marks, game.round, play.is_escaping, play.escape_seconds
 
     pen = landscape.pen_for(@canvas else return) else return
     if play.is_escaping { escape.draw_rainbow(pen, play.escape_seconds) }
     is_free = play.is_escaping and play.escape_seconds >= escape.pops
-    meadow.draw(pen, @seconds, play.game.round, @marks, @horns, is_free)
+    meadow.draw(pen, @seconds, game.round, @marks, @horns, is_free)
     if play.is_escaping and @horns.last() is some(horn) {
-      escape.draw(pen, play.escape_seconds, play.game.puzzle().hole, horn)
+      escape.draw(pen, play.escape_seconds, game.puzzle().hole, horn)
     } else {
       meadow.draw_stuck(pen, @seconds)
     }
@@ -80,12 +74,12 @@ pub view Meadow() {
       on.mount={await easel.watch(element, empty => @canvas = empty)}
     ></canvas>
     <p class="progress">
-      "Hole {play.game.round + 1} of {hole_count} · {marking.score(play.marked)} perfect"
+      "Hole {game.round + 1} of {hole_count} · {marking.score(play.marked)} perfect"
     </p>
     match play.stage {
       :freeing => {}
       :finished => <p class="speech free">"Free! Now, who's for a run at that elm?"</p>
-      else => <p class="speech">{words.remark(play.game.round, play.verdict)}</p>
+      else => <p class="speech">{words.remark(game.round, play.verdict)}</p>
     }
   </div>
 }

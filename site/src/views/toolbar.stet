@@ -19,7 +19,7 @@ pub view Toolbar() {
       for level in Level.all {
         best = saved.best(level)
         <button
-          aria-pressed={play.practice is none and level == play.game.level}
+          aria-pressed={play.game?.level == level}
           data-tip={best.map(score => "Your best is {score} of {hole_count}")}
           on.click={change_level(level)}
         >

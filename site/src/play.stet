@@ -1,16 +1,10 @@
-// The state of the oak or the practice that's being played.
-import router
+// What's being played, and the stages that each of its holes goes through.
 import ./address
-import ./dice { Dice, any_oak }
-import ./frames
-import ./paint/escape
 import ./rules/game { Game, Round }
 import ./rules/handling { Move }
 import ./rules/horn { Turn }
 import ./rules/marking { Answer }
-import ./rules/practice { Practice }
-import ./rules/puzzle { Level }
-import ./rules/skill { Skill }
+import ./rules/session { Session }
 import ./rules/trial { Trial }
 import ./saved
 import ./tray
@@ -47,14 +41,6 @@ pub live verdict = if @stage is :judged | :freeing { @marked.last() } else { non
 
 pub live has_results = @practice is none and @stage == :finished
 
-// The oak that's being played or would be returned to, if it has answers whose results haven't been
-// shown yet.
-pub live oak_under_way: Game? = match @session.oak() {
-  none => saved.kept_game
-  some(oak) if oak.answers.is_empty() or @has_results => none
-  some(oak) => oak
-}
-
 // A hole can be answered for just as long as its horns are offered.
 tested claim (@stage == :choosing) == not @session.is_answered()
 tested claim if @stage is :freeing | :finished { @session.is_complete() }
@@ -71,86 +57,37 @@ tested claim if trying.shown is some(shown) {
   })
 }
 
-pub fn practise(skill: Skill) {
-  if @has_results { start(@session.level()) }
-  if @practice is none { address.mark_way_back() }
-  drop_practice()
-  @session = :practising(Practice(skill, Dice.roll()), @session.oak())
-  saved.update(@session, :dealt)
-  address.name_skill(skill)
-  start_choosing()
-}
-
-pub fn leave_practice() {
-  drop_practice()
-  if @session.oak() is some(waiting) {
-    @session = :playing(waiting)
-  } else {
-    @session = :playing(address.plain_game())
-    saved.update(@session, :dealt)
-  }
-
-  address.go_back()
-  if not catch_up() { take_up_hole() }
-}
-
-fn drop_practice() {
-  if @practice is some(played) { saved.update_practice(played, :ended) }
-}
-
-pub fn start(level: Level) {
-  drop_practice()
-  if @oak_under_way is some(oak) { saved.update_oak(oak, :ended) }
-  @session = :playing(Game(level, any_oak()))
-  saved.update(@session, :dealt)
-
-  // If the address still named another oak, a reload would open that one.
-  address.name_level(level)
-  start_choosing()
-}
-
-task follow_what_is_kept {
-  restart on saved.shelves
-
-  _ = catch_up()
-}
-
-// Takes up any later point of what's being played, and returns whether there was one. There is
-// after a reload, and when another page has played on, even if it has since finished or moved on.
-fn catch_up() -> Bool {
-  if not saved.catch_up(edit @session) { return false }
-  take_up_hole()
-  true
+pub fn take_up(session: Session) {
+  @session = session
+  show_hole()
 }
 
 // Shows the hole that the session is at, with its verdict if it has been answered.
-fn take_up_hole() {
-  start_choosing()
+fn show_hole() {
+  trying.clear()
+  tray.reset()
+  @picked = none
+  @considered = none
+  @stage = :choosing
+
   given = @session.answers().get(@session.round()) else return
   @picked = given.position
   @stage = :trying
   trying.show_missed(@session.trial(), given.position)
 }
 
-task drop_finished {
-  run while @stage == :finished
+task follow_what_is_kept {
+  restart on saved.shelves
 
-  saved.update(@session, :ended)
+  catch_up()
 }
 
-task guard_answers {
-  run while @oak_under_way is not none and @oak_under_way != saved.kept_game
-
-  await router.ask_before_leaving("Leave this oak? Your answers so far will be lost.")
-}
-
-task guard_practice {
-  run while @practice is some(played)
-    and not played.answers.is_empty()
-    and @stage != :finished
-    and saved.kept_practice != played
-
-  await router.ask_before_leaving("Leave this practice? Your answers so far will be lost.")
+// Shows any later point of what's being played, and returns whether there was one. There is after
+// a reload, and when another page has played on, even if it has since finished or moved on.
+pub fn catch_up() -> ignorable Bool {
+  has_moved_on = saved.catch_up(edit @session)
+  if has_moved_on { show_hole() }
+  has_moved_on
 }
 
 // Once the verdict is in, any horn can be tried in the hole, and that isn't marked.
@@ -186,11 +123,6 @@ pub fn answer(turn: Turn) {
   trying.start(@session.trial(), position)
 }
 
-// Shows the trial of the answer that was given for one of the oak's holes.
-pub fn replay(game: Game, round: Round) {
-  trying.start(game.trial_of(round), game.answers[round].position)
-}
-
 task await_verdict {
   run while @stage == :trying and trying.is_over
 
@@ -205,36 +137,19 @@ pub fn go_on() {
   } else {
     @session.advance()
     saved.update(@session, :gone_on)
-    start_choosing()
+    show_hole()
   }
 }
 
-// The seconds since the last unicorn began to be unscrewed.
-pub var escape_seconds = 0.0
-pub live is_escaping = @practice is none and @stage is :freeing | :finished
+pub fn show_results() { @stage = :finished }
 
-task free_unicorn {
-  run while @is_escaping
+task drop_finished {
+  run while @stage == :finished
 
-  @escape_seconds = 0.0
-  if frames.prefers_stillness() {
-    @escape_seconds = escape.settles
-    @stage = :finished
-    return
-  }
-
-  var clock = await frames.Ticker()
-  loop {
-    step = await clock.tick()
-    @escape_seconds += step
-    if @escape_seconds >= escape.lands { @stage = :finished }
-  }
+  saved.update(@session, :ended)
 }
 
-fn start_choosing() {
-  trying.clear()
-  tray.reset()
-  @picked = none
-  @considered = none
-  @stage = :choosing
+// Shows the trial of the answer that was given for one of the oak's holes.
+pub fn replay(game: Game, round: Round) {
+  trying.start(game.trial_of(round), game.answers[round].position)
 }

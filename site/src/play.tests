@@ -1,5 +1,6 @@
 // A practice, as it's played on the page.
 import test_tabs { BrowserTab, css, wait }
+import ./dice { Dice }
 import ./playing { open_at, progress, sapling_41 }
 import ./practising { CountingDice, complete, dealt, give, give_all, guess, open_still }
 

@@ -1,6 +1,7 @@
 // Short sounds, which follow what the pictures are doing.
 import browser
 import icons { Icon }
+import ./freeing
 import ./paint/escape
 import ./play
 import ./rules/trial { arrived, lined_up, rested }
@@ -13,7 +14,7 @@ type Cue = creak | crunch | chime | fanfare
 live trial_cue = cue_of_trial()
 live trial_notch = notch_at(@trial_cue, trying.seconds)
 live escape_cue = cue_of_escape()
-live escape_notch = notch_at(@escape_cue, play.escape_seconds)
+live escape_notch = notch_at(@escape_cue, freeing.seconds)
 
 // A creak is played again whenever its notch changes.
 fn notch_at(cue: Cue?, seconds: F64) -> F64 {
@@ -21,8 +22,8 @@ fn notch_at(cue: Cue?, seconds: F64) -> F64 {
 }
 
 fn cue_of_escape() -> Cue? {
-  if not play.is_escaping { return none }
-  if play.escape_seconds < escape.pops { Cue.creak } else { Cue.fanfare }
+  if not freeing.is_escaping { return none }
+  if freeing.seconds < escape.pops { Cue.creak } else { Cue.fanfare }
 }
 
 fn cue_of_trial() -> Cue? {

@@ -2,6 +2,7 @@
 import browser
 import ../coaching
 import ../frames
+import ../freeing
 import ../paint/easel { Easel }
 import ../paint/elm
 import ../paint/escape
@@ -12,6 +13,7 @@ import ../play
 import ../rules/game { Game, hole_count }
 import ../rules/marking
 import ../rules/practice { Practice, climb_of, most_holes }
+import ../switching
 import ../words
 
 var seconds = 0.0
@@ -33,7 +35,7 @@ pub view Meadow(game: Game) {
 
   // On a phone, the meadow may have been scrolled away.
   task show_escape {
-    run while play.is_escaping
+    run while freeing.is_escaping
 
     Window.scroll_into_view("meadow")
   }
@@ -46,14 +48,14 @@ pub view Meadow(game: Game) {
   }
 
   task paint {
-    restart on @canvas, @horns, @seconds, @marks, game.round, play.is_escaping, play.escape_seconds
+    restart on @canvas, @horns, @seconds, @marks, game.round, freeing.is_escaping, freeing.seconds
 
     pen = landscape.pen_for(@canvas else return) else return
-    if play.is_escaping { escape.draw_rainbow(pen, play.escape_seconds) }
-    is_free = play.is_escaping and play.escape_seconds >= escape.pops
+    if freeing.is_escaping { escape.draw_rainbow(pen, freeing.seconds) }
+    is_free = freeing.is_escaping and freeing.seconds >= escape.pops
     meadow.draw(pen, @seconds, game.round, @marks, @horns, is_free)
-    if play.is_escaping and @horns.last() is some(horn) {
-      escape.draw(pen, play.escape_seconds, game.puzzle().hole, horn)
+    if freeing.is_escaping and @horns.last() is some(horn) {
+      escape.draw(pen, freeing.seconds, game.puzzle().hole, horn)
     } else {
       meadow.draw_stuck(pen, @seconds)
     }
@@ -125,7 +127,7 @@ pub view Elm(practice: Practice) {
           }
         </p>
       </div>
-      <button class="small" on.click={play.leave_practice()}>"Leave practice"</button>
+      <button class="small" on.click={switching.leave_practice()}>"Leave practice"</button>
     </footer>
   </div>
 }

@@ -2,12 +2,14 @@
 import icons { Icon }
 import widgets/dialog
 import widgets/menus
+import ../leaving
 import ../play
 import ../rules/game { hole_count }
 import ../rules/puzzle { Level }
 import ../rules/skill { Skill }
 import ../saved
 import ../sound
+import ../switching
 import ./guide
 
 pub view Toolbar() {
@@ -48,7 +50,7 @@ view PracticeMenu() {
     <menus.Menu popup_label="Skills">
       view label() { "Practice" }
       for skill in Skill.all {
-        <menus.MenuItem on.click={play.practise(skill)}>
+        <menus.MenuItem on.click={switching.start_practice(skill)}>
           {skill.label}
           if saved.fewest_holes(skill) is some(holes) {
             <small class="fewest">" Best: {holes} holes"</small>
@@ -62,7 +64,7 @@ view PracticeMenu() {
 action change_level(level: Level) {
   skip if running
 
-  if play.oak_under_way is not none {
+  if leaving.oak_under_way is not none {
     is_sure = await dialog.confirm(
       "Leave this oak?",
       detail: if play.practice is none {
@@ -76,5 +78,5 @@ action change_level(level: Level) {
     if not is_sure { return }
   }
 
-  play.start(level)
+  switching.start_oak(level)
 }

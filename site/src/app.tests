@@ -1,7 +1,8 @@
 import test_tabs { BrowserTab, css, open_blank_tab, open_tab, wait }
 import ./dice { Dice }
-import ./playing { answer, answer_all, finish, open_oak, perfect_answers }
-import ./practising { CountingDice, dealt, give, open_still }
+import ./helpers/oaks { finish, open_oak, perfect_answers }
+import ./helpers/page { answer, open_still }
+import ./helpers/practices { CountingDice, dealt, give }
 import ./rules/skill { Skill }
 
 with test_tabs
@@ -26,7 +27,7 @@ test "an address opens the oak that its number and level have always given" {
   )
 
   tab = open_tab(address)
-  answer(tab, "A", "Clockwise")
+  answer(tab, "A↻")
   expect tab.texts(css(".fitting small")) == [hole]
 }
 
@@ -41,7 +42,7 @@ test "a turn can't be chosen until a horn has been" {
 test "the right horn and the right turn are praised, and the next hole starts afresh" {
   tab = open_oak()
   expect tab.count(css(".horn small")) == 0 and tab.count(css(".fitting")) == 0
-  answer(tab, "B", "Anticlockwise")
+  answer(tab, "B↺")
   expect tab.is_visible("A perfect fit, and out it comes!")
   expect tab.texts(css(".finding.right span")) == [
     "It's right-handed, and comes out anticlockwise.",
@@ -55,14 +56,14 @@ test "the right horn and the right turn are praised, and the next hole starts af
 
 test "the right horn with the wrong turn is a mistake of twist alone" {
   tab = open_oak()
-  answer(tab, "B", "Clockwise")
+  answer(tab, "B↻")
   expect tab.is_visible("The correct horn, but that way tightens it.")
   expect tab.texts(css(".finding:not(.right) span")) == ["The way out is anticlockwise."]
 }
 
 test "a wrong horn is explained, and every horn is then described" {
   tab = open_oak()
-  answer(tab, "C", "Anticlockwise")
+  answer(tab, "C↺")
   expect tab.is_visible("Horn C binds. It was horn B.")
   expect tab.texts(css(".finding span")) == [
     "Your horn is left-handed, but the hole is right-handed. The way out is anticlockwise.",
@@ -75,7 +76,7 @@ test "a wrong horn is explained, and every horn is then described" {
 test "a laptop shows the whole game without scrolling" {
   tab = open_oak(level: each("sapling", "ancient"))
   tab.resize(1366, 700)
-  answer(tab, "C", "Clockwise")
+  answer(tab, "C↻")
   box = tab.bounding_box(css("main"))
   expect box.y + box.height <= 700.0
 }
@@ -93,7 +94,7 @@ test "at 1280 by 800, an ancient oak's cutaway is as large as a sapling's, over 
   tab = open_oak(level: "ancient")
   expect cutaway_width(tab, 1280, 800) >= cutaway_width(open_oak(), 1280, 800)
   for is_answered in [false, true] {
-    if is_answered { answer(tab, "A", "Clockwise") }
+    if is_answered { answer(tab, "A↻") }
     expect caption_band(tab) < 45.0
   }
 }
@@ -125,7 +126,7 @@ test "a tablet shows the whole game without scrolling, at every level, before a 
   set_time_limit(120s)
   tab = open_oak(level: each("sapling", "old", "ancient"))
   for is_answered in [false, true] {
-    if is_answered { answer(tab, "C", "Clockwise") }
+    if is_answered { answer(tab, "C↻") }
     for (width, height) in [(744, 1024), (768, 1024), (820, 1180), (834, 1194), (1024, 1366)] {
       tab.resize(width, height)
       expect not spills(tab)
@@ -156,7 +157,7 @@ test "on the narrowest phone, nothing spills out of the page or a panel, on any 
   tab.click("How to play")
   expect not spills(tab)
   tab.click("Back to the oak")
-  answer_all(tab, perfect_answers)
+  answer(tab, perfect_answers)
   expect not spills(tab)
   tab.click(css("button", showing: "Unscrew Humphrey"))
   wait(5s)

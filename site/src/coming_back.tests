@@ -2,8 +2,9 @@
 // whatever they have saved.
 import test_tabs { BrowserTab, css }
 import ./dice { Dice }
-import ./playing { level, progress, sapling_41 }
-import ./practising { CountingDice, dealt, give, give_all, guess, open_still, practise }
+import ./helpers/oaks { sapling_41 }
+import ./helpers/page { answer, level, open_still, progress }
+import ./helpers/practices { CountingDice, dealt, give, give_all, practise }
 
 with test_tabs, Dice = CountingDice {}
 
@@ -23,7 +24,7 @@ fn open_beside(sleeper: BrowserTab, address: Str) -> BrowserTab {
 
 fn sleep_at_second_hole() -> BrowserTab {
   tab = open_still(sapling_41)
-  guess(tab, "D↺")
+  answer(tab, "D↺", is_still: true)
   tab.click("Next hole")
   tab
 }
@@ -39,10 +40,10 @@ test "a woken tab catches up with a game that was finished or replaced, and leav
 
   sleeper = sleep_at_second_hole()
   other = open_beside(sleeper, "/")
-  guess(other, answers)
+  answer(other, answers, is_still: true)
   other.click(button)
   other.visit("/?oak=41&level=old")
-  guess(other, "D↻ D↺ C↺")
+  answer(other, "D↻ D↺ C↺", is_still: true)
   other.click("Next hole")
 
   hand_over(other, sleeper)
@@ -83,23 +84,23 @@ test "however its oak ended, a woken tab shows what one that never slept does, a
   set_time_limit(240s)
   (holes_before, ending) = (each(0, 1), Ending.all[each(0..Ending.all.size)])
   sleeper = open_still(sapling_41)
-  if holes_before == 1 { guess(sleeper, "D↺") }
+  if holes_before == 1 { answer(sleeper, "D↺", is_still: true) }
   (other, witness) = (open_beside(sleeper, sapling_41), open_still(sapling_41, browser: "awake"))
-  if holes_before == 0 { guess(other, "D↺") }
+  if holes_before == 0 { answer(other, "D↺", is_still: true) }
   other.click("Next hole")
-  guess(other, if ending == :finishes { "A↺ A↺ B↺ A↻ A↻" } else { "A↺ A↺" })
+  answer(other, if ending == :finishes { "A↺ A↺ B↺ A↻ A↻" } else { "A↺ A↺" }, is_still: true)
   match ending {
     :finishes => other.click(unscrew)
     :leaves => click_all(other, ["Old oak", "Start a new oak"])
     :replaces => {
       other.visit("/?oak=42")
-      guess(other, "A↺")
+      answer(other, "A↺", is_still: true)
     }
   }
 
   // This game begins as the last one did, and is another game all the same.
   other.visit(sapling_41)
-  guess(other, "D↺")
+  answer(other, "D↺", is_still: true)
   newer = other.screen()
 
   hand_over(other, sleeper)
@@ -125,7 +126,7 @@ test "however its practice ended, a woken tab shows what one that never slept do
     :replaces => other.visit("/?practice=twist")
   }
 
-  guess(other, "A↺")
+  answer(other, "A↺", is_still: true)
   newer = other.screen()
 
   hand_over(other, sleeper)

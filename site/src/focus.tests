@@ -1,8 +1,9 @@
 // Where the keyboard is when a verdict or the results arrive.
 import test_tabs { BrowserTab, css, wait }
 import ./dice { Dice }
-import ./playing { answer, answer_all, open_at, progress, sapling_41, written }
-import ./practising { CountingDice, complete, open_still }
+import ./helpers/oaks { sapling_41 }
+import ./helpers/page { answer, open_at, open_still, progress }
+import ./helpers/practices { CountingDice, complete }
 
 with test_tabs, Dice = CountingDice {}
 
@@ -42,7 +43,7 @@ test "whatever arrives by itself takes the focus just when the menu is closed" {
     :verdict | :practice_verdict => for button in ["Horn A", "Clockwise"] { tab.click(button) }
     :other_tabs_verdict => {}
     :results => {
-      answer_all(tab, written("D↺ C↺ C↺ A↺ D↻ B↻"))
+      answer(tab, "D↺ C↺ C↺ A↺ D↻ B↻")
       tab.click("Unscrew Humphrey clockwise")
     }
   }
@@ -50,7 +51,7 @@ test "whatever arrives by itself takes the focus just when the menu is closed" {
   taker = if arrival == :results { css("h2", showing: "Humphrey is free!") } else { "Next hole" }
   if is_open { move_to_ridge_count(tab) }
   expect tab.count(taker) == 0
-  if arrival == :other_tabs_verdict { answer(open_at(sapling_41), "A", "Clockwise") }
+  if arrival == :other_tabs_verdict { answer(open_at(sapling_41), "A↻") }
   wait(8s)
   expect tab.is_focused(taker) == not is_open
   if not is_open { return }

@@ -1,5 +1,5 @@
 import test_tabs { css }
-import ./playing { open_oak }
+import ./helpers/oaks { open_oak }
 
 with test_tabs
 

@@ -1,14 +1,13 @@
 import test_tabs { BrowserTab, css, open_blank_tab, open_tab, wait }
-import ./playing {
-  answer, answer_all, finish, games_key, level, open_at, progress, sapling_41, written,
-}
+import ./helpers/oaks { finish, sapling_41 }
+import ./helpers/page { answer, choose, games_key, level, open_at, progress }
 
 with test_tabs
 
 test "a game comes back after a reload in a trial, and after its tab is closed" {
   set_time_limit(120s)
   tab = open_at(sapling_41)
-  answer(tab, "D", "Anticlockwise")
+  answer(tab, "D↺")
   tab.click("Next hole")
   tab.click("Horn D")
   tab.click("Clockwise")
@@ -22,18 +21,13 @@ test "a game comes back after a reload in a trial, and after its tab is closed" 
 
   later = open_at("/")
   expect later.is_visible("Which horn made Juniper's hole?")
-  finish(later, written("C↺ A↺ D↻ B↻"))
+  finish(later, "C↺ A↺ D↻ B↻")
   expect later.texts(css("h2")) == ["Humphrey is free! 5 of 6 were perfect."]
   expect later.texts(css(".twist dl div")) == ["Mirror-image horn 1", "Turned the wrong way 0"]
 }
 
-// Gives each step to two browsers, and reloads one of them after it.
-fn keep_in_step(steady: BrowserTab, reloaded: BrowserTab, buttons: [Text]) {
-  for button in buttons {
-    steady.click(button)
-    reloaded.click(button)
-  }
-
+// Reloads one of two browsers that have been given the same steps, and compares them.
+fn keep_in_step(steady: BrowserTab, reloaded: BrowserTab) {
   if steady.is_visible("Skip") { steady.click("Skip") }
   reloaded.reload()
   expect reloaded.screen() == steady.screen()
@@ -50,19 +44,24 @@ test "a game that's reloaded at every stage of every hole goes just as one that 
   address = "/?oak=41&level={level}"
   (steady, reloaded) = (open_tab(address, browser: "steady"), open_at(address))
   steady.set_frame_rate(4)
-  for round, (letter, turn) in written(answers) {
-    if round > 0 { keep_in_step(steady, reloaded, ["Next hole"]) }
-    keep_in_step(steady, reloaded, ["Horn {letter}", turn])
+  for round, given in answers.words().list() {
+    if round > 0 {
+      for tab in [steady, reloaded] { tab.click("Next hole") }
+      keep_in_step(steady, reloaded)
+    }
+
+    for tab in [steady, reloaded] { choose(tab, given) }
+    keep_in_step(steady, reloaded)
 
     // At the verdict, a horn is only tried for size, and the keys can't answer again.
     for key in ["b", "left"] { reloaded.press(key) }
-    keep_in_step(steady, reloaded, [])
+    keep_in_step(steady, reloaded)
   }
 
   unscrew = css("button", showing: "Unscrew Humphrey")
   reloaded.click(unscrew)
   wait(3500ms)
-  keep_in_step(steady, reloaded, [])
+  keep_in_step(steady, reloaded)
 
   for tab in [steady, reloaded] { tab.click(unscrew) }
   wait(5s)
@@ -73,7 +72,7 @@ test "a game that's reloaded at every stage of every hole goes just as one that 
 // Answers sapling 41's first two holes, and goes on to the third.
 fn two_holes_in() -> BrowserTab {
   tab = open_at(sapling_41)
-  answer_all(tab, written("D↺ C↺"))
+  answer(tab, "D↺ C↺")
   tab.click("Next hole")
   tab
 }
@@ -103,7 +102,7 @@ test "another oak replaces the kept game at its first answer" {
   set_time_limit(120s)
   tab = two_holes_in()
   tab.visit("/?oak=41&level=old")
-  answer(tab, "D", "Clockwise")
+  answer(tab, "D↻")
   for address in ["/", "/?oak=41"] {
     tab.visit(address)
     expect level(tab) == "Old oak" and tab.is_visible("A perfect fit, and out it comes!")
@@ -116,7 +115,7 @@ test "another oak replaces the kept game at its first answer" {
 test "a reload in the last trial keeps the score, and the game is dropped at its results" {
   set_time_limit(120s)
   tab = open_at(sapling_41)
-  answer_all(tab, written("D↺ C↺ C↺ A↺ D↻"))
+  answer(tab, "D↺ C↺ C↺ A↺ D↻")
   for button in ["Next hole", "Horn B", "Clockwise"] { tab.click(button) }
   tab.reload()
   expect tab.is_visible("A perfect fit, and out it comes!")
@@ -163,7 +162,7 @@ test "a kept game that's unreadable or impossible is ignored, and nothing else i
   tab = open_with(old_oak.replace(sound, spoiled))
   expect level(tab) == "Sapling ★4" and progress(tab) == "Hole 1 of 6 · 0 perfect"
   expect tab.attribute("Sound", "aria-pressed") == "false"
-  answer(tab, "A", "Clockwise")
+  answer(tab, "A↻")
   tab.reload()
   expect tab.is_visible("Next hole") and level(tab) == "Sapling ★4"
 }
@@ -178,7 +177,7 @@ test "a shelf that this version saved still opens, and a link doesn't take up a 
   tab.visit(sapling_41)
   expect progress(tab) == "Hole 1 of 6 · 0 perfect"
 
-  answer(tab, "D", "Anticlockwise")
+  answer(tab, "D↺")
   verdict = tab.texts(css(".bench"))
   tab.visit("/")
   expect tab.texts(css(".bench")) == verdict and tab.is_visible("A perfect fit, and out it comes!")
@@ -192,7 +191,7 @@ test "a shelf that's unreadable counts as empty, and the next answer replaces it
   expect level(tab) == "Sapling ★4" and progress(tab) == "Hole 1 of 6 · 0 perfect"
 
   tab.visit(sapling_41)
-  answer(tab, "D", "Anticlockwise")
+  answer(tab, "D↺")
   verdict = tab.texts(css(".bench"))
   tab.visit("/")
   expect tab.texts(css(".bench")) == verdict and tab.is_visible("A perfect fit, and out it comes!")
@@ -204,7 +203,7 @@ test "a reload asks first only while the browser is refusing to keep the game" {
   has_room_again = each(false, true)
   tab = two_holes_in()
   tab.set_storage_full(true)
-  answer(tab, "C", "Anticlockwise")
+  answer(tab, "C↺")
   tab.set_storage_full(not has_room_again)
   tab.click("Next hole")
   tab.reload()
@@ -215,7 +214,7 @@ test "a reload asks first only while the browser is refusing to keep the game" {
 
 test "agreeing to a level's button drops the kept game, and declining doesn't" {
   tab = open_at(sapling_41)
-  answer(tab, "D", "Anticlockwise")
+  answer(tab, "D↺")
   tab.click("Ancient oak")
   tab.click("Keep playing")
   tab.reload()
@@ -246,11 +245,11 @@ test "each button's new game names its level in the address, survives a reload, 
     each(("Play again", "sapling"), ("Next: Old oak", "old"), ("Ancient oak", "ancient"))
   tab = open_at("/?oak=7")
   tab.visit(sapling_41)
-  finish(tab, written("D↺ C↺ C↺ A↺ D↻ B↻"))
+  finish(tab, "D↺ C↺ C↺ A↺ D↻ B↻")
   tab.click(button)
   expect tab.address() == "/?level={name}"
 
-  answer(tab, "A", "Clockwise")
+  answer(tab, "A↻")
   verdict = tab.screen()
   tab.reload()
   expect tab.screen() == verdict
@@ -262,12 +261,12 @@ test "two tabs of one game take turns, and neither can answer a hole again" {
   set_time_limit(120s)
   (first, second) = (open_at(sapling_41), open_at(sapling_41))
   second.click("Horn B")
-  answer(first, "D", "Anticlockwise")
+  answer(first, "D↺")
   second.press("right")
   expect second.is_visible("A perfect fit, and out it comes!")
 
   second.click("Next hole")
-  answer(first, "D", "Clockwise")
+  answer(first, "D↻")
   for tab in [second, first] {
     tab.reload()
     expect progress(tab) == "Hole 2 of 6 · 1 perfect" and tab.browser_messages() == []
@@ -280,7 +279,7 @@ test "a tab that slept while another played on undoes none of its answers" {
   is_at_verdict = each(false, true)
   further = two_holes_in().stored(:local, games_key)
   tab = open_tab(sapling_41, browser: "asleep")
-  if is_at_verdict { answer(tab, "D", "Anticlockwise") } else { tab.click("Horn B") }
+  if is_at_verdict { answer(tab, "D↺") } else { tab.click("Horn B") }
   tab.store(:local, games_key, further, is_heard: false)
 
   tab.click(if is_at_verdict { "Next hole" } else { "Clockwise" })
@@ -296,9 +295,9 @@ test "going on, finishing or leaving an oak doesn't lose the game that another t
   )
 
   first = open_at(sapling_41)
-  answer_all(first, written(answers))
+  answer(first, answers)
   second = open_at("/?oak=41&level=old")
-  answer(second, "D", "Clockwise")
+  answer(second, "D↻")
   for button in buttons { first.click(button) }
   wait(5s)
   second.reload()
@@ -309,8 +308,8 @@ test "a game that another tab has replaced asks before a reload, until its next 
   set_time_limit(120s)
   answers_again = each(false, true)
   first = two_holes_in()
-  answer(open_at("/?oak=41&level=old"), "D", "Clockwise")
-  if answers_again { answer(first, "C", "Anticlockwise") }
+  answer(open_at("/?oak=41&level=old"), "D↻")
+  if answers_again { answer(first, "C↺") }
   first.reload()
   expect first.browser_messages().is_empty() == answers_again
   expect progress(first)
@@ -321,7 +320,7 @@ test "a game is dropped at its results even if the browser has stopped saving" {
   set_time_limit(120s)
   tab = two_holes_in()
   tab.set_storage_full(true)
-  finish(tab, written("C↺ A↺ D↻ B↻"))
+  finish(tab, "C↺ A↺ D↻ B↻")
   tab.reload()
   expect progress(tab) == "Hole 1 of 6 · 0 perfect"
 }

@@ -1,8 +1,9 @@
 // Sharing the browser's storage with the other pages of a site.
 import test_tabs { BrowserTab, TabStorageArea, css, open_blank_tab }
 import ./dice { Dice }
-import ./playing { level, progress, sapling_41 }
-import ./practising { CountingDice, complete, guess, practise }
+import ./helpers/oaks { sapling_41 }
+import ./helpers/page { answer, level, progress }
+import ./helpers/practices { CountingDice, complete, practise }
 
 with test_tabs, Dice = CountingDice {}
 
@@ -30,7 +31,7 @@ test "another page's saves outlast a practice, an oak and the sound switch, and 
   practise(tab, :ridges)
   _ = complete(tab, :ridges, "+++++++")
   tab.click("Leave practice")
-  guess(tab, "D↺ A↺ A↺ B↺ A↻ A↻")
+  answer(tab, "D↺ A↺ A↺ B↺ A↻ A↻", is_still: true)
   for button in ["Unscrew Humphrey clockwise", "Sound"] { tab.click(button) }
   tab.reload()
   for name in plain_names { expect tab.stored(:local, name) == "theirs" }
@@ -61,7 +62,7 @@ test "an earlier version's saves carry over once, and stay as they were" {
   set_time_limit(240s)
   tab = open_with(earlier_saves, "/")
   expect_earlier_saves_shown(tab)
-  guess(tab, "C↺ A↺ D↻ B↻")
+  answer(tab, "C↺ A↺ D↻ B↻", is_still: true)
   for button in ["Unscrew Humphrey clockwise", "Sound"] { tab.click(button) }
   tab.visit("/?practice=twist")
   tab.click("Leave practice")
@@ -122,7 +123,7 @@ test "whatever is pressed, nothing is added, changed or removed under a name tha
   set_time_limit(240s)
   tab = open_with(List.filled(each(0, 5), "theirs"), each(sapling_41, "/?practice=twist"))
   before = not_ours(tab)
-  guess(tab, "A↺")
+  answer(tab, "A↺", is_still: true)
   for _ in 0..6 {
     tab.run_random_steps(8)
     expect not_ours(tab) == before

@@ -1,9 +1,9 @@
 // Keeping a practice in the browser.
 import test_tabs { BrowserTab, css, wait }
 import ./dice { Dice }
-import ./looking { look_at, tile }
-import ./playing { level, open_at, practices_key, progress }
-import ./practising { CountingDice, complete, dealt, give, give_all, open_still }
+import ./helpers/looking { look_at, tile }
+import ./helpers/page { level, open_at, open_still, practices_key, progress }
+import ./helpers/practices { CountingDice, dealt, give, give_all }
 import ./rules/horn { Horn }
 import ./rules/pose { Pose }
 import ./rules/puzzle { Puzzle }

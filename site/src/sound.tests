@@ -1,5 +1,6 @@
 import test_tabs { BrowserTab, css, wait }
-import ./playing { answer_all, finish, open_oak, perfect_answers }
+import ./helpers/oaks { finish, open_oak, perfect_answers, perfect_for }
+import ./helpers/page { answer }
 
 type Ear {}
 
@@ -57,7 +58,7 @@ test "nothing is heard while the sound is off" {
 test "someone who asks for less motion still hears the fanfare" {
   set_time_limit(120s)
   tab = open_oak()
-  answer_all(tab, perfect_answers)
+  answer(tab, perfect_answers)
   tab.set_reduced_motion(true)
   expect listen(tab, "Unscrew Humphrey anticlockwise") == [:fanfare]
 }
@@ -97,7 +98,7 @@ test "a trial sounds the same as an answer, for size and in a replay, and its en
   set_time_limit(240s)
   pace = Pace.all[each(0..Pace.all.size)]
   tab = open_oak()
-  answer_all(tab, perfect_answers[..5])
+  answer(tab, perfect_for(5))
   tab.click("Next hole")
   tab.set_reduced_motion(pace == :still)
   tab.set_frame_rate(10)
@@ -117,7 +118,7 @@ test "Humphrey creaks and then has one fanfare, in a second game as in the first
   tab = open_oak()
   for game in 0..2 {
     if game > 0 { expect listen(tab, "Play again") == [] }
-    answer_all(tab, perfect_answers)
+    answer(tab, perfect_answers)
     cues = listen(tab, css("button", showing: "Unscrew Humphrey"))
     expect cues.first() == Cue.creak and cues.last() == Cue.fanfare
     expect without_creaks(cues).size == 1

@@ -2,11 +2,11 @@
 import test_tabs { BrowserTab, css, wait }
 import vectors { vec3 }
 import ./dice { Dice }
-import ./eye { Paint }
-import ./looking { hole_on_screen, look_at, tile }
+import ./helpers/eye { Paint }
+import ./helpers/looking { hole_on_screen, look_at, tile }
+import ./helpers/page { open_at, open_still, progress }
+import ./helpers/practices { CountingDice, dealt, give, give_all, practise }
 import ./paint/horn_tile { pearls }
-import ./playing { open_at, progress }
-import ./practising { CountingDice, dealt, give, give_all, open_still }
 import ./render/models
 import ./render/sprite { Sprite }
 import ./rules/game { Game }
@@ -239,7 +239,7 @@ test "an oak's horns can't be turned, and aren't by a practice that's opened and
   }
 
   expect_poses(tab, hole, poses_of(hole))
-  practising.practise(tab, :twist)
+  practise(tab, :twist)
   press_all(tab, "a u")
   expect lies(tab, dealt(:twist)[0], 0, upright)
   tab.click("Leave practice")

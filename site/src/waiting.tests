@@ -1,11 +1,11 @@
 // The buttons that start a practice and leave it, and the oak that waits meanwhile.
 import test_tabs { BrowserTab, css, wait }
 import ./dice { Dice }
-import ./playing {
-  answer, answer_all, finish, games_key, keeps_one, level, open_at, practices_key, progress,
-  sapling_41, written,
+import ./helpers/oaks { sapling_41 }
+import ./helpers/page {
+  answer, games_key, keeps_one, level, open_at, open_still, practices_key, progress,
 }
-import ./practising { CountingDice, complete, dealt, give, give_all, guess, open_still, practise }
+import ./helpers/practices { CountingDice, complete, dealt, give, give_all, practise }
 import ./rules/skill { Skill }
 
 with test_tabs, Dice = CountingDice {}
@@ -15,7 +15,7 @@ const fresh_oak = "Hole 1 of 6 · 0 perfect"
 
 fn reach_results(address: Str, answers: Str) -> BrowserTab {
   tab = open_still(address)
-  guess(tab, answers)
+  answer(tab, answers, is_still: true)
   tab.click(css("button", showing: "Unscrew Humphrey"))
   tab
 }
@@ -36,7 +36,7 @@ test "Practise this opens the tip's skill, and leaving starts another oak of tha
   expect tab.address() == "/?practice={skill}" and progress(tab) == fresh
 
   // The verdict describes each horn as in "left-handed, 3 wide ridges, even".
-  guess(tab, "A↺")
+  answer(tab, "A↺", is_still: true)
   horns = tab.texts(css(".horn small"))
   variety = [0, 1, 2, 4].map(i => Set.of(horns.map(horn => Text(horn.split(' ').list()[i]))).size)
   expect variety == match skill {
@@ -61,7 +61,7 @@ test "the oak comes back with its hole and answers, after a reload or with no ro
   (is_reloaded, is_full) = each((false, false), (true, false), (false, true))
   tab = open_still(sapling_41)
   tab.set_storage_full(is_full)
-  guess(tab, "D↺ D↻")
+  answer(tab, "D↺ D↻", is_still: true)
   tab.click("Next hole")
   practise(tab, :spacing)
   expect tab.address() == "/?practice=spacing" and tab.count(css("dialog")) == 0
@@ -71,7 +71,7 @@ test "the oak comes back with its hole and answers, after a reload or with no ro
   tab.click("Leave practice")
   expect progress(tab) == "Hole 3 of 6 · 1 perfect"
   expect tab.address() == if is_reloaded { "/" } else { sapling_41 }
-  guess(tab, "C↺")
+  answer(tab, "C↺", is_still: true)
   expect progress(tab) == "Hole 3 of 6 · 2 perfect" and tab.browser_messages() == []
   tab.visit("/?practice=spacing")
   expect progress(tab) == fresh
@@ -87,7 +87,7 @@ test "whole practices change nothing in the oak that waits, wherever it was left
   )
 
   tab = open_at(sapling_41)
-  if not answers.is_empty() { answer_all(tab, written(answers)) }
+  answer(tab, answers)
   for button in buttons { tab.click(button) }
   kept = tab.stored(:local, games_key)
   practise(tab, :twist)
@@ -103,14 +103,14 @@ test "whole practices change nothing in the oak that waits, wherever it was left
   returned = tab.screen()
   tab.reload()
   expect tab.address() == sapling_41 and tab.screen() == returned
-  expect level(tab) == if written(answers).size >= 5 { "Sapling ★5" } else { "Sapling" }
+  expect level(tab) == if answers.words().list().size >= 5 { "Sapling ★5" } else { "Sapling" }
 }
 
 test "with no oak left, leaving does what a plain address does" {
   set_time_limit(120s)
   has_kept_game = each(false, true)
   tab = open_still("/?oak=41&level=old")
-  if has_kept_game { guess(tab, "D↻") }
+  if has_kept_game { answer(tab, "D↻", is_still: true) }
   tab.visit("/?practice=twist&oak=7&level=ancient")
   tab.click("Leave practice")
   expect tab.address() == "/" and level(tab) == if has_kept_game { "Old oak" } else { "Sapling" }
@@ -121,7 +121,7 @@ test "a level's button asks about the waiting oak, and agreeing drops it and the
   set_time_limit(120s)
   is_reloaded = each(false, true)
   tab = open_still(sapling_41)
-  guess(tab, "D↺")
+  answer(tab, "D↺", is_still: true)
   practise(tab, :ridges)
   give(tab, dealt(:ridges)[0], '+')
   if is_reloaded { tab.reload() }
@@ -140,7 +140,7 @@ test "a level's button asks about the waiting oak, and agreeing drops it and the
 test "a practice keeps its picked horn through the guide, and a question about the waiting oak" {
   set_time_limit(120s)
   tab = open_still(sapling_41)
-  guess(tab, "D↺")
+  answer(tab, "D↺", is_still: true)
   practise(tab, :spacing)
   expect tab.texts(css(".speech"))
     == ["Only the gaps between the ridges differ. Are the hole's close, medium or wide?"]
@@ -157,7 +157,7 @@ test "a level's button doesn't ask about a practice, or drop a kept game that is
   is_another_kept = each(false, true)
   tab = open_still(if is_another_kept { sapling_41 } else { "/?practice=ridges" })
   if is_another_kept {
-    guess(tab, "D↺")
+    answer(tab, "D↺", is_still: true)
     tab.visit("/?oak=7")
     practise(tab, :ridges)
   }
@@ -172,9 +172,9 @@ test "a reload asks first if the waiting oak isn't kept, in a practice and after
   (is_answered, is_left) = (each(false, true), each(false, true))
   tab = open_still(sapling_41)
   tab.set_storage_full(true)
-  guess(tab, "D↺")
+  answer(tab, "D↺", is_still: true)
   practise(tab, :twist)
-  if is_answered { guess(tab, "A↺") }
+  if is_answered { answer(tab, "A↺", is_still: true) }
   if is_left { tab.click("Leave practice") }
   tab.reload()
   expect tab.browser_messages() == ["Leave site?"]
@@ -185,7 +185,7 @@ test "the waiting oak follows another tab, and the practice is left alone" {
   tab = open_still(sapling_41)
   practise(tab, :twist)
   tab.click("Horn B")
-  guess(open_still(sapling_41), "D↺ C↺")
+  answer(open_still(sapling_41), "D↺ C↺", is_still: true)
   expect progress(tab) == fresh and tab.is_enabled("Clockwise")
   for button in ["Old oak", "Keep playing", "Leave practice"] { tab.click(button) }
   expect progress(tab) == "Hole 2 of 6 · 2 perfect"

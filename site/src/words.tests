@@ -1,4 +1,4 @@
-import ./eye { every_horn }
+import ./helpers/eye { every_horn }
 import ./rules/game { Game, OakNumber }
 import ./rules/horn { Turn }
 import ./rules/puzzle { Level }

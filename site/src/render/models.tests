@@ -1,5 +1,5 @@
 // These read the pixels, since a picture can be mirrored though every number behind it is right.
-import ../eye { Paint, Subject, every_horn }
+import ../helpers/eye { Paint, Subject, every_horn }
 import ../rules/horn { Hand, Spacing }
 import ../rules/pose { Frame }
 

@@ -1,4 +1,4 @@
-import ../eye { every_horn }
+import ../helpers/eye { every_horn }
 
 test "a horn goes all the way into its own hole, and never touches the wood on the way" {
   for horn in every_horn() {

@@ -1,4 +1,4 @@
-import ../eye { every_horn }
+import ../helpers/eye { every_horn }
 
 const hole = Horn { hand: :right, ridges: 3, spacing: :medium, taper: :even }
 

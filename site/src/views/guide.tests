@@ -1,6 +1,7 @@
 import test_tabs { BrowserTab, css }
-import ../looking { Place, hole_on_screen, look_at, tile }
-import ../playing { open_at, open_oak }
+import ../helpers/looking { Place, hole_on_screen, look_at, tile }
+import ../helpers/oaks { open_oak }
+import ../helpers/page { open_at }
 
 with test_tabs
 

@@ -1,8 +1,9 @@
 import test_tabs { BrowserTab, TestColor, css, wait }
 import ../dice { Dice }
-import ../looking { in_cutaway, look_at }
-import ../playing { answer, answer_all, open_oak, perfect_answers }
-import ../practising { CountingDice, dealt, give, open_still }
+import ../helpers/looking { in_cutaway, look_at }
+import ../helpers/oaks { open_oak, perfect_for }
+import ../helpers/page { answer, open_still }
+import ../helpers/practices { CountingDice, dealt, give }
 import ../rules/horn { Horn }
 
 with test_tabs
@@ -35,7 +36,7 @@ test "the cutaway shows this round's hole, with its gold in the right grooves" {
 
   // Bramble's hole is stout, and has no wood where Clover's slender one has.
   expect color(tab, ".oak", 90.0, -6.0).r > 170
-  answer(tab, "B", "Clockwise")
+  answer(tab, "B↻")
   tab.click("Next hole")
   expect color(tab, ".oak", 90.0, -6.0).r < 120
 }
@@ -58,7 +59,7 @@ test "the verdict waits for the horn to go in and come out" {
 
 test "a wrong horn binds in red, and trying the right one afterward doesn't change the verdict" {
   tab = open_oak()
-  answer(tab, "A", "Anticlockwise")
+  answer(tab, "A↺")
   expect caption(tab) == "Horn A binds where it's red. Its gold should follow the dots."
   expect shows_red(tab)
 
@@ -74,7 +75,7 @@ test "a wrong horn binds in red, and trying the right one afterward doesn't chan
 
 test "moving on in the middle of a trial leaves the next hole empty" {
   tab = open_oak()
-  answer(tab, "B", "Clockwise")
+  answer(tab, "B↻")
   tab.click("Horn C")
   wait(1s)
   tab.click("Next hole")
@@ -140,7 +141,7 @@ test "the horn that comes out of the hole is the one that was picked, under its 
   )
 
   tab = open_oak()
-  answer_all(tab, perfect_answers[..holes])
+  answer(tab, perfect_for(holes))
   expect look_at(tab, in_cutaway(".overlay", protrusion: 62.0))?.horn == horn
   side = if horn.hand == :left { -1.0 } else { 1.0 }
   expect color(tab, ".overlay", -70.4, side * 23.4).a == 255
@@ -176,7 +177,7 @@ test "in a small window, every kind of trial is in sight from its start to its e
   ((width, height), is_still) = (small_windows[each(0..3)], each(false, true))
   tab = open_oak()
   tab.resize(width, height)
-  answer_all(tab, perfect_answers[..5])
+  answer(tab, perfect_for(5))
   tab.click("Next hole")
   tab.set_reduced_motion(is_still)
 

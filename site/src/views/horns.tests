@@ -1,8 +1,9 @@
 import test_tabs { BrowserTab, css, wait }
 import ../dice { Dice }
-import ../looking { hole_on_screen, look_at, tile }
-import ../playing { answer, open_oak }
-import ../practising { CountingDice, give, open_still }
+import ../helpers/looking { hole_on_screen, look_at, tile }
+import ../helpers/oaks { open_oak }
+import ../helpers/page { answer, open_still, written }
+import ../helpers/practices { CountingDice, dealt, give }
 import ../rules/game { Game }
 import ../rules/puzzle { Level }
 import ../rules/skill { Skill }
@@ -27,7 +28,7 @@ test "turning the horns end for end doesn't change which one fits" {
   tab.click("End for end")
   wait(2s)
   expect not points_right(tab)
-  answer(tab, "B", "Anticlockwise")
+  answer(tab, "B↺")
   expect tab.is_visible("A perfect fit, and out it comes!")
 
   tab.click("Next hole")
@@ -61,11 +62,7 @@ test "someone who goes by the pictures alone gets every hole right" {
     expect horns.count(horn => horn == hole) == 1
 
     position = horns.find(some(hole)) else panic("no horn looks like the hole")
-    answer(
-      tab,
-      words.letters[position],
-      if hole.hand == :right { "Anticlockwise" } else { "Clockwise" },
-    )
+    answer(tab, written(position, if hole.hand == :right { :anticlockwise } else { :clockwise }))
     expect tab.is_visible("A perfect fit, and out it comes!")
 
     // Each horn is then described as what it looked like.
@@ -81,16 +78,16 @@ test "each horn on the screen is the one that was dealt, end for end and halfway
   level = each(Level.sapling, Level.old, Level.ancient)
   tab = open_oak(level: level.name)
   tab.set_frame_rate(20)
-  dealt = Game(level, 3).puzzle().candidates
-  horns = dealt.map(candidate => some(candidate.horn))
+  group = Game(level, 3).puzzle().candidates
+  horns = group.map(candidate => some(candidate.horn))
 
   tab.click("End for end")
   wait(450ms)
-  halfway = dealt.map(candidate => Pose { heading: candidate.pose.heading + 90.0, tilt: 0.0 })
+  halfway = group.map(candidate => Pose { heading: candidate.pose.heading + 90.0, tilt: 0.0 })
   expect horns_on_screen(tab, halfway) == horns
 
   wait(1s)
-  reversed = dealt.map(candidate => {
+  reversed = group.map(candidate => {
     Pose { heading: candidate.pose.heading + 180.0, tilt: -candidate.pose.tilt }
   })
 
@@ -99,13 +96,13 @@ test "each horn on the screen is the one that was dealt, end for end and halfway
 
 test "the horn that's picked rolls, and is still the same horn" {
   tab = open_oak(level: "old")
-  dealt = Game(:old, 3).puzzle().candidates[1]
-  place = tile("[aria-label='Horn B'] canvas", dealt.pose)
+  picked = Game(:old, 3).puzzle().candidates[1]
+  place = tile("[aria-label='Horn B'] canvas", picked.pose)
   still = look_at(tab, place)
   tab.click("Horn B")
   wait(2s)
   rolled = look_at(tab, place)
-  expect still?.horn == dealt.horn and rolled?.horn == dealt.horn
+  expect still?.horn == picked.horn and rolled?.horn == picked.horn
   expect rolled?.spin != still?.spin
 }
 
@@ -114,7 +111,7 @@ test "a practice shows its own hole and horns, which lean as at their step until
   set_time_limit(240s)
   skill = Skill.all[each(0..4)]
   tab = open_still("/?practice={skill.name}")
-  for round, puzzle in practising.dealt(skill)[..5] {
+  for round, puzzle in dealt(skill)[..5] {
     if round > 0 { tab.click("Next hole") }
     if round == 4 { expect hole_on_screen(tab) == puzzle.hole }
     give(tab, puzzle, '+')

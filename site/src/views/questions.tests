@@ -1,5 +1,6 @@
 import test_tabs { BrowserTab, css }
-import ../playing { answer, answer_all, open_at, open_oak, perfect_answers, sapling_41 }
+import ../helpers/oaks { open_oak, perfect_for, sapling_41 }
+import ../helpers/page { answer, open_at }
 import ../rules/game { Game }
 
 with test_tabs
@@ -19,9 +20,9 @@ test "each turn's icon goes round the way that its button says" {
 }
 
 test "the verdict puts its tick and its cross beside the right halves of the answer" {
-  (letter, right, wrong) = each(("A", "Shape", "Twist"), ("D", "Twist", "Shape"))
+  (given, right, wrong) = each(("A↺", "Shape", "Twist"), ("D↺", "Twist", "Shape"))
   tab = open_oak()
-  answer(tab, letter, "Anticlockwise")
+  answer(tab, given)
   expect tab.texts(css(".finding.right strong")) == [right]
   expect tab.texts(css(".finding:not(.right) strong")) == [wrong]
   expect icon(tab, ".finding.right").starts_with("M20 6 9 17")
@@ -30,7 +31,7 @@ test "the verdict puts its tick and its cross beside the right halves of the ans
 
 test "a mirror image's verdict tells the hole's way out, whichever turn came with it" {
   tab = open_at(sapling_41)
-  answer(tab, "B", each("Clockwise", "Anticlockwise"))
+  answer(tab, each("B↻", "B↺"))
   expect tab.texts(css(".finding.right strong")) == ["Shape"]
   expect tab.texts(css(".finding:not(.right) strong")) == ["Twist"]
   expect tab.texts(css(".finding:not(.right) span"))
@@ -42,7 +43,7 @@ test "a turn is marked against the hole that the question asks about, for any ho
   (round, position, turn) = (each(0, 3), each(0..4), each(Turn.clockwise, Turn.anticlockwise))
   (puzzle, letter) = (Game(:sapling, 3).puzzles[round], words.letters[position])
   tab = open_oak()
-  answer_all(tab, perfect_answers[..round])
+  answer(tab, perfect_for(round))
   if round > 0 { tab.click("Next hole") }
   tab.click("Horn {letter}")
   expect tab.is_visible("Which way must a horn turn to come out of this hole?")

@@ -24,7 +24,9 @@ pub view Results(game: Game) {
   <div class="panel tip">
     <p class="advice">{words.advice(@answers)}</p>
     if marking.commonest_mistake(@answers) is some(mistake) {
-      <button class="small" on.click={switching.start_practice(remedy(mistake))}>"Practise this"</button>
+      <button class="small" on.click={switching.start_practice(remedy(mistake))}>
+        "Practise this"
+      </button>
     }
   </div>
   <ol aria-label="Holes">
@@ -36,7 +38,9 @@ pub view Results(game: Game) {
     <button class="ghost" on.click={copy_link(game)}>
       <Icon name={icons.link}/>"Share this oak"
     </button>
-    <button class.primary={@harder is none} on.click={switching.start_oak(game.level)}>"Play again"</button>
+    <button class.primary={@harder is none} on.click={switching.start_oak(game.level)}>
+      "Play again"
+    </button>
     if @harder is some(level) {
       <button class="primary" on.click={switching.start_oak(level)}>"Next: {level.label}"</button>
     }
@@ -58,7 +62,9 @@ pub view Summary(practice: Practice) {
     for family in Family.all { <Totals family={family} answers={practice.answers}/> }
   </div>
   <footer>
-    <button class="primary" on.click={switching.start_practice(practice.skill)}>"Practise again"</button>
+    <button class="primary" on.click={switching.start_practice(practice.skill)}>
+      "Practise again"
+    </button>
   </footer>
 }
 

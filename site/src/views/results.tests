@@ -1,22 +1,16 @@
 import test_tabs { BrowserTab, css, open_tab, wait }
 import ../dice { Dice }
-import ../looking { hole_on_screen }
-import ../playing {
-  answer, answer_all, finish, level, open_at, open_oak, perfect_answers, sapling_41, written,
-}
-import ../practising { CountingDice, complete, open_still }
+import ../helpers/looking { hole_on_screen }
+import ../helpers/oaks { finish, open_oak, perfect_answers, perfect_for, sapling_41 }
+import ../helpers/page { answer, level, open_at, open_still }
+import ../helpers/practices { CountingDice, complete }
 import ../rules/game { Game }
 
 with test_tabs
 
-const mixed_answers: List<(Text, Text)> = [
-  ("B", "Anticlockwise"),  // This is perfect.
-  ("A", "Clockwise"),      // The mirror image, turned its own way.
-  ("D", "Clockwise"),      // The right horn, turned the wrong way.
-  ("B", "Clockwise"),      // The wrong spacing and count.
-  ("C", "Clockwise"),      // The wrong hand and the wrong shape.
-  ("A", "Anticlockwise"),  // This is perfect.
-]
+// Holes 1 and 6 are perfect. Hole 2 has the mirror image, and 3 the right horn with the wrong turn.
+// Hole 4 has the wrong spacing and count, and 5 the wrong hand and the wrong shape.
+const mixed_answers = "B↺ A↻ D↻ B↻ C↻ A↺"
 
 test "the results count each kind of mistake, and keep twist apart from shape" {
   set_time_limit(120s)
@@ -45,7 +39,7 @@ test "the results count each kind of mistake, and keep twist apart from shape" {
 test "a mirror image is one mistake of twist, whichever turn came with it" {
   set_time_limit(120s)
   tab = open_at(sapling_41)
-  finish(tab, written(each("B↻ D↻ C↻ A↺ D↻ B↻", "B↺ D↺ C↻ A↺ D↻ B↻")))
+  finish(tab, each("B↻ D↻ C↻ A↺ D↻ B↻", "B↺ D↺ C↻ A↺ D↻ B↻"))
   expect tab.texts(css("h2")) == ["Humphrey is free! 3 of 6 were perfect."]
   expect tab.texts(css(".twist .total")) == ["3 of 6 correct"]
   expect tab.texts(css(".twist dl div")) == ["Mirror-image horn 2", "Turned the wrong way 1"]
@@ -55,7 +49,7 @@ test "a mirror image is one mistake of twist, whichever turn came with it" {
 test "a wrong horn of the hole's hand can still be turned the wrong way" {
   set_time_limit(120s)
   tab = open_at(sapling_41)
-  finish(tab, written("A↻ C↺ C↺ A↺ D↻ B↻"))
+  finish(tab, "A↻ C↺ C↺ A↺ D↻ B↻")
   expect tab.texts(css(".twist dl div")) == ["Mirror-image horn 0", "Turned the wrong way 1"]
 }
 
@@ -68,7 +62,7 @@ test "mistakes of shape that tie are advised on by ridge count, then taper, then
   )
 
   tab = open_at(address)
-  finish(tab, written(answers))
+  finish(tab, answers)
   expect tab.texts(css(".shape dl div"))
     == ["Wrong spacing {spacing}", "Wrong taper {taper}", "Wrong ridge count {ridges}"]
   expect tab.has_text(css(".advice"), "{tip} caught you out.")
@@ -100,7 +94,7 @@ test "a replay tries the horn that was picked in its own hole, and turns it the 
 test "Humphrey is unscrewed the true way, whatever was answered, before the results are shown" {
   set_time_limit(120s)
   tab = open_oak()
-  answer_all(tab, perfect_answers[..5] + [("C", "Clockwise")])
+  answer(tab, "{perfect_for(5)} C↻")
   tab.click("Unscrew Humphrey anticlockwise")
   wait(2s)
   expect tab.count(css(".families")) == 0 and tab.is_disabled("Unscrew Humphrey anticlockwise")
@@ -130,7 +124,7 @@ test "the results' main button is the next level's, and after an ancient oak it'
   )
 
   tab = open_at("/?oak=41&level={name}")
-  finish(tab, written(answers))
+  finish(tab, answers)
   expect tab.texts(css("h2")) == ["Humphrey is free! {score} of 6 were perfect."]
   expect level(tab) == starred
   expect tab.texts(css(".bench footer button")) == ["Share this oak", "Play again"] + next
@@ -142,7 +136,7 @@ fn holes_named(tab: BrowserTab) -> List<Text> {
   var named = List<Text>()
   for round in 0..6 {
     if round > 0 { tab.click("Next hole") }
-    answer(tab, "A", "Clockwise")
+    answer(tab, "A↻")
     named.append(tab.texts(css(".fitting")))
   }
 
@@ -223,7 +217,7 @@ fn spoken(tab: BrowserTab, target: Str) -> Text {
 test "a screen reader is told each horn's description, and each hole's marks" {
   set_time_limit(120s)
   tab = open_oak()
-  answer_all(tab, mixed_answers)
+  answer(tab, mixed_answers)
   for i, description in tab.texts(css(".horn small")) {
     expect spoken(tab, css(".horn:nth-child({i + 1})")) == "Horn {words.letters[i]} {description}"
   }

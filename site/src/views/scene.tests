@@ -1,9 +1,10 @@
 import test_tabs { BrowserTab, TestColor, css, wait }
 import ../dice { Dice }
-import ../eye { Sighting }
-import ../looking { Place, look_at }
-import ../playing { answer, answer_all, open_at, open_oak, sapling_41, written }
-import ../practising { CountingDice, dealt, give, open_still }
+import ../helpers/eye { Sighting }
+import ../helpers/looking { Place, look_at }
+import ../helpers/oaks { open_oak, sapling_41 }
+import ../helpers/page { answer, open_at, open_still }
+import ../helpers/practices { CountingDice, dealt, give }
 import ../rules/horn { Horn, Turn }
 import ../rules/pose { Pose }
 
@@ -28,7 +29,7 @@ test "a hole blooms or is corked, but not before its verdict" {
   expect filling(tab, 560.0, 146.0) == "nothing"
   tab.click("Skip")
   tab.click("Next hole")
-  answer(tab, "C", "Clockwise")
+  answer(tab, "C↻")
   expect filling(tab, 560.0, 146.0) == "flower"
   expect filling(tab, 616.0, 168.0) == "cork"
   expect filling(tab, 574.0, 200.0) == "nothing"
@@ -53,15 +54,9 @@ test "a unicorn's horn would give her hole away, so she doesn't wear it until th
 }
 
 test "Clover gets her horn back for a perfect answer, and for no other" {
-  (letter, turn, is_perfect) = each(
-    ("B", "Clockwise", false),
-    ("B", "Anticlockwise", false),
-    ("A", "Clockwise", false),
-    ("D", "Anticlockwise", true),
-  )
-
+  (given, is_perfect) = each(("B↻", false), ("B↺", false), ("A↻", false), ("D↺", true))
   tab = open_at(sapling_41)
-  answer(tab, letter, turn)
+  answer(tab, given)
   expect has_clover_a_horn(tab) == is_perfect
   tab.click("Next hole")
   expect has_clover_a_horn(tab) == is_perfect
@@ -104,11 +99,10 @@ test "just those whose answers were perfect have horns and smiles, until Humphre
   tab = open_at(sapling_41)
   tab.set_reduced_motion(true)
   tab.reload()
-  for round, (letter, turn) in written(answers) {
+  for round, given in answers.words().list() {
     if round > 0 { tab.click("Next hole") }
     expect_rejoicing(tab, List.filled_by(5, i => i < round and perfect[i]))
-    tab.click("Horn {letter}")
-    tab.click(turn)
+    answer(tab, given, is_still: true)
     expect_rejoicing(tab, List.filled_by(5, i => i <= round and perfect[i]))
   }
 
@@ -123,7 +117,7 @@ test "just those whose answers were perfect have horns and smiles, until Humphre
 test "the others get their horns as Humphrey pops out, and not as he starts to turn" {
   set_time_limit(120s)
   tab = open_at(sapling_41)
-  answer_all(tab, written("B↻ C↺ C↺ A↺ D↻ B↻"))
+  answer(tab, "B↻ C↺ C↺ A↺ D↻ B↻")
   tab.click("Unscrew Humphrey clockwise")
   wait(2500ms)
   expect not has_clover_a_horn(tab)
@@ -140,8 +134,7 @@ const endings: List<(Text, Horn, Turn)> = [
 // Every answer is the same guess, which is the wrong horn and the wrong turn for Humphrey.
 fn reach_ending(level: Str, way_out: Turn) -> BrowserTab {
   tab = open_oak(level)
-  wrong_way = if way_out == :clockwise { "Anticlockwise" } else { "Clockwise" }
-  answer_all(tab, List.filled(6, ("B", wrong_way)))
+  answer(tab, (if way_out == :clockwise { "B↺ " } else { "B↻ " }).repeat(6))
   tab
 }
 

@@ -1,9 +1,7 @@
 import test_tabs { BrowserTab, css, wait }
+import ../helpers/oaks { finish, open_oak, perfect_answers, perfect_for, sapling_41 }
+import ../helpers/page { answer, level, open_at, progress }
 import ../play { Stage }
-import ../playing {
-  answer, answer_all, finish, level, open_at, open_oak, perfect_answers, progress, sapling_41,
-  written,
-}
 
 with test_tabs
 
@@ -14,7 +12,7 @@ test "the progress counts an answer once its verdict is in" {
   expect tab.texts(css(".progress")) == ["Hole 1 of 6 · 0 perfect"]
   tab.click("Skip")
   tab.click("Next hole")
-  answer(tab, "A", "Anticlockwise")
+  answer(tab, "A↺")
   expect tab.texts(css(".progress")) == ["Hole 2 of 6 · 1 perfect"]
 }
 
@@ -39,7 +37,7 @@ test "the best score for a level is kept, and a worse game in another tab doesn'
   set_time_limit(240s)
   (tab, other) = (open_oak(), open_at(sapling_41))
   finish(tab, perfect_answers)
-  finish(other, written("D↺ C↺ C↺ A↺ D↻ A↺"))
+  finish(other, "D↺ C↺ C↺ A↺ D↻ A↺")
   tab.reload()
   expect tab.texts(css(".segmented button")) == ["Sapling ★6", "Old oak", "Ancient oak"]
 }
@@ -49,7 +47,7 @@ test "a score is kept for its own level" {
   tab = open_oak(level: "old")
 
   // Horn A made the fourth hole, which is right-handed, and the sixth, which is left-handed.
-  answer_all(tab, List.filled(6, ("A", "Clockwise")))
+  answer(tab, "A↻ ".repeat(6))
   expect tab.texts(css(".segmented button")) == ["Sapling", "Old oak ★1", "Ancient oak"]
 }
 
@@ -64,7 +62,7 @@ test "the sound stays off once it's been turned off" {
 test "a reload asks first, if there are answers that the browser wouldn't keep" {
   tab = open_oak()
   tab.set_storage_full(true)
-  answer(tab, "B", "Anticlockwise")
+  answer(tab, "B↺")
   tab.reload()
   expect tab.browser_messages() == ["Leave site?"]
 }
@@ -72,7 +70,7 @@ test "a reload asks first, if there are answers that the browser wouldn't keep" 
 test "changing level asks first while Humphrey is being unscrewed" {
   set_time_limit(120s)
   tab = open_oak()
-  answer_all(tab, perfect_answers)
+  answer(tab, perfect_answers)
   tab.click("Unscrew Humphrey anticlockwise")
   tab.click("Old oak")
   expect tab.is_visible("Leave this oak?")
@@ -82,7 +80,7 @@ test "leaving in an oak's last trial asks first, and only playing on earns the s
   set_time_limit(120s)
   is_left = each(true, false)
   tab = open_at(sapling_41)
-  answer_all(tab, written("D↺ C↺ C↺ A↺ D↻"))
+  answer(tab, "D↺ C↺ C↺ A↺ D↻")
   for button in ["Next hole", "Horn B", "Clockwise", "Old oak"] { tab.click(button) }
   expect tab.is_visible("Leave this oak?") and tab.is_visible("Your answers so far will be lost.")
 
@@ -100,7 +98,7 @@ test "leaving in an oak's last trial asks first, and only playing on earns the s
 fn reach(stage: Stage, is_storage_full: Bool) -> BrowserTab {
   tab = open_oak()
   tab.set_storage_full(is_storage_full)
-  answer_all(tab, perfect_answers[..5])
+  answer(tab, perfect_for(5))
   tab.click("Next hole")
   tab.click("Horn A")
   if stage == :choosing { return tab }

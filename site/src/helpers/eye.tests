@@ -1,7 +1,7 @@
 // Reads a horn or a hole back from its picture, as a player has to. It compares a few hundred dots
 // of the picture with plain striped cones, and shares no geometry with the code that draws.
 import math { tau }
-import ./rules/horn { Hand, Horn, Spacing, Taper }
+import ../rules/horn { Hand, Horn, Spacing, Taper }
 
 pub type Paint = nothing | plain | gold
 

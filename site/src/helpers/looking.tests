@@ -1,8 +1,8 @@
 // Points the eye at the page's canvases.
 import test_tabs { BrowserTab, TestColor, css }
+import ../rules/horn { Horn }
+import ../rules/pose { Pose }
 import ./eye { Paint, Sighting, Subject }
-import ./rules/horn { Horn }
-import ./rules/pose { Pose }
 
 // Where a horn should be on a canvas. `x` and `y` are the middle of its axis, and `scale` is the
 // size of one of its units, all in the canvas's own pixels.

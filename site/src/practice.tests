@@ -1,8 +1,9 @@
 // A practice, as it's played on the page.
 import test_tabs { BrowserTab, css, wait }
 import ./dice { Dice }
-import ./playing { open_at, progress, sapling_41 }
-import ./practising { CountingDice, complete, dealt, give, give_all, guess, open_still }
+import ./helpers/oaks { sapling_41 }
+import ./helpers/page { answer, open_at, open_still, progress }
+import ./helpers/practices { CountingDice, complete, dealt, give, give_all, practise }
 
 with test_tabs, Dice = CountingDice {}
 
@@ -168,8 +169,8 @@ test "whichever button leaves in the last trial, the best is kept, and only a wa
   )
 
   tab = open_still(sapling_41)
-  if not oak_answers.is_empty() { guess(tab, oak_answers) }
-  practising.practise(tab, :ridges)
+  answer(tab, oak_answers, is_still: true)
+  practise(tab, :ridges)
   begin_last_trial(tab, '+')
   for button in buttons {
     expect not tab.is_visible("See the summary")

@@ -2,25 +2,15 @@
 import test_tabs { BrowserTab, css, wait }
 import ./dice { Dice }
 import ./helpers/oaks { sapling_41 }
-import ./helpers/page { answer, open_at, open_still, progress }
-import ./helpers/practices { CountingDice, complete, dealt, give, give_all, practise }
+import ./helpers/page { answer, fresh_practice, open_at, open_still, progress }
+import ./helpers/practices {
+  CountingDice, complete, dealt, give, give_all, menu_with, offered, practise,
+}
 
 with test_tabs, Dice = CountingDice {}
 
 fn heading(tab: BrowserTab) -> Text { tab.texts(css("h2")).join("") }
 fn levels(tab: BrowserTab) -> List<Text> { tab.texts(css(".segmented button")) }
-
-fn offered(tab: BrowserTab) -> List<Text> {
-  tab.click("Practice")
-  items = tab.texts(css("[role=menuitem]"))
-  tab.press("escape")
-  items
-}
-
-fn offered_with(best: Int?) -> List<Text> {
-  ridges = if best is some(holes) { "Ridge count Best: {holes} holes" } else { "Ridge count" }
-  ["Left and right", ridges, "Spacing", "Spacing and taper"]
-}
 
 test "each skill's address opens it at hole 1, whatever oak or level is beside it" {
   (name, label, horns) = each(
@@ -32,7 +22,7 @@ test "each skill's address opens it at hole 1, whatever oak or level is beside i
 
   tab = open_at("/?oak=41&practice={name}&level=ancient")
   expect tab.texts(css(".elm h3")) == [label] and tab.count(css(".horn")) == horns
-  expect progress(tab) == "Hole 1 of 15 · Step 1 of 3 · Run 0 of 2"
+  expect progress(tab) == fresh_practice
   expect heading(tab) == "Which horn made this hole?"
   expect tab.count(css(".segmented [aria-pressed=true]")) == 0
 }
@@ -94,12 +84,12 @@ test "a miss goes down a step, Practise again starts from nothing, and the fewes
 
   tab.click("Practise again")
   expect complete(tab, :ridges, "+-+++-+++++++") == "1111221122333"
-  expect heading(tab) == "Mastered in 13 holes" and offered(tab) == offered_with(12)
+  expect heading(tab) == "Mastered in 13 holes" and offered(tab) == menu_with(:ridges, 12)
 
   tab.click("Practise again")
   _ = complete(tab, :ridges, "+++++++")
   tab.visit("/")
-  expect offered(tab) == offered_with(7)
+  expect offered(tab) == menu_with(:ridges, 7)
 }
 
 test "a practice ends after 15 different groups, mastered or not" {
@@ -119,7 +109,7 @@ test "a practice ends after 15 different groups, mastered or not" {
     tab.click(if round < 14 { "Next hole" } else { "See the summary" })
   }
 
-  expect offered(tab) == offered_with(if highest is none { 15 } else { none })
+  expect offered(tab) == menu_with(:ridges, if highest is none { 15 } else { none })
   expect groups.size == 15 and progress(tab) == "Hole 15 of 15"
   expect heading(tab) == if highest is none { "Mastered in 15 holes" } else { "Not mastered yet" }
   expect tab.texts(css(".highest")).first()
@@ -142,9 +132,9 @@ test "a best is kept at the last verdict, even one that a reload brings, and not
   is_reloaded = each(false, true)
   tab = open_still("/?practice=ridges")
   begin_last_trial(tab, '+')
-  expect offered(tab) == offered_with(none)
+  expect offered(tab) == menu_with(:ridges, none)
   if is_reloaded { tab.reload() } else { wait(8s) }
-  expect tab.is_visible("See the summary") and offered(tab) == offered_with(7)
+  expect tab.is_visible("See the summary") and offered(tab) == menu_with(:ridges, 7)
 }
 
 test "leaving in the last trial keeps the best without asking, unless that answer was a miss" {
@@ -153,9 +143,9 @@ test "leaving in the last trial keeps the best without asking, unless that answe
   tab = open_still("/?practice=ridges")
   begin_last_trial(tab, u8(mark))
   tab.click("Leave practice")
-  expect tab.count(css("dialog")) == 0 and offered(tab) == offered_with(best)
+  expect tab.count(css("dialog")) == 0 and offered(tab) == menu_with(:ridges, best)
   tab.reload()
-  expect tab.browser_messages() == [] and offered(tab) == offered_with(best)
+  expect tab.browser_messages() == [] and offered(tab) == menu_with(:ridges, best)
 }
 
 test "whichever button leaves in the last trial, the best is kept, and only a waiting oak asks" {
@@ -177,7 +167,7 @@ test "whichever button leaves in the last trial, the best is kept, and only a wa
     tab.click(button)
   }
 
-  expect progress(tab).starts_with("Hole 1 of") and offered(tab) == offered_with(7)
+  expect progress(tab).starts_with("Hole 1 of") and offered(tab) == menu_with(:ridges, 7)
   tab.reload()
-  expect tab.browser_messages() == [] and offered(tab) == offered_with(7)
+  expect tab.browser_messages() == [] and offered(tab) == menu_with(:ridges, 7)
 }

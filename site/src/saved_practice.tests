@@ -1,30 +1,14 @@
 // Keeping a practice in the browser.
 import test_tabs { BrowserTab, css, wait }
 import ./dice { Dice }
-import ./helpers/looking { look_at, tile }
-import ./helpers/page { level, open_at, open_still, practices_key, progress }
+import ./helpers/looking { expect_group }
+import ./helpers/page {
+  fresh_oak, fresh_practice, level, open_at, open_still, practices_key, progress,
+}
 import ./helpers/practices { CountingDice, dealt, give, give_all }
-import ./rules/horn { Horn }
-import ./rules/pose { Pose }
-import ./rules/puzzle { Puzzle }
 import ./words
 
 with test_tabs, Dice = CountingDice {}
-
-const fresh = "Hole 1 of 15 · Step 1 of 3 · Run 0 of 2"
-
-// Whether each horn is drawn in its place, with this share of an ancient oak's lean.
-fn shows(tab: BrowserTab, puzzle: Puzzle, share: F64) -> Bool {
-  seen = List.filled_by(puzzle.candidates.size, i => {
-    pose = puzzle.candidates[i].pose
-    look_at(tab, tile(".horn:nth-child({i + 1}) canvas", Pose {
-      ..pose,
-      tilt: share * pose.tilt,
-    }))?.horn
-  })
-
-  seen == puzzle.horns().map(horn => some(horn))
-}
 
 test "a reload in a trial shows its verdict, and only the skill's address brings a practice back" {
   set_time_limit(240s)
@@ -36,18 +20,21 @@ test "a reload in a trial shows its verdict, and only the skill's address brings
   wait(1s)
   expect progress(tab) == "Hole 2 of 15 · Step 1 of 3 · Run 1 of 2"
   tab.reload()
-  expect tab.is_visible("A perfect fit, and out it comes!") and shows(tab, holes[1], 0.0)
+  expect tab.is_visible("A perfect fit, and out it comes!")
+  expect_group(tab, holes[1], 0.0)
 
   tab.click("Next hole")
   third = "Hole 3 of 15 · Step 2 of 3 · Run 0 of 2"
-  expect progress(tab) == third and shows(tab, holes[2], 0.7)
+  expect progress(tab) == third
+  expect_group(tab, holes[2], 0.7)
   tab.reload()
-  expect progress(tab) == third and shows(tab, holes[2], 0.7)
+  expect progress(tab) == third
+  expect_group(tab, holes[2], 0.7)
 
   for (query, opened) in [
-    ("", "Hole 1 of 6 · 0 perfect"),
-    ("?practice=juggling", "Hole 1 of 6 · 0 perfect"),
-    ("?practice=ridges", fresh),
+    ("", fresh_oak),
+    ("?practice=juggling", fresh_oak),
+    ("?practice=ridges", fresh_practice),
     ("?practice=twist&oak=41&level=old", third),
   ] {
     tab.visit("/{query}")
@@ -81,7 +68,7 @@ test "a practice can be reloaded at every hole and verdict, and is dropped at it
   tab.click("See the summary")
   expect tab.texts(css("h2")) == ["Mastered in 10 holes"]
   tab.reload()
-  expect progress(tab) == fresh and tab.browser_messages() == []
+  expect progress(tab) == fresh_practice and tab.browser_messages() == []
 }
 
 test "another skill replaces the kept practice at its first answer" {
@@ -91,7 +78,7 @@ test "another skill replaces the kept practice at its first answer" {
   tab.visit("/?practice=ridges")
   _ = give_all(tab, dealt(:ridges), "+")
   tab.visit("/?practice=twist")
-  expect progress(tab) == fresh
+  expect progress(tab) == fresh_practice
 }
 
 const kept = `{"skill":"twist","seed":41,"round":1,"choices":[{"position":1,"turn":"clockwise"}]}`

@@ -3,15 +3,13 @@ import test_tabs { BrowserTab, css, wait }
 import ./dice { Dice }
 import ./helpers/oaks { sapling_41 }
 import ./helpers/page {
-  answer, games_key, keeps_one, level, open_at, open_still, practices_key, progress,
+  answer, fresh_oak, fresh_practice, games_key, keeps_one, level, open_at, open_still,
+  practices_key, progress,
 }
 import ./helpers/practices { CountingDice, complete, dealt, give, give_all, practise }
 import ./rules/skill { Skill }
 
 with test_tabs, Dice = CountingDice {}
-
-const fresh = "Hole 1 of 15 · Step 1 of 3 · Run 0 of 2"
-const fresh_oak = "Hole 1 of 6 · 0 perfect"
 
 fn reach_results(address: Str, answers: Str) -> BrowserTab {
   tab = open_still(address)
@@ -33,7 +31,7 @@ test "Practise this opens the tip's skill, and leaving starts another oak of tha
   tab = reach_results(address, answers)
   expect tab.has_text(css(".advice"), "{tip} caught you out.")
   tab.click("Practise this")
-  expect tab.address() == "/?practice={skill}" and progress(tab) == fresh
+  expect tab.address() == "/?practice={skill}" and progress(tab) == fresh_practice
 
   // The verdict describes each horn as in "left-handed, 3 wide ridges, even".
   answer(tab, "A↺", is_still: true)
@@ -74,7 +72,7 @@ test "the oak comes back with its hole and answers, after a reload or with no ro
   answer(tab, "C↺", is_still: true)
   expect progress(tab) == "Hole 3 of 6 · 2 perfect" and tab.browser_messages() == []
   tab.visit("/?practice=spacing")
-  expect progress(tab) == fresh
+  expect progress(tab) == fresh_practice
 }
 
 test "whole practices change nothing in the oak that waits, wherever it was left" {
@@ -134,7 +132,7 @@ test "a level's button asks about the waiting oak, and agreeing drops it and the
   tab.visit(sapling_41)
   expect progress(tab) == fresh_oak
   tab.visit("/?practice=ridges")
-  expect progress(tab) == fresh
+  expect progress(tab) == fresh_practice
 }
 
 test "a practice keeps its picked horn through the guide, and a question about the waiting oak" {
@@ -148,7 +146,7 @@ test "a practice keeps its picked horn through the guide, and a question about t
   expect tab.is_visible("The answers in the oak that's waiting will be lost.")
 
   tab.click("Keep playing")
-  expect tab.count(css("dialog")) == 0 and progress(tab) == fresh
+  expect tab.count(css("dialog")) == 0 and progress(tab) == fresh_practice
   expect tab.texts(css(".horn[aria-pressed=true]")) == ["B"]
 }
 
@@ -186,7 +184,7 @@ test "the waiting oak follows another tab, and the practice is left alone" {
   practise(tab, :twist)
   tab.click("Horn B")
   answer(open_still(sapling_41), "D↺ C↺", is_still: true)
-  expect progress(tab) == fresh and tab.is_enabled("Clockwise")
+  expect progress(tab) == fresh_practice and tab.is_enabled("Clockwise")
   for button in ["Old oak", "Keep playing", "Leave practice"] { tab.click(button) }
   expect progress(tab) == "Hole 2 of 6 · 2 perfect"
 }
@@ -197,11 +195,11 @@ test "a button starts a skill afresh, drops only the practice that it leaves, an
   give(tab, dealt(:taper)[0], '+')
   tab.visit(sapling_41)
   practise(tab, :taper)
-  expect progress(tab) == fresh and keeps_one(tab, practices_key)
+  expect progress(tab) == fresh_practice and keeps_one(tab, practices_key)
 
   give(tab, dealt(:taper)[0], '-')
   practise(tab, :taper)
-  expect progress(tab) == fresh and not keeps_one(tab, practices_key)
+  expect progress(tab) == fresh_practice and not keeps_one(tab, practices_key)
   practise(tab, :twist)
   tab.click("Leave practice")
   tab.back()

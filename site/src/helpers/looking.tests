@@ -2,6 +2,7 @@
 import test_tabs { BrowserTab, TestColor, css }
 import ../rules/horn { Horn }
 import ../rules/pose { Pose }
+import ../rules/puzzle { Puzzle }
 import ./eye { Paint, Sighting, Subject }
 
 // Where a horn should be on a canvas. `x` and `y` are the middle of its axis, and `scale` is the
@@ -19,6 +20,19 @@ pub fn in_cutaway(canvas: Str, protrusion: F64 = 0.0) -> Place {
 
 pub fn look_at(tab: BrowserTab, place: Place) -> Sighting? {
   scan(tab, place, :horn(place.pose.tilt), color => color.a < 128)
+}
+
+// The horns that the group shows, if they're drawn in these poses.
+pub fn horns_on_screen(tab: BrowserTab, poses: [Pose]) -> List<Horn?> {
+  List.filled_by(poses.size, i => {
+    look_at(tab, tile(".horn:nth-child({i + 1}) canvas", poses[i]))?.horn
+  })
+}
+
+// Expects each horn to be drawn in its place, with this share of the lean that it was dealt.
+pub fn expect_group(tab: BrowserTab, puzzle: Puzzle, lean: F64) {
+  poses = puzzle.candidates.map(it => Pose { ..it.pose, tilt: lean * it.pose.tilt })
+  expect horns_on_screen(tab, poses) == puzzle.horns().map(horn => some(horn))
 }
 
 pub fn hole_on_screen(tab: BrowserTab, place: Place = in_cutaway(".oak")) -> Horn? {

@@ -3,6 +3,7 @@ import test_tabs { BrowserTab, css, open_blank_tab, open_tab }
 import ../rules/horn { Turn }
 import ../words
 
+pub const bests_key = "unscrew-the-unicorn/bests"
 pub const games_key = "unscrew-the-unicorn/games"
 pub const practices_key = "unscrew-the-unicorn/practices"
 
@@ -23,6 +24,23 @@ pub fn open_still(address: Str, browser: Str = "tab") -> BrowserTab {
   tab.visit(address)
   tab
 }
+
+// Opens an address in a browser that already has these saves, each of which is a name and its text.
+pub fn open_with(saves: [(Text, Text)], address: Str, is_still: Bool = false) -> BrowserTab {
+  tab = open_blank_tab()
+  if is_still { tab.set_reduced_motion(true) }
+  store_all(tab, saves)
+  tab.visit(address)
+  tab
+}
+
+pub fn store_all(tab: BrowserTab, saves: [(Text, Text)]) {
+  for (name, text) in saves { tab.store(:local, name, text) }
+}
+
+// The progress before anything has been answered.
+pub const fresh_oak = "Hole 1 of 6 · 0 perfect"
+pub const fresh_practice = "Hole 1 of 15 · Step 1 of 3 · Run 0 of 2"
 
 pub fn progress(tab: BrowserTab) -> Text { tab.texts(css(".progress")).join("") }
 pub fn level(tab: BrowserTab) -> Text { tab.texts(css(".segmented [aria-pressed=true]")).join("") }

@@ -55,3 +55,18 @@ pub fn practise(tab: BrowserTab, skill: Skill) {
   tab.click("Practice")
   tab.click(css("[role=menuitem]:nth-child({Int(skill) + 1})"))
 }
+
+// What the Practice menu lists.
+pub fn offered(tab: BrowserTab) -> List<Text> {
+  tab.click("Practice")
+  items = tab.texts(css("[role=menuitem]"))
+  tab.press("escape")
+  items
+}
+
+// What it should list if this skill has this best, and no other has one.
+pub fn menu_with(skill: Skill, best: Int?) -> List<Text> {
+  var items: List<Text> = ["Left and right", "Ridge count", "Spacing", "Spacing and taper"]
+  if best is some(holes) { items[Int(skill)].add(" Best: {holes} holes") }
+  items
+}

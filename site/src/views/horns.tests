@@ -1,6 +1,6 @@
 import test_tabs { BrowserTab, css, wait }
 import ../dice { Dice }
-import ../helpers/looking { hole_on_screen, look_at, tile }
+import ../helpers/looking { expect_group, hole_on_screen, horns_on_screen, look_at, tile }
 import ../helpers/oaks { open_oak }
 import ../helpers/page { answer, open_still, written }
 import ../helpers/practices { CountingDice, dealt, give }
@@ -42,13 +42,6 @@ test "a second press in the middle of the turn brings them back" {
   tab.click("End for end")
   wait(2s)
   expect points_right(tab)
-}
-
-// The horns that the group shows, if they're drawn in these poses.
-fn horns_on_screen(tab: BrowserTab, poses: [Pose]) -> List<Horn?> {
-  List.filled_by(poses.size, i => {
-    look_at(tab, tile(".horn:nth-child({i + 1}) canvas", poses[i]))?.horn
-  })
 }
 
 // Only the poses come from the game, to say where to look. The answers come from the pixels.
@@ -118,8 +111,6 @@ test "a practice shows its own hole and horns, which lean as at their step until
 
     // The second and fourth verdicts go up a step.
     if round is 0 | 2 { continue }
-    share = [0.0, 0.7, 1.0][round / 2]
-    poses = puzzle.candidates.map(it => Pose { ..it.pose, tilt: share * it.pose.tilt })
-    expect horns_on_screen(tab, poses) == puzzle.horns().map(horn => some(horn))
+    expect_group(tab, puzzle, [0.0, 0.7, 1.0][round / 2])
   }
 }

@@ -1,6 +1,6 @@
 import test_tabs { BrowserTab, css, wait }
 import ../helpers/oaks { finish, open_oak, perfect_answers, perfect_for, sapling_41 }
-import ../helpers/page { answer, level, open_at, progress }
+import ../helpers/page { answer, bests_key, fresh_oak, level, open_at, progress }
 import ../play { Stage }
 
 with test_tabs
@@ -90,7 +90,7 @@ test "leaving in an oak's last trial asks first, and only playing on earns the s
   expect tab.texts(css(".segmented button"))[0] == if is_left { "Sapling" } else { "Sapling ★6" }
   if is_left {
     tab.visit(sapling_41)
-    expect progress(tab) == "Hole 1 of 6 · 0 perfect" and level(tab) == "Sapling"
+    expect progress(tab) == fresh_oak and level(tab) == "Sapling"
   }
 }
 
@@ -136,7 +136,7 @@ test "nothing asks before the first answer" {
 
 test "the keyboard can find out what a level's star means" {
   tab = open_oak()
-  tab.store(:local, "unscrew-the-unicorn/bests", `{"by_level":{"sapling":4}}`)
+  tab.store(:local, bests_key, `{"by_level":{"sapling":4}}`)
   tab.press("tab")
   expect tab.is_focused(css(".segmented button:first-child"))
   wait(1s)
@@ -164,7 +164,7 @@ const three_stars = `{"by_level":{"sapling":4,"old":3,"ancient":2}}`
 
 test "on a small phone, a practice's toolbar has two rows, and its stars and bests fit" {
   tab = open_at("/?practice=taper")
-  tab.store(:local, "unscrew-the-unicorn/bests", three_stars)
+  tab.store(:local, bests_key, three_stars)
   tab.store(:local, "unscrew-the-unicorn/masteries", `{"by_skill":{"taper":15}}`)
   tab.resize(360, 640)
   expect rows(tab).size == 2
@@ -183,7 +183,7 @@ test "at 768 by 1024, the toolbar is one row" {
 test "from 360 wide up, the toolbar has one row or two, and each reaches both of its edges" {
   set_time_limit(120s)
   tab = open_oak()
-  tab.store(:local, "unscrew-the-unicorn/bests", each("\{\}", three_stars))
+  tab.store(:local, bests_key, each("\{\}", three_stars))
   for width in [375] + List.filled_by(62, i => 360 + 12 * i) {
     for height in [400, 1024] {
       tab.resize(width, height)

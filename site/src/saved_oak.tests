@@ -1,6 +1,9 @@
-import test_tabs { BrowserTab, css, open_blank_tab, open_tab, wait }
+// Keeping an oak in the browser.
+import test_tabs { BrowserTab, css, open_tab, wait }
 import ./helpers/oaks { finish, sapling_41 }
-import ./helpers/page { answer, choose, games_key, level, open_at, progress }
+import ./helpers/page {
+  answer, bests_key, choose, fresh_oak, games_key, level, open_at, open_with, progress,
+}
 
 with test_tabs
 
@@ -87,7 +90,7 @@ test "an address brings the game back unless it names another oak or level" {
     ("?level=ancient", "Ancient oak"),
   ] {
     tab.visit("/{query}")
-    expect level(tab) == opened and progress(tab) == "Hole 1 of 6 · 0 perfect"
+    expect level(tab) == opened and progress(tab) == fresh_oak
   }
 
   for query in ["", "?oak=41", "?level=sapling", "?level=sapling&oak=41", "?oak=-1&level=elm"] {
@@ -109,7 +112,7 @@ test "another oak replaces the kept game at its first answer" {
   }
 
   tab.visit(sapling_41)
-  expect progress(tab) == "Hole 1 of 6 · 0 perfect"
+  expect progress(tab) == fresh_oak
 }
 
 test "a reload in the last trial keeps the score, and the game is dropped at its results" {
@@ -124,25 +127,22 @@ test "a reload in the last trial keeps the score, and the game is dropped at its
   expect tab.texts(css("h2")) == ["Humphrey is free! 6 of 6 were perfect."]
   expect level(tab) == "Sapling ★6"
   tab.reload()
-  expect progress(tab) == "Hole 1 of 6 · 0 perfect" and tab.is_disabled("Clockwise")
+  expect progress(tab) == fresh_oak and tab.is_disabled("Clockwise")
   expect level(tab) == "Sapling ★6"
 }
 
-// Opens a plain address in a browser that has this game, a best score and the sound turned off.
-fn open_with(kept: Str) -> BrowserTab {
-  tab = open_blank_tab()
-  tab.store(:local, "unscrew-the-unicorn/bests", `{"by_level":{"sapling":4}}`)
-  tab.store(:local, "unscrew-the-unicorn/muted", "true")
-  tab.store(:local, games_key, `{"kept":` + kept + "\}")
-  tab.visit("/")
-  tab
+// A shelf that keeps this game, along with a sapling's ★4 and the sound turned off.
+fn saves_keeping(game: Str) -> List<(Text, Text)> {
+  [(games_key, `{"kept":` + game + "\}"), four_stars, ("unscrew-the-unicorn/muted", "true")]
 }
+
+const four_stars: (Text, Text) = (bests_key, `{"by_level":{"sapling":4}}`)
 
 const old_oak =
   `{"level":"old","number":41,"round":1,"choices":[{"position":3,"turn":"clockwise"}]}`
 
 test "a game that this version kept still opens" {
-  tab = open_with(old_oak)
+  tab = open_with(saves_keeping(old_oak), "/")
   expect level(tab) == "Old oak" and progress(tab) == "Hole 2 of 6 · 1 perfect"
 }
 
@@ -159,8 +159,8 @@ test "a kept game that's unreadable or impossible is ignored, and nothing else i
     (`{"position":3,"turn":"clockwise"}`, ""),
   )
 
-  tab = open_with(old_oak.replace(sound, spoiled))
-  expect level(tab) == "Sapling ★4" and progress(tab) == "Hole 1 of 6 · 0 perfect"
+  tab = open_with(saves_keeping(old_oak.replace(sound, spoiled)), "/")
+  expect level(tab) == "Sapling ★4" and progress(tab) == fresh_oak
   expect tab.attribute("Sound", "aria-pressed") == "false"
   answer(tab, "A↻")
   tab.reload()
@@ -168,14 +168,13 @@ test "a kept game that's unreadable or impossible is ignored, and nothing else i
 }
 
 test "a shelf that this version saved still opens, and a link doesn't take up a game that's past" {
-  tab = open_blank_tab()
   past =
     `{"level":"sapling","number":41,"round":0,"choices":[{"position":3,"turn":"anticlockwise"}]}`
-  tab.store(:local, games_key, `{"forgotten":3,"past":[` + past + `],"kept":` + old_oak + "\}")
-  tab.visit("/")
+  shelf = `{"forgotten":3,"past":[` + past + `],"kept":` + old_oak + "\}"
+  tab = open_with([(games_key, shelf)], "/")
   expect level(tab) == "Old oak" and progress(tab) == "Hole 2 of 6 · 1 perfect"
   tab.visit(sapling_41)
-  expect progress(tab) == "Hole 1 of 6 · 0 perfect"
+  expect progress(tab) == fresh_oak
 
   answer(tab, "D↺")
   verdict = tab.texts(css(".bench"))
@@ -184,11 +183,8 @@ test "a shelf that this version saved still opens, and a link doesn't take up a 
 }
 
 test "a shelf that's unreadable counts as empty, and the next answer replaces it" {
-  tab = open_blank_tab()
-  tab.store(:local, games_key, `{"past":7}`)
-  tab.store(:local, "unscrew-the-unicorn/bests", `{"by_level":{"sapling":4}}`)
-  tab.visit("/")
-  expect level(tab) == "Sapling ★4" and progress(tab) == "Hole 1 of 6 · 0 perfect"
+  tab = open_with([(games_key, `{"past":7}`), four_stars], "/")
+  expect level(tab) == "Sapling ★4" and progress(tab) == fresh_oak
 
   tab.visit(sapling_41)
   answer(tab, "D↺")
@@ -224,9 +220,9 @@ test "agreeing to a level's button drops the kept game, and declining doesn't" {
   tab.click("Start a new oak")
   expect tab.address() == "/?level=ancient"
   tab.reload()
-  expect level(tab) == "Ancient oak" and progress(tab) == "Hole 1 of 6 · 0 perfect"
+  expect level(tab) == "Ancient oak" and progress(tab) == fresh_oak
   tab.visit(sapling_41)
-  expect progress(tab) == "Hole 1 of 6 · 0 perfect" and tab.is_disabled("Clockwise")
+  expect progress(tab) == fresh_oak and tab.is_disabled("Clockwise")
 }
 
 test "a level's button that didn't ask leaves another oak's kept game alone" {
@@ -234,7 +230,7 @@ test "a level's button that didn't ask leaves another oak's kept game alone" {
   tab = two_holes_in()
   tab.visit("/?oak=41&level=old")
   tab.click("Sapling")
-  expect progress(tab) == "Hole 1 of 6 · 0 perfect"
+  expect progress(tab) == fresh_oak
   tab.visit("/")
   expect progress(tab) == "Hole 3 of 6 · 2 perfect"
 }
@@ -312,8 +308,7 @@ test "a game that another tab has replaced asks before a reload, until its next 
   if answers_again { answer(first, "C↺") }
   first.reload()
   expect first.browser_messages().is_empty() == answers_again
-  expect progress(first)
-    == if answers_again { "Hole 3 of 6 · 3 perfect" } else { "Hole 1 of 6 · 0 perfect" }
+  expect progress(first) == if answers_again { "Hole 3 of 6 · 3 perfect" } else { fresh_oak }
 }
 
 test "a game is dropped at its results even if the browser has stopped saving" {
@@ -322,5 +317,5 @@ test "a game is dropped at its results even if the browser has stopped saving" {
   tab.set_storage_full(true)
   finish(tab, "C↺ A↺ D↻ B↻")
   tab.reload()
-  expect progress(tab) == "Hole 1 of 6 · 0 perfect"
+  expect progress(tab) == fresh_oak
 }

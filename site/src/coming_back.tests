@@ -1,16 +1,16 @@
 // A tab that slept while others played. It's in a browser of its own, and waking it hands over
 // whatever they have saved.
-import test_tabs { BrowserTab, css }
+import test_tabs { BrowserTab, css, open_tab }
 import ./dice { Dice }
-import ./helpers/oaks { sapling_41 }
-import ./helpers/page { answer, level, open_still, progress }
+import ./helpers/oaks { sapling_41, two_holes_in }
+import ./helpers/page { answer, games_key, level, open_still, practices_key, progress }
 import ./helpers/practices { CountingDice, dealt, give, give_all, practise }
 
 with test_tabs, Dice = CountingDice {}
 
-fn hand_over(from: BrowserTab, to: BrowserTab, is_heard: Bool = true) {
+fn hand_over(from: BrowserTab, to: BrowserTab) {
   for name in Set.of(from.stored_keys(:local) + to.stored_keys(:local)) {
-    to.store(:local, name, from.stored(:local, name), is_heard: is_heard)
+    to.store(:local, name, from.stored(:local, name))
   }
 }
 
@@ -137,4 +137,34 @@ test "however its practice ended, a woken tab shows what one that never slept do
   ])
   sleeper.visit(other.address())
   expect sleeper.screen() == newer
+}
+
+// In these two, it's given no word of what was saved, and finds out at its next press.
+test "a tab that slept while another played on undoes none of its answers" {
+  set_time_limit(120s)
+  is_at_verdict = each(false, true)
+  further = two_holes_in().stored(:local, games_key)
+  tab = open_tab(sapling_41, browser: "asleep")
+  if is_at_verdict { answer(tab, "D↺") } else { tab.click("Horn B") }
+  tab.store(:local, games_key, further, is_heard: false)
+
+  tab.click(if is_at_verdict { "Next hole" } else { "Clockwise" })
+  expect progress(tab) == "Hole 3 of 6 · 2 perfect" and tab.stored(:local, games_key) == further
+}
+
+test "a tab that slept while another practised on undoes none of its answers" {
+  set_time_limit(120s)
+  awake = open_still("/?practice=ridges")
+  holes = dealt(:ridges)
+  give(awake, holes[0], '+')
+  asleep = open_still("/", browser: "asleep")
+  asleep.store(:local, practices_key, awake.stored(:local, practices_key))
+  asleep.visit("/?practice=ridges")
+
+  awake.click("Next hole")
+  give(awake, holes[1], '+')
+  further = awake.stored(:local, practices_key)
+  asleep.store(:local, practices_key, further, is_heard: false)
+  asleep.click("Next hole")
+  expect progress(asleep) == progress(awake) and asleep.stored(:local, practices_key) == further
 }

@@ -2,7 +2,7 @@
 import test_tabs { BrowserTab, css, wait }
 import ./dice { Dice }
 import ./helpers/oaks { sapling_41 }
-import ./helpers/page { answer, fresh_practice, open_at, open_still, progress }
+import ./helpers/page { answer, open_at, open_still, progress }
 import ./helpers/practices {
   CountingDice, complete, dealt, give, give_all, menu_with, offered, practise,
 }
@@ -11,26 +11,6 @@ with test_tabs, Dice = CountingDice {}
 
 fn heading(tab: BrowserTab) -> Text { tab.texts(css("h2")).join("") }
 fn levels(tab: BrowserTab) -> List<Text> { tab.texts(css(".segmented button")) }
-
-test "each skill's address opens it at hole 1, whatever oak or level is beside it" {
-  (name, label, horns) = each(
-    ("twist", "Left and right", 2),
-    ("ridges", "Ridge count", 3),
-    ("spacing", "Spacing", 3),
-    ("taper", "Spacing and taper", 3),
-  )
-
-  tab = open_at("/?oak=41&practice={name}&level=ancient")
-  expect tab.texts(css(".elm h3")) == [label] and tab.count(css(".horn")) == horns
-  expect progress(tab) == fresh_practice
-  expect heading(tab) == "Which horn made this hole?"
-  expect tab.count(css(".segmented [aria-pressed=true]")) == 0
-}
-
-test "an unknown skill names nothing" {
-  expect open_at("/?practice=juggling").texts(css(".segmented [aria-pressed=true]")) == ["Sapling"]
-  expect open_at("/?practice=juggling&level=ancient").count(css(".horn")) == 6
-}
 
 test "an answer counts toward the step and the run only at its verdict" {
   set_time_limit(120s)

@@ -1,6 +1,6 @@
 // Keeping an oak in the browser.
 import test_tabs { BrowserTab, css, open_tab, wait }
-import ./helpers/oaks { finish, sapling_41 }
+import ./helpers/oaks { finish, sapling_41, two_holes_in }
 import ./helpers/page {
   answer, bests_key, choose, fresh_oak, games_key, level, open_at, open_with, progress,
 }
@@ -70,14 +70,6 @@ test "a game that's reloaded at every stage of every hole goes just as one that 
   wait(5s)
   expect steady.count(css(".families")) == 1 and reloaded.screen() == steady.screen()
   expect reloaded.browser_messages() == []
-}
-
-// Answers sapling 41's first two holes, and goes on to the third.
-fn two_holes_in() -> BrowserTab {
-  tab = open_at(sapling_41)
-  answer(tab, "D↺ C↺")
-  tab.click("Next hole")
-  tab
 }
 
 test "an address brings the game back unless it names another oak or level" {
@@ -268,18 +260,6 @@ test "two tabs of one game take turns, and neither can answer a hole again" {
     expect progress(tab) == "Hole 2 of 6 · 1 perfect" and tab.browser_messages() == []
     expect tab.is_visible("Horn D binds. It was horn C.")
   }
-}
-
-test "a tab that slept while another played on undoes none of its answers" {
-  set_time_limit(120s)
-  is_at_verdict = each(false, true)
-  further = two_holes_in().stored(:local, games_key)
-  tab = open_tab(sapling_41, browser: "asleep")
-  if is_at_verdict { answer(tab, "D↺") } else { tab.click("Horn B") }
-  tab.store(:local, games_key, further, is_heard: false)
-
-  tab.click(if is_at_verdict { "Next hole" } else { "Clockwise" })
-  expect progress(tab) == "Hole 3 of 6 · 2 perfect" and tab.stored(:local, games_key) == further
 }
 
 test "going on, finishing or leaving an oak doesn't lose the game that another tab has begun" {

@@ -137,20 +137,3 @@ test "going on or leaving doesn't lose the practice that another tab has begun" 
   reload_unchanged(second)
   expect second.browser_messages() == []
 }
-
-test "a tab that slept while another practised on undoes none of its answers" {
-  set_time_limit(120s)
-  awake = open_still("/?practice=ridges")
-  holes = dealt(:ridges)
-  give(awake, holes[0], '+')
-  asleep = open_still("/", browser: "asleep")
-  asleep.store(:local, practices_key, awake.stored(:local, practices_key))
-  asleep.visit("/?practice=ridges")
-
-  awake.click("Next hole")
-  give(awake, holes[1], '+')
-  further = awake.stored(:local, practices_key)
-  asleep.store(:local, practices_key, further, is_heard: false)
-  asleep.click("Next hole")
-  expect progress(asleep) == progress(awake) and asleep.stored(:local, practices_key) == further
-}

@@ -20,6 +20,14 @@ pub fn perfect_for(holes: Int) -> Text { perfect_answers.words().list()[..holes]
 // A perfect game of this one is D↺ C↺ C↺ A↺ D↻ B↻.
 pub const sapling_41 = "/?oak=41&level=sapling"
 
+// Answers sapling 41's first two holes, and goes on to the third.
+pub fn two_holes_in() -> BrowserTab {
+  tab = open_at(sapling_41)
+  answer(tab, "D↺ C↺")
+  tab.click("Next hole")
+  tab
+}
+
 // Plays a whole game, as far as its results.
 pub fn finish(tab: BrowserTab, answers: Str) {
   answer(tab, answers)

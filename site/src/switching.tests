@@ -7,7 +7,6 @@ import ./helpers/page {
   practices_key, progress,
 }
 import ./helpers/practices { CountingDice, complete, dealt, give, give_all, practise }
-import ./rules/skill { Skill }
 
 with test_tabs, Dice = CountingDice {}
 

@@ -7,8 +7,8 @@ import ./rules/skill { Skill }
 // `marked` has the answers whose verdicts are in.
 pub fn remark(practice: Practice, marked: [Answer]) -> Text {
   skill = practice.skill
-  before = climb_of(skill, marked[..practice.round])
-  answer = marked.get(practice.round) else return hint(skill, before.step)
+  before = climb_of(skill, marked[..practice.card.round])
+  answer = marked.get(practice.card.round) else return hint(skill, before.step)
   after = climb_of(skill, marked)
   if after.is_mastered() { return "Mastered! The squirrel and I are very proud." }
   if practice.is_complete() { return "That's fifteen holes. Even the elm needs a rest." }

@@ -9,6 +9,6 @@ test "at the fifteenth hole, Humphrey promises no next one" {
     expect practice.answer(position, way_out(dealt.hole.hand))
   }
 
-  expect remark(practice, practice.answers).starts_with("That's fifteen holes.")
-  expect remark(practice, practice.answers[..14]) == hint(:twist, 1)
+  expect remark(practice, practice.card.answers).starts_with("That's fifteen holes.")
+  expect remark(practice, practice.card.answers[..14]) == hint(:twist, 1)
 }

@@ -1,8 +1,8 @@
 // Carries over what an earlier version saved. It used plain names, which may be another page's, so
 // they're only read. What's there stands in for today's saves until there's room to carry it over.
 import json { Json }
-import ./rules/game
-import ./rules/practice
+import ./rules/game { GameProgress }
+import ./rules/practice { PracticeProgress }
 import ./rules/shelf { Shelf }
 import ./saved { Bests, Masteries, ShelfName }
 
@@ -26,8 +26,8 @@ task carry_over {
   _ = carry(saved.bests_key, @bests)
     and carry(saved.masteries_key, @masteries)
     and carry(saved.muted_key, @muted)
-    and carry(ShelfName.games.key, shelf_for<game.Progress>(:games))
-    and carry(ShelfName.practices.key, shelf_for<practice.Progress>(:practices))
+    and carry(ShelfName.games.key, shelf_for<GameProgress>(:games))
+    and carry(ShelfName.practices.key, shelf_for<PracticeProgress>(:practices))
     and carry(carried_key, some(true))
 }
 

@@ -8,13 +8,13 @@ import ./saved
 // The oak that's being played or would be returned to, if it has answers and no results yet.
 pub live oak_under_way: Game? = match play.session.oak() {
   none => saved.kept_game
-  some(oak) if oak.answers.is_empty() or play.has_results => none
+  some(oak) if oak.card.answers.is_empty() or play.has_results => none
   some(oak) => oak
 }
 
 // The practice, if it has answers and no summary yet.
 live practice_under_way: Practice? = match play.practice {
-  some(played) if played.answers.is_empty() or play.stage == :finished => none
+  some(played) if played.card.answers.is_empty() or play.stage == :finished => none
   else => play.practice
 }
 

@@ -20,6 +20,7 @@ pub var stage = Stage.choosing
 pub live game: Game? = if @session is :playing(game) { game } else { none }
 pub live practice = @session.practice()
 
+live card = @session.card()
 pub live puzzle = @session.puzzle()
 
 // The position of the horn that's picked. It can be changed until a turn is chosen.
@@ -32,9 +33,9 @@ pub var considered: Turn? = none
 
 // An answer isn't counted while its horn is still trying the hole, which would spoil the suspense.
 pub live marked: List<Answer> = if @stage == :trying {
-  @session.answers()[..@session.round()].list()
+  @card.answers[..@card.round].list()
 } else {
-  @session.answers()
+  @card.answers
 }
 
 pub live verdict = if @stage is :judged | :freeing { @marked.last() } else { none }
@@ -42,7 +43,7 @@ pub live verdict = if @stage is :judged | :freeing { @marked.last() } else { non
 pub live has_results = @practice is none and @stage == :finished
 
 // A hole can be answered for just as long as its horns are offered.
-tested claim (@stage == :choosing) == not @session.is_answered()
+tested claim (@stage == :choosing) == not @card.is_answered()
 tested claim if @stage is :freeing | :finished { @session.is_complete() }
 
 // An oak's horns are never moved, and no hole begins with a horn that has been.
@@ -50,7 +51,7 @@ tested claim if tray.has_moved { @practice is not none and @picked is not none }
 
 // The horn in the cutaway belongs with its hole, which is this round's until the results.
 tested claim if trying.shown is some(shown) {
-  puzzles = if @has_results and @game is some(game) { game.puzzles } else { [@puzzle].list() }
+  puzzles = if @has_results and @game is some(game) { game.card.puzzles } else { [@puzzle].list() }
   puzzles.any(dealt => {
     dealt.hole == shown.trial.hole
       and dealt.candidates.get(shown.position)?.horn == shown.trial.horn
@@ -70,7 +71,7 @@ fn show_hole() {
   @considered = none
   @stage = :choosing
 
-  given = @session.answers().get(@session.round()) else return
+  given = @card.answers.get(@card.round) else return
   @picked = given.position
   @stage = :trying
   trying.show_missed(@session.trial(), given.position)
@@ -151,5 +152,5 @@ task drop_finished {
 
 // Shows the trial of the answer that was given for one of the oak's holes.
 pub fn replay(game: Game, round: Round) {
-  trying.start(game.trial_of(round), game.answers[round].position)
+  trying.start(game.trial_of(round), game.card.answers[round].position)
 }

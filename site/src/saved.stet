@@ -3,9 +3,9 @@
 import json { Json }
 import storage
 import ./earlier_saves
-import ./rules/game { Game, Progress, hole_count }
+import ./rules/game { Game, GameProgress, hole_count }
 import ./rules/marking
-import ./rules/practice { Practice, most_holes }
+import ./rules/practice { Practice, PracticeProgress, most_holes }
 import ./rules/puzzle { Level }
 import ./rules/session { Session }
 import ./rules/shelf { Played, Shelf }
@@ -55,8 +55,8 @@ fn record_mastery(skill: Skill, holes: Holes) {
   )
 }
 
-var games = Keeper<Game>(:games, json.try_decode<Shelf<Progress>>)
-var practices = Keeper<Practice>(:practices, json.try_decode<Shelf<practice.Progress>>)
+var games = Keeper<Game>(:games, json.try_decode<Shelf<GameProgress>>)
+var practices = Keeper<Practice>(:practices, json.try_decode<Shelf<PracticeProgress>>)
 
 pub live shelves = (@games.shelf, @practices.shelf)
 pub live kept_game = shelf.kept<Game>(@games.shelf)
@@ -93,7 +93,7 @@ pub fn update(session: Session, milestone: Milestone) {
 // An oak earns its star only at its last verdict.
 pub fn update_oak(played: Game, milestone: Milestone) {
   if milestone == :judged and played.is_complete() {
-    record_star(played.level, marking.score(played.answers))
+    record_star(played.level, marking.score(played.card.answers))
   }
 
   @games.update(played, milestone)

@@ -45,7 +45,7 @@ fn played(level: Level, number: OakNumber, guesses: [(u8, Turn)?]) -> List<Answe
     expect oak.answer(position, turn)
   }
 
-  oak.answers
+  oak.card.answers
 }
 
 test "a sapling's advice is never about horns that lean" (

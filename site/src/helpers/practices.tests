@@ -18,7 +18,7 @@ pub CountingDice is Dice {
 
 // The holes of the practice that was started last.
 pub fn dealt(skill: Skill) -> List<Puzzle> {
-  Practice(skill, Dice.roll.calls.last()?.result else panic("no practice has started")).puzzles
+  Practice(skill, Dice.roll.calls.last()?.result else panic("no practice has started")).card.puzzles
 }
 
 // The mark is + for a perfect answer, - for a wrong horn, or ~ for the fitting horn and the wrong

@@ -1,23 +1,23 @@
 import ./horn { Horn }
 
 test "an oak's number and level decide its holes" {
-  expect Game(:old, 7).puzzles == Game(:old, 7).puzzles
-  expect Game(:old, 7).puzzles != Game(:old, 8).puzzles
+  expect Game(:old, 7).card.puzzles == Game(:old, 7).card.puzzles
+  expect Game(:old, 7).card.puzzles != Game(:old, 8).card.puzzles
 }
 
 test "a game goes through its six holes in order, and takes one answer for each" {
   var game = Game(:sapling, 1)
   for round in 0..6 {
     game.advance()
-    expect game.round == round and not game.is_complete()
+    expect game.card.round == round and not game.is_complete()
     expect not game.answer(4, :clockwise)
     expect game.answer(round % 4, :clockwise)
     expect not game.answer(3, :anticlockwise)
   }
 
   game.advance()
-  expect game.is_complete() and game.is_last_round()
-  expect game.answers.map(answer => answer.position) == [0, 1, 2, 3, 0, 1]
+  expect game.is_complete() and game.card.round == 5
+  expect game.card.answers.map(answer => answer.position) == [0, 1, 2, 3, 0, 1]
 }
 
 fn summary(horn: Horn) -> Text {
@@ -26,12 +26,12 @@ fn summary(horn: Horn) -> Text {
 
 // Each hole, after the position of the horn that made it.
 fn holes_of(game: Game) -> List<Text> {
-  game.puzzles.map(puzzle => "{puzzle.answer()}: {summary(puzzle.hole)}")
+  game.card.puzzles.map(puzzle => "{puzzle.answer()}: {summary(puzzle.hole)}")
 }
 
 // Each horn, and then its heading and its tilt.
 fn last_group_of(game: Game) -> List<Text> {
-  game.puzzles[5].candidates.map(candidate => {
+  game.card.puzzles[5].candidates.map(candidate => {
     pose = candidate.pose
     "{summary(candidate.horn)}, {pose.heading.to_fixed(0)}, {pose.tilt.to_fixed(0)}"
   })
@@ -108,7 +108,7 @@ test "a game comes back from its progress at every step" (level: Level, number: 
 
 fn resumes(level: Level, round: Int, positions: [Int]) -> Bool {
   choices = positions.map(position => Choice { position, turn: :clockwise })
-  Game.resume(Progress { level, number: 41, round, choices }) is not none
+  Game.resume(GameProgress { level, number: 41, round, choices }) is not none
 }
 
 test "progress that no game could have made is refused" {

@@ -34,7 +34,7 @@ test "a practice ends at mastery or after 15 holes, and not before" {
     expect practice.is_complete() and practice.mastered_in() == mastered_in
     expect practice.highest_step() == highest
     practice.advance()
-    expect practice.round == marks.size - 1 and not give(edit practice, true)
+    expect practice.card.round == marks.size - 1 and not give(edit practice, true)
   }
 }
 
@@ -42,7 +42,7 @@ test "the wrong turn is a miss in Left and right, and in no other skill" (skill:
   var practice = Practice(skill, seed)
   dealt = practice.puzzle()
   expect practice.answer(dealt.answer(), way_out(dealt.hole.mirrored().hand))
-  expect is_pass(skill, practice.answers[0]) == (skill != :twist)
+  expect is_pass(skill, practice.card.answers[0]) == (skill != :twist)
 }
 
 test "horns lean as at their step's level, and lie still until the next hole" (
@@ -87,7 +87,7 @@ fn possible_rounds(marks: Str, more: [Int] = []) -> List<Int> {
   kept = played(:twist, marks).progress()
   choices = kept.choices + more.map(position => Choice { position, turn: :clockwise })
   rounds = [Int.min_value(), Int.max_value()] + List.filled_by(18, i => i - 1)
-  rounds.filter(round => Practice.resume(Progress { ..kept, round, choices }) is not none)
+  rounds.filter(round => Practice.resume(PracticeProgress { ..kept, round, choices }) is not none)
 }
 
 test "progress that no practice could have made is refused" {

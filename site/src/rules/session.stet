@@ -1,9 +1,9 @@
 // What's being played: an oak, or a practice while an oak waits.
 import ./game { Game }
 import ./horn { Turn }
-import ./marking { Answer }
 import ./practice { Practice }
 import ./puzzle { Level, Puzzle }
+import ./scorecard { Scorecard }
 import ./shelf { Played }
 import ./trial { Trial }
 
@@ -29,21 +29,12 @@ pub fn Session.puzzle(self) -> Puzzle {
   }
 }
 
-pub fn Session.round(self) -> Int {
+pub fn Session.card(self) -> read Scorecard {
   match self {
-    :playing(game) => game.round
-    :practising(practice, _) => practice.round
+    :playing(game) => game.card
+    :practising(practice, _) => practice.card
   }
 }
-
-pub fn Session.answers(self) -> List<Answer> {
-  match self {
-    :playing(game) => game.answers
-    :practising(practice, _) => practice.answers
-  }
-}
-
-pub fn Session.is_answered(self) -> Bool { @answers().size > @round() }
 
 pub fn Session.is_complete(self) -> Bool {
   match self {
@@ -63,7 +54,7 @@ pub fn Session.level(self) -> Level {
 // The trial of this hole's answer.
 pub fn Session.trial(self) -> Trial {
   match self {
-    :playing(game) => game.trial_of(game.round)
+    :playing(game) => game.trial_of(game.card.round)
     :practising(practice, _) => practice.trial()
   }
 }

@@ -1,4 +1,4 @@
-import ./game { Game, Progress }
+import ./game { Game, GameProgress }
 import ./horn { Turn }
 
 // A page at the level of its rules. `awake` is its game if it had seen every save as it was made.
@@ -9,7 +9,7 @@ type Oak = Int where 1 <= it <= 2
 type Tab = Int where 0 <= it <= 2
 type Action = open(Oak) | answer(Turn) | go_on | leave
 
-fn open(shelf: Shelf<Progress>, oak: Oak) -> Page {
+fn open(shelf: Shelf<GameProgress>, oak: Oak) -> Page {
   fresh = Game(:sapling, oak)
   found = kept<Game>(shelf)
   awake = if found is some(kept) and kept.number == oak { kept } else { fresh }
@@ -19,7 +19,7 @@ fn open(shelf: Shelf<Progress>, oak: Oak) -> Page {
 test "a page that sleeps between its own turns is where it would be if it never did" (
   steps: List<(Tab, Action)>,
 ) {
-  var shelf = Shelf<Progress> {}
+  var shelf = Shelf<GameProgress> {}
   var pages = List.filled(3, open(shelf, 1))
   for (tab, action) in steps {
     var page = pages[tab]
@@ -34,7 +34,7 @@ test "a page that sleeps between its own turns is where it would be if it never 
         page.played.advance()
         is_kept = page.played.answer(0, turn)
       }
-      :go_on => if page.played.is_answered() and not page.played.is_complete() {
+      :go_on => if page.played.card.is_answered() and not page.played.is_complete() {
         page.played.advance()
         is_kept = not keeps_another(shelf, page.played, page.place)
       }
@@ -72,7 +72,7 @@ fn answered(oak: Int, holes: Int) -> Game {
 }
 
 test "a page catches up until 100 later games have stopped being kept" {
-  var shelf = Shelf<Progress> {}
+  var shelf = Shelf<GameProgress> {}
   for holes in 1..=6 { keep(edit shelf, answered(1, holes), 0) }
   for later in 1..=100 {
     keep(edit shelf, answered(1 + later, 1), shelf.place())
@@ -85,6 +85,6 @@ test "a page catches up until 100 later games have stopped being kept" {
 }
 
 test "a page still follows the kept game after the browser's storage has been cleared" {
-  shelf = Shelf<Progress> { kept: answered(1, 2).progress() }
+  shelf = Shelf<GameProgress> { kept: answered(1, 2).progress() }
   expect caught_up(shelf, answered(1, 1), 57) == (answered(1, 2), 0)
 }

@@ -48,7 +48,7 @@ test "a second press in the middle of the turn brings them back" {
 test "someone who goes by the pictures alone gets every hole right" {
   set_time_limit(240s)
   tab = open_oak(level: "ancient")
-  for round, puzzle in Game(:ancient, 3).puzzles {
+  for round, puzzle in Game(:ancient, 3).card.puzzles {
     if round > 0 { tab.click("Next hole") }
     hole = hole_on_screen(tab) else panic("the cutaway shows no hole")
     horns = horns_on_screen(tab, puzzle.candidates.map(candidate => candidate.pose))

@@ -16,7 +16,7 @@ pub view Questions() {
       if play.verdict is some(answer) {
         {words.headline(answer, play.puzzle.answer())}
       } else if play.game is some(game) {
-        {words.question(game.round)}
+        {words.question(game.card.round)}
       } else {
         "Which horn made this hole?"
       }

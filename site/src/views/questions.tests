@@ -41,7 +41,7 @@ test "a mirror image's verdict tells the hole's way out, whichever turn came wit
 test "a turn is marked against the hole that the question asks about, for any horn in either hand of hole" {
   set_time_limit(120s)
   (round, position, turn) = (each(0, 3), each(0..4), each(Turn.clockwise, Turn.anticlockwise))
-  (puzzle, letter) = (Game(:sapling, 3).puzzles[round], words.letters[position])
+  (puzzle, letter) = (Game(:sapling, 3).card.puzzles[round], words.letters[position])
   tab = open_oak()
   answer(tab, perfect_for(round))
   if round > 0 { tab.click("Next hole") }

@@ -14,7 +14,7 @@ import ../words
 import ./toolbar
 
 pub view Results(game: Game) {
-  live answers = game.answers
+  live answers = game.card.answers
   live harder = Level.all.get(Int(game.level) + 1)
 
   <Heading>"Humphrey is free! {marking.score(@answers)} of {hole_count} were perfect."</Heading>
@@ -59,7 +59,9 @@ pub view Summary(practice: Practice) {
     <p class="highest">"The highest that you played was step {practice.highest_step()}."</p>
   }
   <div class="families brief">
-    for family in Family.all { <Totals family={family} answers={practice.answers}/> }
+    for family in Family.all {
+      <Totals family={family} answers={practice.card.answers}/>
+    }
   </div>
   <footer>
     <button class="primary" on.click={switching.start_practice(practice.skill)}>

@@ -85,7 +85,7 @@ test "a replay tries the horn that was picked in its own hole, and turns it the 
     tab.click("Replay {unicorn}'s hole")
     tab.click("Skip")
     expect tab.texts(css("figcaption")) == [caption]
-    expect hole_on_screen(tab) == Game(:sapling, 3).puzzles[round].hole
+    expect hole_on_screen(tab) == Game(:sapling, 3).card.puzzles[round].hole
   }
 
   expect tab.texts(css("h2")) == ["Humphrey is free! 2 of 6 were perfect."]

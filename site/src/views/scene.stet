@@ -30,7 +30,7 @@ task keep_time {
 pub view Meadow(game: Game) {
   var canvas: Easel? = none
   var horns = List<Stamp>()
-  live holes = game.puzzles.map(puzzle => puzzle.hole)
+  live holes = game.card.puzzles.map(puzzle => puzzle.hole)
   live marks = play.marked.map(answer => answer.is_perfect())
 
   // On a phone, the meadow may have been scrolled away.
@@ -48,12 +48,18 @@ pub view Meadow(game: Game) {
   }
 
   task paint {
-    restart on @canvas, @horns, @seconds, @marks, game.round, freeing.is_escaping, freeing.seconds
+    restart on @canvas,
+      @horns,
+      @seconds,
+      @marks,
+      game.card.round,
+      freeing.is_escaping,
+      freeing.seconds
 
     pen = landscape.pen_for(@canvas else return) else return
     if freeing.is_escaping { escape.draw_rainbow(pen, freeing.seconds) }
     is_free = freeing.is_escaping and freeing.seconds >= escape.pops
-    meadow.draw(pen, @seconds, game.round, @marks, @horns, is_free)
+    meadow.draw(pen, @seconds, game.card.round, @marks, @horns, is_free)
     if freeing.is_escaping and @horns.last() is some(horn) {
       escape.draw(pen, freeing.seconds, game.puzzle().hole, horn)
     } else {
@@ -76,12 +82,12 @@ pub view Meadow(game: Game) {
       on.mount={await easel.watch(element, empty => @canvas = empty)}
     ></canvas>
     <p class="progress">
-      "Hole {game.round + 1} of {hole_count} · {marking.score(play.marked)} perfect"
+      "Hole {game.card.round + 1} of {hole_count} · {marking.score(play.marked)} perfect"
     </p>
     match play.stage {
       :freeing => {}
       :finished => <p class="speech free">"Free! Now, who's for a run at that elm?"</p>
-      else => <p class="speech">{words.remark(game.round, play.verdict)}</p>
+      else => <p class="speech">{words.remark(game.card.round, play.verdict)}</p>
     }
   </div>
 }
@@ -121,7 +127,7 @@ pub view Elm(practice: Practice) {
       <div>
         <h3>{practice.skill.label}</h3>
         <p class="progress">
-          "Hole {practice.round + 1} of {most_holes}"
+          "Hole {practice.card.round + 1} of {most_holes}"
           if play.stage != :finished {
             " · Step {@climb.step} of 3 · Run {@climb.run} of {@climb.goal()}"
           }

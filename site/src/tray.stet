@@ -1,8 +1,8 @@
 // How the horns in the group are lying. None of this changes the answer.
 import ./frames
+import ./rules/easing { eased }
 import ./rules/handling { Handling, Move }
 import ./rules/pose { Pose }
-import ./rules/trial { eased }
 
 const seconds_to_flip = 0.9
 const seconds_to_move = 0.5

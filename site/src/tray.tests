@@ -71,7 +71,7 @@ const buttons = ["Along the hole", "Upright", "Tip toward me", "Tip away"]
 test "a horn is laid along the hole or stood upright, from its pick until the answer" {
   set_time_limit(120s)
   tab = open_still("/?practice=twist")
-  holes = dealt(:twist).map(hole => hole.eased_to(:sapling))
+  holes = dealt(:twist).map(hole => hole.with_lean_of(:sapling))
   expect tab.texts(css(".moves button")) == buttons.map(label => Text(label))
   expect buttons.all(label => tab.is_disabled(label))
   press_all(tab, "h u k i i")
@@ -105,7 +105,7 @@ test "a horn is laid along the hole or stood upright, from its pick until the an
 test "the buttons lean a horn as their keys do, and neither does in a trial" {
   set_time_limit(120s)
   tab = open_at("/?practice=spacing")
-  hole = dealt(:spacing)[0].eased_to(:sapling)
+  hole = dealt(:spacing)[0].with_lean_of(:sapling)
   [a, b, c] = poses_of(hole) else panic("there aren't three horns")
   pick_without_rolling(tab, "a")
   tab.double_click("Tip away")
@@ -123,7 +123,7 @@ test "the buttons lean a horn as their keys do, and neither does in a trial" {
 test "quick presses add up, and lean the picked horn alone, in its own direction" {
   set_time_limit(120s)
   tab = open_at("/?practice=spacing")
-  hole = dealt(:spacing)[0].eased_to(:sapling)
+  hole = dealt(:spacing)[0].with_lean_of(:sapling)
   [a, b, c] = poses_of(hole) else panic("there aren't three horns")
   pick_without_rolling(tab, "b")
   for (keys, tilt) in [("k k", 30.0), ("i", 15.0), ("i i", -15.0)] {
@@ -140,7 +140,7 @@ test "a horn moves smoothly, and goes on to its pose if another is picked or the
   set_time_limit(120s)
   tab = open_at("/?practice=twist")
   tab.set_frame_rate(20)
-  hole = dealt(:twist)[0].eased_to(:sapling)
+  hole = dealt(:twist)[0].with_lean_of(:sapling)
   pick_without_rolling(tab, "a")
   tab.press("h")
   wait(1s)
@@ -158,7 +158,7 @@ test "a horn leans on from the lean that it was dealt, but never beyond 40 degre
   tab = open_still("/?practice=ridges")
   _ = give_all(tab, dealt(:ridges), "++")
   tab.click("Next hole")
-  hole = dealt(:ridges)[2].eased_to(:old)
+  hole = dealt(:ridges)[2].with_lean_of(:old)
   [a, b, c] = poses_of(hole) else panic("there aren't three horns")
   press_all(tab, if c.tilt > 0.0 { "c i" } else { "c k" })
   expect_poses(tab, hole, [a, b, Pose { ..c, tilt: c.tilt - 15.0 * c.tilt.sign() }])
@@ -173,7 +173,7 @@ test "a horn leans on from the lean that it was dealt, but never beyond 40 degre
 test "end for end turns every horn from where it lies, and the keys still do what they say" {
   set_time_limit(120s)
   tab = open_still("/?practice=taper")
-  hole = dealt(:taper)[0].eased_to(:sapling)
+  hole = dealt(:taper)[0].with_lean_of(:sapling)
   [_, b, c] = poses_of(hole).map(pose => Pose { heading: pose.heading + 180.0 })
     else panic("there aren't three horns")
   press_all(tab, "a h k")
@@ -188,7 +188,7 @@ test "end for end turns every horn from where it lies, and the keys still do wha
 test "a key that's pressed while the horns turn end for end still does what it says" {
   set_time_limit(120s)
   tab = open_at("/?practice=twist")
-  hole = dealt(:twist)[0].eased_to(:sapling)
+  hole = dealt(:twist)[0].with_lean_of(:sapling)
   pick_without_rolling(tab, "a")
   tab.press("t")
   wait(500ms)
@@ -203,7 +203,7 @@ test "a reload doesn't ask about a turned horn, and shows it as it was dealt" {
   holes = dealt(:spacing)
   give(tab, holes[0], '+')
   tab.click("Next hole")
-  hole = holes[1].eased_to(:sapling)
+  hole = holes[1].with_lean_of(:sapling)
   press_all(tab, "a u")
   expect lies(tab, hole, 0, upright)
   tab.reload()

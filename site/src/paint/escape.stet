@@ -1,8 +1,8 @@
 // The ending, in which the stuck unicorn is unscrewed, pops out and lands on his feet.
 import browser
 import math { pi, tau }
+import ../rules/easing { eased }
 import ../rules/horn { Horn, way_out }
-import ../rules/trial { eased }
 import ./attempt
 import ./landscape { trunk_edge }
 import ./meadow { ground, stub }

@@ -3,7 +3,7 @@ import ../rules/horn { Horn }
 import ../rules/pose { Frame, Point }
 import ../rules/surface
 import ./color { Color }
-import ./sprite { Easel, Paint, Vertex }
+import ./sprite { Paint, Raster, Vertex }
 
 const steps_across_ridge = 10
 const radians_per_step = 0.14
@@ -16,7 +16,7 @@ pub data Spot { along: F64, around: F64, at: Point, normal: Point, is_gilded: Bo
 
 // Draws the part between two angles around the axis. If `to` is less than `from`, the surface faces
 // inward, as the wall of a hole does.
-pub fn Solid.cover<P: Paint>(self, edit easel: Easel, from: F64, to: F64, paint: fn(Spot) -> P) {
+pub fn Solid.cover<P: Paint>(self, edit raster: Raster, from: F64, to: F64, paint: fn(Spot) -> P) {
   steps = ((to - from).abs() / radians_per_step).ceil().to_int_clamped(1, 100)
   step = (to - from) / F64(steps)
   for ridge in @first_ridge(from, to)..=@last_ridge(from, to) {
@@ -29,23 +29,23 @@ pub fn Solid.cover<P: Paint>(self, edit easel: Easel, from: F64, to: F64, paint:
         Vertex { at: spot.at, paint: paint(spot) }
       })
 
-      stitch(edit easel, behind, ahead)
+      stitch(edit raster, behind, ahead)
       behind = ahead
     }
   }
 }
 
 // Draws the flat cut across the base.
-pub fn Solid.cap(self, edit easel: Easel, middle: Color, rim: Color) {
+pub fn Solid.cap(self, edit raster: Raster, middle: Color, rim: Color) {
   center = Vertex { at: @frame.place(0.0, 0.0, -surface.length / 2.0), paint: middle }
   edge = List.filled_by(121, i => Vertex { at: @point(0.0, F64(3 * i).to_radians()), paint: rim })
-  for i in 1..edge.size { easel.fill(center, edge[i], edge[i - 1]) }
+  for i in 1..edge.size { raster.fill(center, edge[i], edge[i - 1]) }
 }
 
-fn stitch<P: Paint>(edit easel: Easel, behind: [Vertex<P>], ahead: [Vertex<P>]) {
+fn stitch<P: Paint>(edit raster: Raster, behind: [Vertex<P>], ahead: [Vertex<P>]) {
   for j in 1..behind.size {
-    easel.fill(behind[j - 1], ahead[j - 1], ahead[j])
-    easel.fill(behind[j - 1], ahead[j], behind[j])
+    raster.fill(behind[j - 1], ahead[j - 1], ahead[j])
+    raster.fill(behind[j - 1], ahead[j], behind[j])
   }
 }
 

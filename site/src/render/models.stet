@@ -8,7 +8,7 @@ import ../rules/surface { base_radius, length }
 import ../rules/trial { Stance }
 import ./color { Color, white }
 import ./mesh { Solid, Spot }
-import ./sprite { Easel, Sprite }
+import ./sprite { Raster, Sprite }
 
 const gold = Color.of(0xffc21f)
 const deep_gold = Color.of(0x8a4a08)
@@ -64,17 +64,22 @@ fn Bruise.color(self, spread: F64) -> Color {
 }
 
 fn sculpt<P: sprite.Paint>(solid: Solid, pearl: Color, scale: F64, paint: fn(Spot) -> P) -> Sprite {
-  var easel = Easel(reach(solid.frame.axis.x), reach(solid.frame.axis.y), scale)
-  solid.cover(edit easel, 0.0, tau, paint)
-  solid.cap(edit easel, pearl.mix(white, 0.5), pearl.mix(shadow, 0.12))
-  easel.finish()
+  var raster = Raster(reach(solid.frame.axis.x), reach(solid.frame.axis.y), scale)
+  solid.cover(edit raster, 0.0, tau, paint)
+  solid.cap(edit raster, pearl.mix(white, 0.5), pearl.mix(shadow, 0.12))
+  raster.finish()
 }
 
 // The near half of the hole is cut away. Its mouth is on the left, and the origin is halfway in.
 export fn hole_sprite(hole: Horn, scale: F64) -> Sprite {
-  var easel = Easel(length / 2.0, base_radius + 1.0, scale)
-  Solid { horn: hole, frame: Pose {}.frame() }.cover(edit easel, tau, pi, spot => carve(hole, spot))
-  easel.finish()
+  var raster = Raster(length / 2.0, base_radius + 1.0, scale)
+  Solid { horn: hole, frame: Pose {}.frame() }.cover(
+    edit raster,
+    tau,
+    pi,
+    spot => carve(hole, spot),
+  )
+  raster.finish()
 }
 
 // How far a horn can extend in some direction, given how much of its axis lies that way.

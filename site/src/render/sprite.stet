@@ -20,23 +20,24 @@ pub Color is Paint {
 
 pub data Vertex<P> { at: Point, paint: P }
 
-pub type Easel { sprite: Sprite, depths: List<F32> }
+// A picture that's still being filled, with the depth of what each pixel shows.
+pub type Raster { sprite: Sprite, depths: List<F32> }
 
 // An empty picture that reaches this far to each side of the origin, and above and below it.
-pub fn Easel.new(half_width: F64, half_height: F64, scale: F64) -> Easel {
+pub fn Raster.new(half_width: F64, half_height: F64, scale: F64) -> Raster {
   width = (2.0 * half_width * scale).ceil().to_int_clamped(1, 4096)
   height = (2.0 * half_height * scale).ceil().to_int_clamped(1, 4096)
   pixels = List.filled(4 * width * height, u8(0))
-  Easel {
+  Raster {
     sprite: Sprite { left: -half_width, top: half_height, scale, width, height, pixels },
     depths: List.filled(width * height, F32(-1e9)),
   }
 }
 
-pub fn Easel.finish(take self) -> Sprite { take @sprite }
+pub fn Raster.finish(take self) -> Sprite { take @sprite }
 
 // A triangle whose corners go clockwise faces away, and isn't drawn.
-pub fn Easel.fill<P: Paint>(edit self, a: Vertex<P>, b: Vertex<P>, c: Vertex<P>) {
+pub fn Raster.fill<P: Paint>(edit self, a: Vertex<P>, b: Vertex<P>, c: Vertex<P>) {
   (ax, ay) = @sprite.pixel_of(a.at)
   (bx, by) = @sprite.pixel_of(b.at)
   (cx, cy) = @sprite.pixel_of(c.at)
@@ -60,7 +61,7 @@ pub fn Easel.fill<P: Paint>(edit self, a: Vertex<P>, b: Vertex<P>, c: Vertex<P>)
   }
 }
 
-fn Easel.plot(edit self, column: Int, row: Int, depth: F32, color: Color) {
+fn Raster.plot(edit self, column: Int, row: Int, depth: F32, color: Color) {
   index = row * @sprite.width + column
   if depth < @depths[index] { return }
   @depths[index] = depth

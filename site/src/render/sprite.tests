@@ -9,9 +9,9 @@ fn corners(z: F64, color: Color) -> List<Vertex<Color>> {
 }
 
 fn drawn(triangles: [List<Vertex<Color>>]) -> Sprite {
-  var easel = Easel(8.0, 8.0, 2.0)
-  for triangle in triangles { easel.fill(triangle[0], triangle[1], triangle[2]) }
-  easel.finish()
+  var raster = Raster(8.0, 8.0, 2.0)
+  for triangle in triangles { raster.fill(triangle[0], triangle[1], triangle[2]) }
+  raster.finish()
 }
 
 test "a triangle covers just what's inside it, with y up" {

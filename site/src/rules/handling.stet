@@ -1,6 +1,6 @@
 // Turning one horn of a group by hand. This knows only poses, and nothing of horns or answers.
+import ./easing { eased }
 import ./pose { Pose, steepest_tilt }
-import ./trial
 
 pub table Move | label: Str       | key: Str {
   along        | "Along the hole" | "h"
@@ -11,8 +11,8 @@ pub table Move | label: Str       | key: Str {
 
 const lean_step = 15.0
 
-// Where a move leaves a horn. If the group `is_flipped`, both poses are shown end for end, so the
-// move is made backward.
+// Where a move leaves a horn. Poses are stored unflipped, but a move is about what the player sees.
+// So if the group `is_flipped`, the pose is flipped, moved and then flipped back.
 fn after(pose: Pose, move: Move, is_flipped: Bool) -> Pose {
   spec was = if is_flipped { pose.end_for_end() } else { pose }
   spec now = if is_flipped { result.end_for_end() } else { result }
@@ -23,24 +23,28 @@ fn after(pose: Pose, move: Move, is_flipped: Bool) -> Pose {
     :away => identical(now.heading, was.heading) and now.tilt == max(was.tilt - 15.0, -40.0)
   }
 
-  (right, tilt) = if is_flipped { (-180.0, -pose.tilt) } else { (0.0, pose.tilt) }
+  if not is_flipped { return moved(pose, move) }
+  stored = moved(pose.end_for_end(), move).flipped_back()
 
-  // A lean stops where the view would be too near the tip or the base to show the twist.
-  leaned = match move {
-    :along => return Pose { heading: right }
-    :upright => return Pose { heading: right + 90.0 }
-    :toward => min(tilt + lean_step, steepest_tilt)
-    :away => max(tilt - lean_step, -steepest_tilt)
+  // A lean mustn't change the heading at all, and half a turn there and back could round it.
+  if move is :toward | :away { Pose { ..pose, tilt: stored.tilt } } else { stored }
+}
+
+// A lean stops where the view would be too near the tip or the base to show the twist.
+fn moved(pose: Pose, move: Move) -> Pose {
+  match move {
+    :along => Pose { heading: 0.0 }
+    :upright => Pose { heading: 90.0 }
+    :toward => Pose { ..pose, tilt: min(pose.tilt + lean_step, steepest_tilt) }
+    :away => Pose { ..pose, tilt: max(pose.tilt - lean_step, -steepest_tilt) }
   }
-
-  Pose { ..pose, tilt: if is_flipped { -leaned } else { leaned } }
 }
 
 // A horn on its way to a pose, with a `progress` from 0 to 1.
 data Glide { from: Pose, goal: Pose, progress: F64 = 0.0 }
 
 fn Glide.pose(self) -> Pose {
-  if @progress >= 1.0 { @goal } else { @from.toward(@goal, trial.eased(@progress, 0.0, 1.0)) }
+  if @progress >= 1.0 { @goal } else { @from.toward(@goal, eased(@progress, 0.0, 1.0)) }
 }
 
 // The horns that have been moved, by their positions. The others lie as they were dealt.

@@ -48,3 +48,8 @@ pub table way_out(hand: Hand) -> Turn {
   :right => :anticlockwise
   :left  => :clockwise
 }
+
+// A horn goes in by the other turn from the one that brings it out.
+pub fn way_in(hand: Hand) -> Turn {
+  if way_out(hand) == :clockwise { :anticlockwise } else { :clockwise }
+}

@@ -15,6 +15,9 @@ pub proof fn is_never_near_end_on(pose: Pose) { claim 90.0 - pose.tilt.abs() >= 
 
 pub fn Pose.end_for_end(self) -> Pose { Pose { heading: @heading + 180.0, tilt: -@tilt } }
 
+// Undoes `end_for_end`.
+pub fn Pose.flipped_back(self) -> Pose { Pose { heading: @heading - 180.0, tilt: -@tilt } }
+
 // The same pose, with the heading that takes the short way round to another.
 pub fn Pose.nearest_to(self, goal: Pose) -> Pose {
   Pose {

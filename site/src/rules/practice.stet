@@ -71,7 +71,7 @@ pub fn Practice.puzzle(self) -> Puzzle {
     and result.horns() == @card.puzzles[@card.round].horns()
   claim isolates(@skill, result.horns())
 
-  @card.puzzles[@card.round].eased_to(@level())
+  @card.puzzles[@card.round].with_lean_of(@level())
 }
 
 // How many holes it took to master the skill.

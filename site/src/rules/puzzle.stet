@@ -71,7 +71,7 @@ pub fn Puzzle.answer(self) -> Int {
 }
 
 // The same horns in the same places, with an ancient oak's lean brought down to this level's.
-pub fn Puzzle.eased_to(self, level: Level) -> Puzzle {
+pub fn Puzzle.with_lean_of(self, level: Level) -> Puzzle {
   claim result.hole == @hole and result.horns() == @horns()
 
   share = level.lean / Level.ancient.lean

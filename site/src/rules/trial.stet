@@ -1,7 +1,8 @@
 // A horn's attempt on a hole, from moment to moment: it swings into line, screws in as far as it
 // can, and if it gets home is turned the way that the player said.
+import ./easing { eased, pulse }
 import ./fit
-import ./horn { Horn, Turn, way_out }
+import ./horn { Horn, Turn, way_in, way_out }
 import ./pose { Pose }
 import ./puzzle { Candidate }
 import ./surface { length }
@@ -65,7 +66,6 @@ pub fn Trial.seconds(self) -> F64 {
 }
 
 pub fn Trial.stance_at(self, seconds: F64) -> Stance {
-  way_in = way_out(@horn.mirrored().hand)
   if seconds < lined_up {
     approach = eased(seconds, 0.0, lined_up)
     return Stance { pose: @start.toward(Pose {}, approach), approach, protrusion: length }
@@ -73,7 +73,9 @@ pub fn Trial.stance_at(self, seconds: F64) -> Stance {
 
   if seconds < arrived {
     protrusion = length + (@stop - length) * eased(seconds, lined_up, arrived)
-    return Stance { protrusion, turning: way_in }
+
+    // A horn goes in by its own thread, whatever the hole's is.
+    return Stance { protrusion, turning: way_in(@horn.hand) }
   }
 
   share = eased(seconds, rested, turned)
@@ -88,16 +90,4 @@ pub fn Trial.stance_at(self, seconds: F64) -> Stance {
       turning: @turn,
     }
   }
-}
-
-// Goes from 0 to 1 between two times, starting and ending gently.
-pub fn eased(time: F64, from: F64, to: F64) -> F64 {
-  share = ((time - from) / (to - from)).clamp(0.0, 1.0)
-  share * share * (3.0 - 2.0 * share)
-}
-
-// Goes from 0 to 1 and back between two times.
-fn pulse(time: F64, from: F64, to: F64) -> F64 {
-  share = ((time - from) / (to - from)).clamp(0.0, 1.0)
-  4.0 * share * (1.0 - share)
 }

@@ -81,11 +81,11 @@ view Verdict(answer: Answer) {
         }
         "Pick any horn to try it in the hole."
       </p>
-      // With `autofocus`, a small window would scroll away from the horn just as it binds.
+      // Scrolling to this would take a small window away from the horn just as it binds.
       <button
         class="primary"
         disabled={play.stage != :judged}
-        on.mount={if not toolbar.is_menu_open() { element.focus(prevent_scroll: true) }}
+        on.mount={toolbar.offer_focus(element, prevent_scroll: true)}
         on.click={play.go_on()}
       >
         if not play.session.is_complete() {

@@ -71,10 +71,7 @@ pub view Summary(practice: Practice) {
 }
 
 view Heading(children: view()) {
-  // This is settled as it appears, or it would take the focus once the menu closed.
-  var takes_focus = not toolbar.is_menu_open()
-
-  <h2 tabindex="-1" autofocus={@takes_focus}>children()</h2>
+  <h2 tabindex="-1" on.mount={toolbar.offer_focus(element)}>children()</h2>
 }
 
 action copy_link(game: Game) {

@@ -1,4 +1,5 @@
 // The bar along the top, which has the title and the choice of oak or practice.
+import browser
 import icons { Icon }
 import widgets/dialog
 import widgets/menus
@@ -40,9 +41,11 @@ pub view Toolbar() {
   if @is_guide_open { <guide.Guide on.close={@is_guide_open = false}/> }
 }
 
-// While it is, the keyboard is in use there, so nothing that appears may take the focus.
-pub fn is_menu_open() -> Bool {
-  not Window.find(".practice [aria-expanded=true]", "").is_empty()
+// Gives the focus to something that has just appeared, unless the keyboard is in use in the open
+// Practice menu. It doesn't get the focus later, when the menu closes.
+pub fn offer_focus(element: HTMLElement, prevent_scroll: Bool = false) {
+  is_menu_open = not Window.find(".practice [aria-expanded=true]", "").is_empty()
+  if not is_menu_open { element.focus(prevent_scroll: prevent_scroll) }
 }
 
 view PracticeMenu() {

@@ -8,6 +8,8 @@
   --night: #14172b;
   --panel: #1f2342;
   --edge: #383e6b;
+  --caption: #dfe2ff;
+  --soft-text: #b9bff2;
   --gold: #ffcf5a;
   --good: #86e3b0;
   --bad: #ff8f8f;
@@ -67,8 +69,8 @@ canvas { display: block; width: 100%; height: auto }
   .panel { padding: 10px 12px }
 }
 
-/* An upright tablet has room for everything at once if the meadow sits beside the turns. It goes
-   back to the top for Humphrey's escape, and for a practice's summary. */
+/* An upright tablet has room for everything at once if the meadow or the elm sits beside the turns.
+   It goes back to the top for Humphrey's escape, and for a practice's summary. */
 @media (44rem <= width <= 52rem) and (orientation: portrait) {
   .game, .game.ancient { max-width: none }
 
@@ -76,7 +78,7 @@ canvas { display: block; width: 100%; height: auto }
     grid-template-columns: repeat(2, minmax(0, 1fr));
     .scenes, .bench { display: contents }
     .scenes > *, .bench > * { grid-column: 1 / -1 }
-    .scenes > .meadow { grid-area: 5 / 1; align-self: start }
+    .scenes > .scene { grid-area: 5 / 1; align-self: start }
     .bench > .panel { grid-area: 5 / 2 }
   }
 }

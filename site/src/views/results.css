@@ -4,7 +4,7 @@ h2:focus { outline: none }
 .families { display: grid; grid-template: auto auto 1fr / 1fr 1fr; gap: 8px 10px; flex: 2 }
 .families.brief { flex: none }
 .families .panel { display: grid; grid-row: span 3; grid-template: subgrid / 1fr; align-items: start; padding: 16px }
-.total { color: #b9bff2 }
+.total { color: var(--soft-text) }
 .total strong { font: 700 3rem/1 var(--font-heading); color: var(--gold) }
 
 dl { display: grid; gap: 6px; margin: 0 }

@@ -1,7 +1,7 @@
-.meadow { position: relative; container-type: inline-size; overflow: hidden; border-radius: 16px }
+.scene { position: relative; container-type: inline-size; overflow: hidden; border-radius: 16px }
 .actors { position: absolute; inset: 0 }
 
-.progress { font-size: 0.9rem; font-variant-numeric: tabular-nums; color: #dfe2ff }
+.progress { font-size: 0.9rem; font-variant-numeric: tabular-nums; color: var(--caption) }
 .meadow > .progress { position: absolute; inset: 0 0 auto auto; padding: 0.3em 1em; border-radius: 0 0 0 1em; background: #14172bd9 }
 
 .elm { background: var(--panel) }

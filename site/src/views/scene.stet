@@ -67,7 +67,7 @@ pub view Meadow(game: Game) {
     }
   }
 
-  <div id="meadow" class="meadow">
+  <div id="meadow" class="scene meadow">
     <canvas
       width="1440"
       height="680"
@@ -106,7 +106,7 @@ pub view Elm(practice: Practice) {
     elm.draw_climb(pen, @seconds, @climb.height())
   }
 
-  <div class="meadow elm">
+  <div class="scene elm">
     <div class="picture">
       <canvas
         width="1440"

@@ -131,8 +131,8 @@ poses as dealt.
   answers that full storage refused, and if the browser didn't hold the page, Back does what a
   reload would.
 - Every save's name starts with `unscrew-the-unicorn/`, since a site's pages share their storage.
-  With a star, a best or the sound switch, Stet adds a note of its own. That's named `stet:newest
-  build` and then the address of this page's script, so it's no other page's.
+  With a star, a best or the sound switch, Stet adds a note of its own. It's no other page's, since
+  its name is `stet:newest build` and then the address of this page's script.
 - An earlier version used the names `game`, `practice`, `bests`, `masteries` and `muted`. Whatever
   is readable there is carried over at the first visit that has room for it, and is never changed.
 
